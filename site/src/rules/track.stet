@@ -1,0 +1,73 @@
+// How the wind carries things. Steam rings, balloons and parachutes all move by `carry`.
+import ./wind { Layer, Level, Sky, Spot }
+
+pub type Crossing = Int where 1 <= it <= 600
+
+// One trip through one layer, up or down.
+pub data Leg { layer: Layer, seconds: Crossing, is_rising: Bool }
+
+pub fn Leg.from_level(self) -> Level {
+  if @is_rising { @layer } else { @layer + 1 }
+}
+
+pub fn Leg.to_level(self) -> Level {
+  if @is_rising { @layer + 1 } else { @layer }
+}
+
+// A leg as it was flown. Its times are in seconds from the start of the journey.
+pub data Stretch { leg: Leg, from: Spot, to: Spot, ends_at: Int }
+
+// A whole journey, which ends at `end` after `seconds`.
+pub data Track { stretches: List<Stretch>, end: Spot, seconds: Int }
+
+// Each stretch moves by just the wind of its layer for the time that it lasts, and starts where
+// and when the one before it ended.
+pub spec fn rides_the_wind(track: Track, sky: Sky, start: Spot) -> Bool {
+  stretches = track.stretches
+  (every stretch in stretches { is_blown_by(stretch, sky) })
+    and (every i in 1..stretches.size {
+      stretches[i].from == stretches[i - 1].to
+        and stretches[i].ends_at == stretches[i - 1].ends_at + stretches[i].leg.seconds
+    })
+    and (if stretches.is_empty() {
+      track.end == start and track.seconds == 0
+    } else {
+      stretches[0].from == start
+        and stretches[0].ends_at == stretches[0].leg.seconds
+        and stretches[stretches.size - 1].to == track.end
+        and stretches[stretches.size - 1].ends_at == track.seconds
+    })
+}
+
+spec fn is_blown_by(stretch: Stretch, sky: Sky) -> Bool {
+  wind = sky.winds[stretch.leg.layer]
+  stretch.to.east - stretch.from.east == wind.east * stretch.leg.seconds
+    and stretch.to.north - stretch.from.north == wind.north * stretch.leg.seconds
+}
+
+pub fn carry(sky: Sky, start: Spot, legs: [Leg]) -> Track {
+  claim rides_the_wind(result, sky, start)
+  claim result.stretches.size == legs.size
+  claim every i in 0..legs.size { result.stretches[i].leg == legs[i] }
+
+  var track = Track { stretches: [], end: start, seconds: 0 }
+  for leg in legs {
+    wind = sky.winds[leg.layer]
+    from = track.end
+    to = Spot {
+      east: from.east + wind.east * leg.seconds,
+      north: from.north + wind.north * leg.seconds,
+    }
+
+    track.seconds += leg.seconds
+    track.stretches.push(Stretch { leg, from, to, ends_at: track.seconds })
+    track.end = to
+  }
+
+  track
+}
+
+// Whether the traveler has risen all the way through `layer`, `elapsed` seconds into its journey.
+pub fn Track.has_climbed(self, layer: Layer, elapsed: Int) -> Bool {
+  @stretches.any(it => it.leg.is_rising and it.leg.layer == layer and it.ends_at <= elapsed)
+}
