@@ -1,0 +1,15 @@
+test "villagers walk 400 m for a parcel, and not a step more" {
+  expect finder_of(Spot { east: 1_000 + 2_400, north: 18_000 + 3_200 }) == Village.ashby
+  expect finder_of(Spot { east: 1_000 + 2_400, north: 18_000 + 3_201 }) is none
+}
+
+test "between the two Kettles, the nearer gets the parcel, and a tie goes to Great Kettle" {
+  expect finder_of(Spot { east: 16_249, north: -9_250 }) == Village.great_kettle
+  expect finder_of(Spot { east: 16_250, north: -9_250 }) == Village.great_kettle
+  expect finder_of(Spot { east: 16_251, north: -9_250 }) == Village.little_kettle
+}
+
+test "a parcel in the crater or far out at sea is lost" {
+  expect finder_of(Spot {}) is none
+  expect finder_of(Spot { east: -900_000, north: 900_000 }) is none
+}
