@@ -45,10 +45,20 @@ spec fn is_blown_by(stretch: Stretch, sky: Sky) -> Bool {
     and stretch.to.north - stretch.from.north == wind.north * stretch.leg.seconds
 }
 
+pub spec fn drift_east(sky: Sky, legs: [Leg]) -> Int {
+  legs.sum(leg => sky.winds[leg.layer].east * leg.seconds)
+}
+
+pub spec fn drift_north(sky: Sky, legs: [Leg]) -> Int {
+  legs.sum(leg => sky.winds[leg.layer].north * leg.seconds)
+}
+
 pub fn carry(sky: Sky, start: Spot, legs: [Leg]) -> Track {
   claim rides_the_wind(result, sky, start)
   claim result.stretches.size == legs.size
   claim every i in 0..legs.size { result.stretches[i].leg == legs[i] }
+  claim result.end.east == start.east + drift_east(sky, legs)
+  claim result.end.north == start.north + drift_north(sky, legs)
 
   var track = Track { stretches: [], end: start, seconds: 0 }
   for leg in legs {

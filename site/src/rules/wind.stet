@@ -20,6 +20,17 @@ pub data Wind { east: Speed = 0, north: Speed = 0 }
 // The wind in each layer, from the ground up.
 pub data Sky { winds: [Wind; layer_count] }
 
+// The lowest layer is sheltered, so it never has more than a breeze.
+pub fn speed_limit(layer: Layer) -> Int {
+  if layer == 0 { 20 } else { top_speed }
+}
+
+pub spec fn Sky.is_within_limits(self) -> Bool {
+  every layer: Layer {
+    max(@winds[layer].east.abs(), @winds[layer].north.abs()) <= speed_limit(layer)
+  }
+}
+
 // A place on the map, in tenths of a meter from the crater.
 pub data Spot { east: Int = 0, north: Int = 0 }
 
