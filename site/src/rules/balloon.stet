@@ -18,13 +18,13 @@ pub data Settings { lift: Lift, release: Release, parachute: Parachute }
 // A balloon slows as the air thins, and a weak one slows most. So less lift gives the high winds
 // more of a say.
 pub fn climb_seconds(lift: Lift, layer: Layer) -> Crossing {
-  quarter_meters_a_second = 12 + 2 * lift - layer
+  quarter_meters_a_second = 10 + 2 * lift - layer
   meters_per_layer * 4 / quarter_meters_a_second
 }
 
 // A parachute bites harder in thick air. So a larger one gives the low winds more of a say.
 pub fn fall_seconds(parachute: Parachute, layer: Layer) -> Crossing {
-  (parachute + 2) * (24 - layer) / 2
+  (parachute + 1) * (16 - layer)
 }
 
 pub fn Settings.legs(self) -> List<Leg> { List.filled_by(2 * @release, i => @leg(i)) }

@@ -2,11 +2,11 @@ import ./helpers { sample_sky }
 
 test "a parcel drifts with each layer on the way up, and again on the way down" {
   flown = fly(sample_sky(), Settings { lift: 4, release: 2, parachute: 2 })
-  expect flown.stretches.map(it => Int(it.leg.seconds)) == [60, 63, 46, 48]
-  expect flown.seconds == 217
+  expect flown.stretches.map(it => Int(it.leg.seconds)) == [66, 70, 45, 48]
+  expect flown.seconds == 229
 
-  // It spends 60 + 48 seconds going east at 1 m/s, and 63 + 46 going north at 4 m/s.
-  expect flown.end == Spot { east: -2_500 + 1_080, north: -8_000 + 4_360 }
+  // It spends 66 + 48 seconds going east at 1 m/s, and 70 + 45 going north at 4 m/s.
+  expect flown.end == Spot { east: -2_500 + 1_140, north: -8_000 + 4_600 }
 }
 
 test "each notch of lift climbs faster, and each notch of parachute falls slower" {
@@ -20,6 +20,6 @@ test "each notch of lift climbs faster, and each notch of parachute falls slower
 
 test "a layer counts as climbed only once the balloon has left its top" {
   flown = fly(sample_sky(), Settings { lift: 4, release: 2, parachute: 2 })
-  expect not flown.has_climbed(1, 122) and flown.has_climbed(1, 123)
+  expect not flown.has_climbed(1, 135) and flown.has_climbed(1, 136)
   expect not flown.has_climbed(2, 10_000)
 }

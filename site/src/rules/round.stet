@@ -1,0 +1,80 @@
+// A day's round: its wind, and the villages that are waiting for mail. It depends only on the day's
+// number, so everyone gets the same Day 3.
+import random
+import ./balloon { Settings, largest_size, lowest_release }
+import ./villages { Village }
+import ./weather { Air }
+import ./wind { Sky, layer_count }
+
+pub const orders_a_day = 5
+
+// A village is only sent mail if this many settings would reach it, so that none needs a fluke.
+const fewest_ways = 8
+
+// About one sky in eight makes a full round, so running out of tries is all but impossible.
+const most_tries = 400
+
+pub type DayNumber = Int where it >= 1
+
+// `solution` is one way to make the delivery.
+pub data Order { village: Village, solution: Settings }
+
+pub type Round { pub readonly air: Air, pub readonly sky: Sky, pub readonly orders: List<Order> }
+  claim @sky.is_within_limits()
+  // Every delivery can be made.
+  claim every order in @orders { finder_for(@sky, order.solution) == order.village }
+
+pub fn Round.new(number: DayNumber) -> Round {
+  var rng = random.new(number)
+  air = Air.all[(number - 1) % Air.all.size]
+  for _ in 0..most_tries {
+    sky = weather.random_sky(edit rng)
+    var orders = possible_orders(sky)
+    if orders.size < orders_a_day { continue }
+    rng.shuffle(edit orders)
+    orders.truncate(orders_a_day)
+
+    // The nearest village comes first, since a short flight is the safest way to begin.
+    orders.sort_by(order => order.village.spot.squared_distance(balloon.post_office))
+    return Round { air, sky, orders }
+  }
+
+  panic("no sky reaches enough villages")
+}
+
+pub fn finder_for(sky: Sky, settings: Settings) -> Village? {
+  villages.finder_of(balloon.fly(sky, settings).end)
+}
+
+// Tries every setting, and gives each village the middle one of those that reach it.
+fn possible_orders(sky: Sky) -> List<Order> {
+  claim every order in result { finder_for(sky, order.solution) == order.village }
+
+  var hits = List<Order>()
+  for solution in every_setting() {
+    invariant every hit in hits { finder_for(sky, hit.solution) == hit.village }
+
+    if finder_for(sky, solution) is some(village) { hits.push(Order { village, solution }) }
+  }
+
+  var orders = List<Order>()
+  for village in Village.all {
+    invariant every order in orders { hits.has(order) }
+
+    ways = hits.filter(hit => hit.village == village)
+    if ways.size >= fewest_ways { orders.push(ways[ways.size / 2]) }
+  }
+
+  orders
+}
+
+pub fn every_setting() -> List<Settings> {
+  var all = List<Settings>()
+  for release in lowest_release..=layer_count {
+    for lift in 1..=largest_size {
+      for parachute in 1..=largest_size { all.push(Settings { lift, release, parachute }) }
+    }
+  }
+
+  all
+}
