@@ -14,6 +14,9 @@ const fewest_ways = 8
 // About one sky in eight makes a full round, so running out of tries is all but impossible.
 const most_tries = 400
 
+// This seed was picked for giving a gentle first day.
+const seed = 10
+
 pub type DayNumber = Int where it >= 1
 
 // `solution` is one way to make the delivery.
@@ -25,7 +28,7 @@ pub type Round { pub readonly air: Air, pub readonly sky: Sky, pub readonly orde
   claim every order in @orders { finder_for(@sky, order.solution) == order.village }
 
 pub fn Round.new(number: DayNumber) -> Round {
-  var rng = random.new(number)
+  var rng = random.stream(seed, number)
   air = Air.all[(number - 1) % Air.all.size]
   for _ in 0..most_tries {
     sky = weather.random_sky(edit rng)

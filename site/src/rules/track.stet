@@ -24,7 +24,9 @@ pub data Track { stretches: List<Stretch>, end: Spot, seconds: Int }
 // and when the one before it ended.
 pub spec fn rides_the_wind(track: Track, sky: Sky, start: Spot) -> Bool {
   stretches = track.stretches
-  (every stretch in stretches { is_blown_by(stretch, sky) })
+  (every stretch in stretches {
+    is_blown_by(stretch, sky) and stretch.ends_at <= track.seconds
+  })
     and (every i in 1..stretches.size {
       stretches[i].from == stretches[i - 1].to
         and stretches[i].ends_at == stretches[i - 1].ends_at + stretches[i].leg.seconds

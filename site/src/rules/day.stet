@@ -1,0 +1,148 @@
+// A day of play. It keeps only a clock and the balloons that have been released. The chart and the
+// deliveries are worked out from those.
+import ./balloon { Settings }
+import ./chart { Chart, Reading }
+import ./flight { Flight, Launch }
+import ./forecast { Forecast }
+import ./rings
+import ./round { DayNumber, Round }
+import ./track { Track }
+import ./villages { Village }
+import ./wind { Layer, layer_count }
+
+pub const balloons_a_day = 8
+
+// The clock starts as the first ring leaves the crater.
+pub type Day {
+  pub readonly round: Round,
+  pub readonly ring: Track,
+  pub readonly now: Int,
+  pub readonly flights: List<Flight>,
+}
+  // The wind stays fixed for the day, and nothing that has happened is undone.
+  claim every method {
+    @round == old @round and @ring == old @ring and @now >= old @now
+  }
+  claim every method {
+    every i, flight in old @flights { @flights.get(i) == flight }
+  }
+
+  // Steam rings and balloons feel the same wind.
+  claim track.rides_the_wind(@ring, @round.sky, rings.crater)
+  claim rings.rises_from_crater(@ring, @round.air.ring_top)
+  claim every flight in @flights {
+    track.rides_the_wind(flight.track, @round.sky, balloon.post_office)
+      and balloon.goes_up_and_down(flight.track, flight.launch.settings.release)
+  }
+  claim @flights.size <= balloons_a_day
+
+pub fn Day.new(number: DayNumber) -> Day {
+  claim result.flights.is_empty() and result.now == 0
+
+  today = Round(number)
+  Day { ring: rings.ring_track(today.sky, today.air.ring_top), round: today, now: 0, flights: [] }
+}
+
+pub fn Day.advance(edit self, seconds: Size) {
+  claim @now == old @now + seconds and @flights == old @flights
+
+  @now += seconds
+}
+
+// Returns false, and does nothing, if this isn't a launch that can be made now.
+pub fn Day.release(edit self, launch: Launch) -> Bool {
+  claim result == old @can_release(launch.address)
+  claim if not result { identical(self, old self) }
+  claim if result {
+    @flights.size == old @flights.size + 1
+      and @flights[@flights.size - 1].launch == launch
+      and @flights[@flights.size - 1].released_at == @now
+  }
+
+  // The parcel comes down inside the square that the player was shown.
+  claim if result {
+    (old self).forecast(launch.settings).covers(@flights[@flights.size - 1].track.end)
+  }
+
+  if not @can_release(launch.address) { return false }
+  proof forecast.forecast_holds(@chart(), @round.sky, launch.settings)
+  flown = balloon.fly(@round.sky, launch.settings)
+  @flights.push(Flight { launch, track: flown, released_at: @now })
+  true
+}
+
+pub fn Day.can_release(self, address: Village) -> Bool {
+  @aloft() is none and @balloons_left() > 0 and @waiting().has(address)
+}
+
+pub fn Day.balloons_left(self) -> Int { balloons_a_day - @flights.size }
+
+pub fn Day.aloft(self) -> read Flight? { @flights.first_where(flight => flight.lands_at() > @now) }
+
+pub fn Day.landed(self) -> List<Flight> { @flights.filter(flight => flight.lands_at() <= @now) }
+
+pub fn Day.is_served(self, village: Village) -> Bool {
+  @flights.any(flight => {
+    flight.launch.address == village
+      and flight.lands_at() <= @now
+      and flight.outcome() == :delivered
+  })
+}
+
+// The villages whose mail hasn't come yet.
+pub fn Day.waiting(self) -> List<Village> {
+  @round.orders.map(order => order.village).filter(village => not @is_served(village))
+}
+
+pub fn Day.served_count(self) -> Size { @round.orders.count(order => @is_served(order.village)) }
+
+pub fn Day.is_over(self) -> Bool {
+  @aloft() is none and (@balloons_left() == 0 or @waiting().is_empty())
+}
+
+pub fn Day.stars(self) -> Int { stars_for(@served_count(), @flights.size) }
+
+table stars_for(served: Size, balloons_used: Size) -> Int {
+  5     | 0..=6 => 3
+  5     | _     => 2
+  3..=4 | _     => 1
+  _     | _     => 0
+}
+
+pub fn Day.chart(self) -> Chart {
+  claim result.is_true_of(@round.sky)
+  claim every layer: Layer { result.readings[layer] == @reading(layer) }
+
+  var readings: [Reading?; layer_count] = [none; layer_count]
+  for layer in 0..layer_count { readings[layer] = @reading(layer) }
+  Chart { readings }
+}
+
+fn Day.reading(self, layer: Layer) -> Reading? {
+  // A layer is on the chart just when a ring or a balloon has risen right through it.
+  spec balloons = @flights.count(flight => flight.has_climbed(layer, @now))
+  claim (result is not none) == (@ring.has_climbed(layer, @now) or balloons > 0)
+  claim if result is some(reading) {
+    reading.flights == balloons
+      and chart.is_near(reading.wind, @round.sky.winds[layer], reading.error)
+  }
+
+  // It never gives away a height that's beyond the reach of the rings and of every balloon.
+  claim if result is not none {
+    rings.crater_level <= layer < @round.air.ring_top
+      or (any flight in @flights { layer < flight.launch.settings.release })
+  }
+
+  // A flight that's over has measured every layer below its release.
+  claim every flight in @flights {
+    if flight.lands_at() <= @now and layer < flight.launch.settings.release {
+      flight.has_climbed(layer, @now)
+    }
+  }
+
+  flights = @flights.count(flight => flight.has_climbed(layer, @now))
+  if flights == 0 and not @ring.has_climbed(layer, @now) { return none }
+  chart.measure(@round.sky.winds[layer], flights)
+}
+
+pub fn Day.forecast(self, settings: Settings) -> Forecast { forecast.forecast(@chart(), settings) }

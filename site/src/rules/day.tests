@@ -1,0 +1,101 @@
+fn solution(day: Day, index: Int) -> Launch {
+  order = day.round.orders[index]
+  Launch { address: order.village, settings: order.solution }
+}
+
+// The quickest flight there is, which comes down close to the post office.
+fn hop(day: Day) -> Launch {
+  Launch { address: day.waiting()[0], settings: Settings { lift: 9, release: 2, parachute: 1 } }
+}
+
+fn fly(edit day: Day, launch: Launch) {
+  expect day.release(launch)
+  day.advance(10_000)
+}
+
+fn flights_by_layer(day: Day) -> List<Int> {
+  day.chart().readings.map(reading => Int(reading?.flights else return -1))
+}
+
+test "the chart starts blank, and follows the first ring from the crater to where it melts" {
+  var day = Day(1)
+  day.advance(159)
+  expect flights_by_layer(day) == [-1, -1, -1, -1, -1, -1, -1, -1, -1, -1]
+  day.advance(1)
+  expect flights_by_layer(day) == [-1, 0, -1, -1, -1, -1, -1, -1, -1, -1]
+  day.advance(100_000)
+  expect flights_by_layer(day) == [-1, 0, 0, 0, 0, 0, 0, 0, 0, -1]
+}
+
+test "a balloon measures each layer as it leaves it, and none above its release" {
+  var day = Day(5)
+  day.advance(10_000)
+  settings = Settings { lift: 5, release: 7, parachute: 1 }
+  expect day.release(Launch { address: day.waiting()[0], settings })
+  day.advance(59)
+  expect flights_by_layer(day) == [-1, 0, 0, 0, 0, -1, -1, -1, -1, -1]
+  day.advance(1)
+  expect flights_by_layer(day) == [1, 0, 0, 0, 0, -1, -1, -1, -1, -1]
+  day.advance(10_000)
+  fly(edit day, hop(day))
+  expect flights_by_layer(day) == [2, 2, 1, 1, 1, 1, 1, -1, -1, -1]
+}
+
+test "a village is served when its parcel lands, and takes no more mail" {
+  var day = Day(1)
+  first = solution(day, 0)
+  expect day.release(first)
+  expect not day.release(solution(day, 1))
+  day.advance(Size(day.flights[0].track.seconds - 1))
+  expect day.served_count() == 0 and day.landed().is_empty()
+  day.advance(1)
+  expect day.served_count() == 1 and day.aloft() is none
+  expect not day.release(first)
+}
+
+test "a parcel that comes down in another village serves neither" {
+  var day = Day(1)
+  other = solution(day, 1)
+  fly(edit day, Launch { address: day.waiting()[0], settings: other.settings })
+  expect day.flights[0].outcome() == :astray(other.address)
+  expect day.served_count() == 0
+}
+
+test "the day ends when the mail or the balloons run out, and misses cost stars" {
+  for (misses, served, stars) in [
+    (0, 5, 3), (1, 5, 3), (2, 5, 2), (4, 4, 1), (5, 3, 1), (6, 2, 0),
+  ] {
+    var day = Day(2)
+    for _ in 0..misses { fly(edit day, hop(day)) }
+    for i in 0..served {
+      expect not day.is_over()
+      fly(edit day, solution(day, i))
+    }
+
+    expect day.is_over() and day.served_count() == served and day.stars() == stars
+    expect not day.release(solution(day, 4))
+  }
+}
+
+// The player trusts the chart, and makes whichever delivery it's surest of.
+fn best_guess(day: Day) -> Launch {
+  var best = hop(day), best_odds = -F64.infinity()
+  known = day.chart()
+  for settings in round.every_setting() {
+    expected = forecast.forecast(known, settings)
+    for address in day.waiting() {
+      leeway = 4_000.0 - F64(address.spot.squared_distance(expected.track.end)).sqrt()
+      odds = leeway / F64(expected.margin + 1)
+      if odds > best_odds { (best, best_odds) = (Launch { address, settings }, odds) }
+    }
+  }
+
+  best
+}
+
+test "a careful player can deliver all the mail by the chart alone" {
+  var day = Day(each(1..=10))
+  day.advance(10_000)
+  while not day.is_over() { fly(edit day, best_guess(day)) }
+  expect day.served_count() == 5
+}
