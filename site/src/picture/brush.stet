@@ -1,0 +1,77 @@
+// The strokes that the whole picture is made of.
+import browser
+import math { tau }
+import ./camera { Lens, Pixel, Point }
+
+pub data Brush { pen: CanvasRenderingContext2D, lens: Lens }
+
+pub fn Brush.trace(self, points: [Point]) {
+  @pen.begin_path()
+  for point in points {
+    pixel = @lens.pixel(point)
+    @pen.line_to(pixel.x, pixel.y)
+  }
+}
+
+pub fn Brush.fill(self, color: Str) {
+  @pen.fill_style = color
+  @pen.fill()
+}
+
+pub fn Brush.stroke(self, color: Str, width: F64, dashes: List<F64> = []) {
+  @pen.stroke_style = color
+  @pen.line_width = width
+  @pen.set_line_dash(dashes)
+  @pen.stroke()
+}
+
+pub fn Brush.shape(self, corners: [Point], color: Str) {
+  @trace(corners)
+  @fill(color)
+}
+
+pub fn Brush.line(self, points: [Point], color: Str, width: F64, dashes: List<F64> = []) {
+  @trace(points)
+  @stroke(color, width, dashes: dashes)
+}
+
+// One side of a solid, whose corners go counterclockwise as seen from outside. It's left out if it
+// faces away from the camera, and outlined so that no seam shows between it and the next.
+pub fn Brush.face(self, corners: [Point], color: Str) {
+  (a, b, c) = (@lens.pixel(corners[0]), @lens.pixel(corners[1]), @lens.pixel(corners[2]))
+  if (b.x - a.x) * (c.y - a.y) >= (b.y - a.y) * (c.x - a.x) { return }
+  @shape(corners, color)
+  @pen.close_path()
+  @stroke(color, 0.6)
+}
+
+// Adds a circle to the path.
+pub fn Brush.add_circle(self, x: F64, y: F64, radius: F64) {
+  @pen.move_to(x + radius, y)
+  @pen.arc(x, y, radius, 0, tau)
+}
+
+pub fn Brush.dot(self, pixel: Pixel, radius: F64, color: Str) {
+  @pen.begin_path()
+  @add_circle(pixel.x, pixel.y, radius)
+  @fill(color)
+}
+
+// Traces a circle that lies flat.
+pub fn Brush.trace_disc(self, center: Point, meters: F64) {
+  pixel = @lens.pixel(center)
+  radius = meters * @lens.scale
+  @pen.begin_path()
+  @pen.ellipse(pixel.x, pixel.y, radius, radius * @lens.ground_squash, 0, 0, tau)
+}
+
+pub fn Brush.disc(self, center: Point, meters: F64, color: Str) {
+  @trace_disc(center, meters)
+  @fill(color)
+}
+
+pub fn Brush.write(self, text: Str, pixel: Pixel, font: Str, color: Str) {
+  @pen.font = font
+  @pen.fill_style = color
+  @pen.fill_text(text, pixel.x, pixel.y)
+}

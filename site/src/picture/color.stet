@@ -1,0 +1,15 @@
+// Colors that can be mixed. Each part runs from 0 to 255.
+pub data Color { red: F64, green: F64, blue: F64 }
+pub Color is vector
+
+pub fn hex(code: Int) -> Color {
+  Color { red: F64(code >> 16), green: F64((code >> 8) & 255), blue: F64(code & 255) }
+}
+
+pub fn Color.mix(self, other: Color, share: F64) -> Color { self + (other - self) * share }
+
+pub fn Color.css(self) -> Text { "rgb({@red.round()} {@green.round()} {@blue.round()})" }
+
+pub const ink = "#24324d"
+pub const paper = "#fffaf0"
+pub const post_red = "#d3402f"

@@ -1,0 +1,37 @@
+// Puts the whole picture together, from the back to the front.
+import browser
+import ./backdrop
+import ./brush { Brush }
+import ./camera { Camera }
+import ./island
+
+// `seconds` is real time, which moves only the things that are for show.
+pub data Scene { camera: Camera, evening: F64, seconds: F64 }
+
+pub fn paint(canvas: HTMLCanvasElement, scene: Scene) {
+  pen = canvas.get_context("2d") else return
+  (width, height) = (F64(canvas.client_width), F64(canvas.client_height))
+  if width == 0.0 or height == 0.0 { return }
+  sharpen(canvas, pen, width, height)
+
+  brush = Brush { pen, lens: scene.camera.lens(width, height) }
+  backdrop.draw(brush, scene.evening, scene.seconds)
+  island.draw_ground(brush, scene.seconds)
+  island.draw_standing(brush, scene.seconds)
+}
+
+// Gives the canvas a pixel for each of the screen's, and lets the pen work in CSS pixels.
+fn sharpen(canvas: HTMLCanvasElement, pen: CanvasRenderingContext2D, width: F64, height: F64) {
+  ratio = min(window.device_pixel_ratio, 2.0)
+  (across, down) = ((width * ratio).to_int_clamped(), (height * ratio).to_int_clamped())
+  if canvas.width != across or canvas.height != down {
+    canvas.width = across
+    canvas.height = down
+  }
+
+  pen.set_transform(ratio, 0, 0, ratio, 0, 0)
+  pen.line_cap = :round
+  pen.line_join = :round
+  pen.text_align = :center
+  pen.text_baseline = :middle
+}
