@@ -2,5 +2,40 @@
 
 @palette { color: #c93a2a; gray: warm }
 
-.stage { width: 680px; height: 100dvh }
-canvas { display: block; width: 100%; height: 100% }
+:root {
+  --ink: #24324d;
+  --faded-ink: #626a7a;
+  --paper: #f7efdd;
+  --card-paper: #fffaf0;
+  --rule: #e2d6bb;
+  --post-red: #c93a2a;
+  --post-blue: #2a5b9e;
+  --post-green: #24703f;
+  --airmail: repeating-linear-gradient(135deg,
+    var(--post-red) 0 12px, var(--card-paper) 12px 20px,
+    var(--post-blue) 20px 32px, var(--card-paper) 32px 40px);
+  --font-heading: "Iowan Old Style", Palatino, Georgia, "Liberation Serif", serif;
+  --radius: 6px;
+}
+
+.game {
+  display: grid;
+  grid-template: "records stage desk" 100dvh / 18.5rem 1fr 19rem;
+  background: var(--paper);
+  color: var(--ink);
+}
+
+.panel {
+  display: flex;
+  flex-direction: column;
+  gap: 0.9rem;
+  padding: 1.2rem 0.85rem 0.85rem;
+  overflow-y: auto;
+  background: var(--airmail) top / 100% 7px no-repeat local;
+}
+
+.records { grid-area: records }
+.desk { grid-area: desk }
+
+.panel h2 { margin: 0 0 0.3rem; font-size: 1.2rem }
+.hint { margin: 0 0 0.45rem; color: var(--faded-ink); font-size: 0.78rem; line-height: 1.35 }

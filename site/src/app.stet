@@ -1,18 +1,9 @@
-import browser
-import ./picture/camera { Camera }
-import ./picture/scene { Scene }
-
-fn animate(canvas: HTMLCanvasElement) {
-  loop {
-    now = await Window.next_frame()
-    scene.paint(canvas, Scene { camera: Camera {}, evening: 0.0, seconds: now / 1000.0 })
-  }
-}
+import ./views/stage { Stage }
+import ./views/wind_chart { WindChart }
 
 view Page() {
-  <main class="game">
-    <div class="stage">
-      <canvas role="img" aria-label="The island" on.mount={await animate(element)}></canvas>
-    </div>
+  <main class="game light">
+    <Stage/>
+    <div class="panel records"><WindChart/></div>
   </main>
 }

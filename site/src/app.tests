@@ -1,8 +1,26 @@
-import test_tabs { css, open_tab, wait }
+import test_tabs { css, wait }
+import ./playing { chart_column, open_game }
 
-test "the island is drawn in a blue sea" with test_tabs {
-  tab = open_tab("/")
-  wait(100ms)
+with test_tabs
+
+test "the island is drawn in a blue sea" {
+  tab = open_game()
+  wait(1s)
   sea = tab.color_at(css("canvas"), 5.0, tab.bounding_box(css("canvas")).height - 5.0)
   expect sea.b > sea.g > sea.r
+}
+
+test "the chart fills in as the first ring rises, apart from the heights that rings don't reach" {
+  tab = open_game()
+  expect chart_column(tab, ".way") == ["to S", "to WNW", "to NW"]
+  wait(10s)
+  expect tab.is_visible("Muggy air. The rings melt at 2,700 m.")
+  expect tab.texts(css(".wind-chart .blank .height")) == ["3,000 m", "300 m"]
+
+  // A ring's reading is rounded to 1.5 m/s each way, so the top one is (0, 105).
+  expect chart_column(tab, ".way")
+    == ["to N", "to ENE", "to NNE", "to SSE", "to ESE", "to S", "to WNW", "to NW"]
+  expect chart_column(tab, ".speed")
+    == ["~11 m/s", "~8 m/s", "~7 m/s", "~9 m/s", "~8 m/s", "~9 m/s", "~8 m/s", "~6 m/s"]
+  expect tab.attribute(css(".wind-chart li:nth-child(9) path"), "transform") == "rotate(315)"
 }

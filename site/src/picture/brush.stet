@@ -75,3 +75,14 @@ pub fn Brush.write(self, text: Str, pixel: Pixel, font: Str, color: Str) {
   @pen.fill_style = color
   @pen.fill_text(text, pixel.x, pixel.y)
 }
+
+// Small white writing, outlined so that it can be read over land, sea, sky and steam.
+pub fn Brush.label(self, text: Str, pixel: Pixel) {
+  font = "600 11px system-ui, sans-serif"
+  @pen.font = font
+  @pen.stroke_style = "rgb(28 52 88 / 0.7)"
+  @pen.line_width = 3
+  @pen.set_line_dash(List<F64>())
+  @pen.stroke_text(text, pixel.x, pixel.y)
+  @write(text, pixel, font, "white")
+}

@@ -25,7 +25,7 @@ pub fn Point.ground_distance(self, other: Point) -> F64 {
 
 pub fn Pixel.distance(self, other: Pixel) -> F64 { (@x - other.x).hypot(@y - other.y) }
 
-pub const side_pitch = 0.56
+pub const side_pitch = 0.48
 pub const overhead_pitch = pi / 2.0
 
 // `turn` is how far the island has been turned counterclockwise, and `pitch` is how steeply the
@@ -49,7 +49,7 @@ pub fn Camera.lens(self, width: F64, height: F64) -> Lens {
     width,
     height,
     // From the side, the island sits low to leave room for the sky.
-    center: Pixel { x: width / 2.0, y: height * (0.5 + 0.19 * @pitch.cos()) },
+    center: Pixel { x: width / 2.0, y: height * (0.5 + 0.22 * @pitch.cos()) },
     scale: min(width / 6_900.0, height / 7_200.0) * @zoom,
     sin_turn: @turn.sin(),
     cos_turn: @turn.cos(),

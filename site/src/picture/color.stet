@@ -13,3 +13,9 @@ pub fn Color.css(self) -> Text { "rgb({@red.round()} {@green.round()} {@blue.rou
 pub const ink = "#24324d"
 pub const paper = "#fffaf0"
 pub const post_red = "#d3402f"
+
+// Each layer has a color, which it keeps on the chart and in the sky.
+pub const layer_colors: [Literal; 10] = [
+  "#ff8a70", "#ffab5e", "#ffd058", "#e3e862", "#9fe87e",
+  "#6fe8c0", "#7fe0f5", "#a9c4ff", "#d0b0ff", "#ffa8e0",
+]

@@ -4,11 +4,14 @@ import ./backdrop
 import ./brush { Brush }
 import ./camera { Camera }
 import ./island
+import ./steam
+import ../rules/day { Day }
 
-// `seconds` is real time, which moves only the things that are for show.
-pub data Scene { camera: Camera, evening: F64, seconds: F64 }
+// `now` is the day's clock with its fraction of a second. `seconds` is real time, which moves only
+// the things that are for show.
+pub data Scene { camera: Camera, evening: F64, now: F64, seconds: F64 }
 
-pub fn paint(canvas: HTMLCanvasElement, scene: Scene) {
+pub fn paint(canvas: HTMLCanvasElement, today: Day, scene: Scene) {
   pen = canvas.get_context("2d") else return
   (width, height) = (F64(canvas.client_width), F64(canvas.client_height))
   if width == 0.0 or height == 0.0 { return }
@@ -17,7 +20,9 @@ pub fn paint(canvas: HTMLCanvasElement, scene: Scene) {
   brush = Brush { pen, lens: scene.camera.lens(width, height) }
   backdrop.draw(brush, scene.evening, scene.seconds)
   island.draw_ground(brush, scene.seconds)
+  steam.draw_shadows(brush, today.ring, scene.now)
   island.draw_standing(brush, scene.seconds)
+  steam.draw(brush, today.ring, scene.now)
 }
 
 // Gives the canvas a pixel for each of the screen's, and lets the pen work in CSS pixels.

@@ -19,7 +19,7 @@ fn flights_by_layer(day: Day) -> List<Int> {
 
 test "the chart starts blank, and follows the first ring from the crater to where it melts" {
   var day = Day(1)
-  day.advance(159)
+  day.advance(119)
   expect flights_by_layer(day) == [-1, -1, -1, -1, -1, -1, -1, -1, -1, -1]
   day.advance(1)
   expect flights_by_layer(day) == [-1, 0, -1, -1, -1, -1, -1, -1, -1, -1]

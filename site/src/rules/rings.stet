@@ -4,7 +4,7 @@ import ./wind { Sky, Spot, layer_count }
 
 pub const crater = Spot {}
 pub const crater_level = 1
-pub const seconds_per_layer = 160
+pub const seconds_per_layer = 120
 
 // The level at which the rings melt away.
 pub type RingTop = Int where crater_level < it <= layer_count

@@ -1,0 +1,15 @@
+// Helpers for the page tests, which mostly play Day 1. Its winds, from the ground up and in tenths
+// of a meter a second east and north, are:
+//
+//     (-11, -14) (-48, 52) (-69, 16) (3, -91) (76, -17) (52, -71) (36, 64) (81, 32) (0, 111) (-78, -28)
+import test_tabs { BrowserTab, css, open_tab, wait }
+
+pub fn open_game() -> BrowserTab {
+  tab = open_tab("/")
+  tab.set_frame_rate(2)
+  tab
+}
+
+pub fn chart_column(tab: BrowserTab, selector: Str) -> List<Text> {
+  tab.texts(css(".wind-chart li {selector}"))
+}
