@@ -1,9 +1,12 @@
+import ./views/launch_pad { LaunchPad }
+import ./views/mailbag { Mailbag }
 import ./views/stage { Stage }
 import ./views/wind_chart { WindChart }
 
 view Page() {
   <main class="game light">
     <Stage/>
+    <div class="panel desk"><Mailbag/><LaunchPad/></div>
     <div class="panel records"><WindChart/></div>
   </main>
 }

@@ -1,5 +1,5 @@
 import test_tabs { css, wait }
-import ./playing { chart_column, open_game }
+import ./playing { chart_column, open_game, send, set_balloon, text_of, wait_for_landing }
 
 with test_tabs
 
@@ -23,4 +23,59 @@ test "the chart fills in as the first ring rises, apart from the heights that ri
   expect chart_column(tab, ".speed")
     == ["~11 m/s", "~8 m/s", "~7 m/s", "~9 m/s", "~8 m/s", "~9 m/s", "~8 m/s", "~6 m/s"]
   expect tab.attribute(css(".wind-chart li:nth-child(9) path"), "transform") == "rotate(315)"
+}
+
+test "a parcel rises, floats down and is delivered, and its flight is on the chart" {
+  tab = open_game()
+  set_balloon(tab, 1_500, 5, 6)
+  expect text_of(tab, ".reading b") == "1,500 m | 5 kg | 6 m²"
+  tab.click("Release for Pumice Green")
+  expect text_of(tab, ".news") == "The parcel for Pumice Green is climbing to 1,500 m…"
+  expect text_of(tab, ".supply") == "7 left"
+  wait(6s)
+  expect text_of(tab, ".news") == "It has let go, and the parcel is floating down…"
+  expect text_of(tab, ".tally") == "0 of 5 delivered"
+
+  // It lands 329.5 m east and 140.2 m south of the village.
+  wait_for_landing(tab)
+  expect text_of(tab, ".news") == "Delivered! It came down 360 m ESE of Pumice Green."
+  expect text_of(tab, ".tally") == "1 of 5 delivered"
+  expect tab.is_disabled("Mail for Pumice Green, delivered")
+  expect tab.is_enabled("Release for Gull Quay")
+  expect chart_column(tab, ".measured") == List.filled(5, "1 flight")
+  expect chart_column(tab, ".speed")[4..] == ["7.6 m/s", "9.0 m/s", "7.2 m/s", "7.1 m/s", "1.8 m/s"]
+}
+
+test "a parcel that misses is lost or goes astray, and its village still waits" {
+  tab = open_game()
+  tab.click("Fast flights")
+  send(tab, "Pumice Green", 1_200, 5, 4)
+  expect text_of(tab, ".news") == "Lost in the wilds, 560 m WNW of Pumice Green."
+  send(tab, "Pumice Green", 900, 1, 9)
+  expect text_of(tab, ".news") == "Lost at sea, 2,990 m NW of Pumice Green."
+  send(tab, "Pumice Green", 3_000, 9, 1)
+  expect text_of(tab, ".news") == "Lost on the volcano, 1,870 m NE of Pumice Green."
+  send(tab, "Pumice Green", 900, 5, 6)
+  expect text_of(tab, ".news") == "It went to Saltmarsh by mistake. Pumice Green is still waiting."
+  expect text_of(tab, ".tally") == "0 of 5 delivered" and text_of(tab, ".supply") == "4 left"
+  expect chart_column(tab, "small")[5..]
+    == ["1 flight", "2 flights", "4 flights", "4 flights", "4 flights"]
+}
+
+test "a double click releases one balloon, and nothing can be changed while it's up" {
+  tab = open_game()
+  tab.double_click("Release for Pumice Green")
+  expect text_of(tab, ".supply") == "7 left"
+  for control in ["In the air…", "Let go at", "Lift", "Parachute", "Mail for Gull Quay"] {
+    expect tab.is_disabled(control)
+  }
+}
+
+test "a fast flight takes a fifth of the time, and lands in the same place" {
+  tab = open_game()
+  tab.click("Fast flights")
+  set_balloon(tab, 1_500, 5, 6)
+  tab.click("Release for Pumice Green")
+  wait(3s)
+  expect text_of(tab, ".news") == "Delivered! It came down 360 m ESE of Pumice Green."
 }

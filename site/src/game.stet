@@ -1,20 +1,52 @@
 // The state of play.
+import ./rules/balloon { Settings }
 import ./rules/day { Day }
+import ./rules/flight { Launch }
+import ./rules/villages { Village }
 import ./rules/round { DayNumber }
 
 // How many of the island's seconds pass in one real second.
 const time_scale = 80.0
+const hurried_time_scale = 400.0
 
 // The volcano has been puffing for a while when the post office opens.
 const opening_time = 420
 
+pub var day_number: DayNumber = 1
 pub var today = open_day(1)
+pub var settings = Settings { lift: 5, release: 4, parachute: 4 }
+pub var is_hurrying = false
+
+// The village that the player last picked, which may have had its mail since.
+var picked: Village? = none
 
 // The rules count whole seconds. The picture adds this, so that things glide.
 var part_second = 0.0
 
 pub live now = F64(@today.now) + @part_second
 pub live chart = @today.chart()
+pub live waiting = @today.waiting()
+pub live is_flying = @today.aloft() is not none
+
+// Whom the parcel in the air, or the next one, is for.
+pub live address: Village? = if @today.is_over() {
+  none
+} else {
+  @waiting.first_where(village => village == @picked) else @waiting.first()
+}
+
+pub fn pick(village: Village) {
+  if @today.can_release(village) { @picked = village }
+}
+
+pub fn adjust(changed: Settings) { @settings = changed }
+
+pub fn release() {
+  village = @address else return
+  _ = @today.release(Launch { address: village, settings: @settings })
+}
+
+pub fn toggle_hurry() { @is_hurrying = not @is_hurrying }
 
 fn open_day(number: DayNumber) -> Day {
   var opened = Day(number)
@@ -28,7 +60,10 @@ task keep_time {
     frame = await Window.next_frame()
 
     // A hidden tab gets no frames, so a long gap counts as a short one.
-    pass_time(min(frame - last_frame, 500.0) / 1000.0 * time_scale)
+    real_seconds = min(frame - last_frame, 500.0) / 1000.0
+    pass_time(
+      real_seconds * (if @is_hurrying and @is_flying { hurried_time_scale } else { time_scale })
+    )
     last_frame = frame
   }
 }

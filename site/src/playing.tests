@@ -2,7 +2,7 @@
 // of a meter a second east and north, are:
 //
 //     (-11, -14) (-48, 52) (-69, 16) (3, -91) (76, -17) (52, -71) (36, 64) (81, 32) (0, 111) (-78, -28)
-import test_tabs { BrowserTab, css, open_tab, wait }
+import test_tabs { BrowserTab, becomes_true, css, open_tab }
 
 pub fn open_game() -> BrowserTab {
   tab = open_tab("/")
@@ -13,3 +13,22 @@ pub fn open_game() -> BrowserTab {
 pub fn chart_column(tab: BrowserTab, selector: Str) -> List<Text> {
   tab.texts(css(".wind-chart li {selector}"))
 }
+
+pub fn set_balloon(tab: BrowserTab, meters: Int, lift: Int, parachute: Int) {
+  tab.type("Let go at", "{meters / 300}")
+  tab.type("Lift", "{lift}")
+  tab.type("Parachute", "{parachute}")
+}
+
+pub fn wait_for_landing(tab: BrowserTab) {
+  expect becomes_true(60s, () => not tab.is_visible("In the air…"))
+}
+
+pub fn send(tab: BrowserTab, village: Str, meters: Int, lift: Int, parachute: Int) {
+  tab.click("Mail for {village}")
+  set_balloon(tab, meters, lift, parachute)
+  tab.click("Release for {village}")
+  wait_for_landing(tab)
+}
+
+pub fn text_of(tab: BrowserTab, selector: Str) -> Text { tab.texts(css(selector)).join(" | ") }

@@ -1,6 +1,11 @@
 // Puts the game's numbers into words.
 import ./rules/chart { Reading }
-import ./rules/wind { Level, meters_per_layer }
+import ./rules/day { Day }
+import ./rules/flight { Flight }
+import ./rules/villages { Village }
+import ./picture/camera
+import ./picture/terrain
+import ./rules/wind { Level, Spot, meters_per_layer }
 
 const compass_points = [
   "N", "NNE", "NE", "ENE", "E", "ESE", "SE", "SSE", "S", "SSW", "SW", "WSW", "W", "WNW", "NW",
@@ -26,4 +31,44 @@ pub fn wind_speed(reading: Reading) -> Text {
 
 pub fn source(reading: Reading) -> Text {
   if reading.flights == 0 { "rings" } else { reading.flights.with_noun("flight", "flights") }
+}
+
+// A length in tenths of a meter, rounded up to 10 m. So a miss never reads as being within range.
+pub fn length(tenths: F64) -> Text {
+  "{((tenths / 100.0).ceil().to_int_clamped() * 10).with_commas()} m"
+}
+
+// As in "530 m NE of Ashby".
+pub fn whereabouts(spot: Spot, village: Village) -> Text {
+  (east, north) = (spot.east - village.spot.east, spot.north - village.spot.north)
+  "{length(F64(east).hypot(F64(north)))} {compass_point(east, north)} of {village.title}"
+}
+
+pub fn report(flight: Flight) -> Text {
+  (landing, address) = (flight.track.end, flight.launch.address)
+  match flight.outcome() {
+    :delivered => "Delivered! It came down {whereabouts(landing, address)}."
+    :astray(finder) => "It went to {finder.title} by mistake. {address.title} is still waiting."
+    :lost => "Lost {wilderness(landing)}, {whereabouts(landing, address)}."
+  }
+}
+
+pub fn wilderness(spot: Spot) -> Str {
+  point = camera.point_at(spot)
+  if terrain.meters_inland(point) < 0.0 { return "at sea" }
+  if terrain.on_ground(point).up > 0.0 { "on the volcano" } else { "in the wilds" }
+}
+
+// What's going on, in a sentence.
+pub fn news(today: Day) -> Text {
+  flight = today.flights.last()
+    else return "Watch the rings drift, then send a parcel down in the red circle."
+
+  if flight.lands_at() <= today.now { return report(flight) }
+  release = flight.launch.settings.release
+  if flight.has_climbed(release - 1, today.now) {
+    "It has let go, and the parcel is floating down…"
+  } else {
+    "The parcel for {flight.launch.address.title} is climbing to {height(release)}…"
+  }
 }

@@ -13,6 +13,8 @@ pub fn Color.css(self) -> Text { "rgb({@red.round()} {@green.round()} {@blue.rou
 pub const ink = "#24324d"
 pub const paper = "#fffaf0"
 pub const post_red = "#d3402f"
+pub const post_blue = "#2a5b9e"
+pub const post_green = "#24703f"
 
 // Each layer has a color, which it keeps on the chart and in the sky.
 pub const layer_colors: [Literal; 10] = [

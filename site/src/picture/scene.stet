@@ -4,12 +4,23 @@ import ./backdrop
 import ./brush { Brush }
 import ./camera { Camera }
 import ./island
+import ./mail
+import ./signs
+import ../rules/balloon { Settings }
+import ../rules/villages { Village }
 import ./steam
 import ../rules/day { Day }
 
 // `now` is the day's clock with its fraction of a second. `seconds` is real time, which moves only
 // the things that are for show.
-pub data Scene { camera: Camera, evening: F64, now: F64, seconds: F64 }
+pub data Scene {
+  camera: Camera,
+  evening: F64,
+  now: F64,
+  seconds: F64,
+  address: Village?,
+  settings: Settings,
+}
 
 pub fn paint(canvas: HTMLCanvasElement, today: Day, scene: Scene) {
   pen = canvas.get_context("2d") else return
@@ -20,9 +31,18 @@ pub fn paint(canvas: HTMLCanvasElement, today: Day, scene: Scene) {
   brush = Brush { pen, lens: scene.camera.lens(width, height) }
   backdrop.draw(brush, scene.evening, scene.seconds)
   island.draw_ground(brush, scene.seconds)
+  standings =
+    Village.all.map(village => (village, signs.standing_of(village, today, scene.address)))
+  for (village, standing) in standings { signs.draw_range(brush, village, standing) }
   steam.draw_shadows(brush, today.ring, scene.now)
   island.draw_standing(brush, scene.seconds)
   steam.draw(brush, today.ring, scene.now)
+  for (village, standing) in standings { signs.draw_sign(brush, village, standing) }
+  if today.aloft() is some(flight) {
+    mail.draw_flight(brush, flight, scene.now, scene.seconds)
+  } else if not today.is_over() {
+    mail.draw_tethered(brush, scene.settings.lift, scene.seconds)
+  }
 }
 
 // Gives the canvas a pixel for each of the screen's, and lets the pen work in CSS pixels.

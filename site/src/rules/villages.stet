@@ -10,7 +10,7 @@ pub table Village | title: Str      | spot: Spot {
   great_kettle    | "Great Kettle"  | Spot { east: 14_000, north: -12_000 }
   little_kettle   | "Little Kettle" | Spot { east: 18_500, north: -6_500 }
   windlass        | "Windlass"      | Spot { east: 16_500, north: 10_500 }
-  ashby           | "Ashby"         | Spot { east: 1_000, north: 18_000 }
+  ashby           | "Ashby"         | Spot { east: 1_000, north: 21_500 }
   lantern_head    | "Lantern Head"  | Spot { east: -16_000, north: 12_500 }
   saltmarsh       | "Saltmarsh"     | Spot { east: -22_500, north: -2_500 }
 }

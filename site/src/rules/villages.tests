@@ -1,6 +1,6 @@
 test "villagers walk 400 m for a parcel, and not a step more" {
-  expect finder_of(Spot { east: 1_000 + 2_400, north: 18_000 + 3_200 }) == Village.ashby
-  expect finder_of(Spot { east: 1_000 + 2_400, north: 18_000 + 3_201 }) is none
+  expect finder_of(Spot { east: 1_000 + 2_400, north: 21_500 + 3_200 }) == Village.ashby
+  expect finder_of(Spot { east: 1_000 + 2_400, north: 21_500 + 3_201 }) is none
 }
 
 test "between the two Kettles, the nearer gets the parcel, and a tie goes to Great Kettle" {

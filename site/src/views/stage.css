@@ -14,3 +14,32 @@ h1 {
 }
 
 h1 small { display: block; color: inherit; font-size: 0.95rem; font-style: italic; font-weight: 400 }
+
+.tools { position: absolute; top: 0.9rem; right: 0.9rem; display: flex; gap: 0.35rem }
+
+.tools button {
+  min-height: 2rem;
+  padding: 0 0.6rem;
+  border: 0;
+  background: #14315c80;
+  color: white;
+  font-size: 0.78rem;
+  box-shadow: none;
+}
+
+.tools button:hover { background: #14315cc0 }
+.tools button[aria-pressed="true"] { background: var(--card-paper); color: var(--ink) }
+
+.news {
+  position: absolute;
+  inset: auto 0.6rem 0.8rem;
+  width: fit-content;
+  margin: 0 auto;
+  padding: 0.45rem 1rem;
+  border-radius: 4px;
+  background: var(--card-paper);
+  box-shadow: 0 3px 14px #0b274560;
+  font: 1.02rem / 1.3 var(--font-heading);
+  text-align: center;
+  pointer-events: none;
+}

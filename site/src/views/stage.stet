@@ -1,5 +1,7 @@
 // The canvas.
 import browser
+import icons { Icon }
+import ../words
 import ../game
 import ../picture/camera { Camera }
 import ../picture/scene { Scene }
@@ -7,7 +9,15 @@ import ../picture/scene { Scene }
 fn animate(canvas: HTMLCanvasElement) {
   loop {
     frame = await Window.next_frame()
-    shown = Scene { camera: Camera {}, evening: 0.0, now: game.now, seconds: frame / 1000.0 }
+    shown = Scene {
+      camera: Camera {},
+      evening: 0.0,
+      now: game.now,
+      seconds: frame / 1000.0,
+      address: game.address,
+      settings: game.settings,
+    }
+
     scene.paint(canvas, game.today, shown)
   }
 }
@@ -20,5 +30,11 @@ pub view Stage() {
       on.mount={await animate(element)}
     ></canvas>
     <h1>"Balloon Post " <small>"by Steam Ring"</small></h1>
+    <div class="tools">
+      <button aria-pressed={game.is_hurrying} on.click={game.toggle_hurry()}>
+        <Icon name={icons.fast_forward}/>"Fast flights"
+      </button>
+    </div>
+    <p class="news" role="status">{words.news(game.today)}</p>
   </div>
 }

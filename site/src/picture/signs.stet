@@ -1,0 +1,59 @@
+// Each village's name, and how far its people will walk.
+import browser
+import ../rules/day { Day }
+import ../rules/villages { Village, walking_meters }
+import ./brush { Brush }
+import ./camera { Lens, Pixel, point_at }
+import ./color
+
+pub table Standing | background: Str        | text: Str | mark: Str {
+  addressed        | color.post_red         | "white"   | "✉ "
+  waiting          | color.paper            | color.ink | "✉ "
+  served           | color.post_green       | "white"   | "✓ "
+  no_mail          | "rgb(28 52 88 / 0.45)" | "white"   | ""
+}
+
+pub fn standing_of(village: Village, today: Day, address: Village?) -> Standing {
+  if village == address { return :addressed }
+  if today.is_served(village) { return :served }
+  if today.waiting().has(village) { :waiting } else { :no_mail }
+}
+
+pub fn draw_range(brush: Brush, village: Village, standing: Standing) {
+  center = point_at(village.spot)
+  brush.disc(
+    center,
+    F64(walking_meters),
+    "rgb(255 250 225 / {if standing == :no_mail { 0.12 } else { 0.3 }})",
+  )
+  match standing {
+    :no_mail => brush.stroke("rgb(255 255 255 / 0.5)", 1.0)
+    :addressed => brush.stroke(standing.background, 2.5)
+    :waiting | :served => brush.stroke(standing.background, 1.5)
+  }
+}
+
+// A sign stands on the seaward side of its village, where it hides the least.
+pub fn sign_place(lens: Lens, village: Village) -> Pixel {
+  middle = lens.pixel(point_at(village.spot))
+  outward = (middle.x - lens.center.x).atan2((middle.y - lens.center.y) / lens.ground_squash)
+  range = F64(walking_meters) * lens.scale
+  Pixel {
+    x: (middle.x + outward.sin() * (range + 30.0)).clamp(42.0, max(lens.width - 42.0, 42.0)),
+    y: middle.y
+      + outward.cos().sign() * (range * lens.ground_squash * outward.cos().abs().sqrt() + 14.0),
+  }
+}
+
+pub fn draw_sign(brush: Brush, village: Village, standing: Standing) {
+  place = sign_place(brush.lens, village)
+  title = standing.mark + village.title
+  size = if brush.lens.width < 520.0 or standing == :no_mail { 10.0 } else { 12.0 }
+  font = "600 {size}px system-ui, sans-serif"
+  brush.pen.font = font
+  (width, height) = (brush.pen.measure_text(title).width + 12.0, size + 7.0)
+  brush.pen.begin_path()
+  brush.pen.round_rect(place.x - width / 2.0, place.y - height / 2.0, width, height, 4.0)
+  brush.fill(standing.background)
+  brush.write(title, Pixel { x: place.x, y: place.y + 0.5 }, font, standing.text)
+}

@@ -1,0 +1,25 @@
+section { display: grid; gap: 0.5rem }
+header { display: flex; align-items: baseline; justify-content: space-between }
+header h2, header .hint { margin: 0 }
+
+.supply i {
+  display: inline-block;
+  width: 0.6rem;
+  height: 0.78rem;
+  margin-right: 0.16rem;
+  border-radius: 50% 50% 50% 50% / 38% 38% 62% 62%;
+  background: var(--post-red);
+  vertical-align: -0.12rem;
+  transition: background 0.4s;
+}
+
+.supply i.used { background: var(--rule) }
+.supply span { margin-left: 0.2rem }
+
+label { gap: 0 }
+label small { color: var(--faded-ink); font-size: 0.68rem; font-weight: 400 }
+.reading { display: flex; justify-content: space-between; font-size: 0.86rem }
+.reading b { color: var(--post-blue); font-variant-numeric: tabular-nums }
+input { width: 100%; height: 1.4rem; min-height: 0; margin: 0 }
+
+.release { min-height: 2.7rem; font: 700 1.05rem var(--font-heading) }

@@ -1,0 +1,87 @@
+// The balloon's three settings, and the button that releases it.
+import ../game
+import ../rules/balloon { Lift, Parachute, Release, Settings, largest_size, lowest_release }
+import ../rules/day { balloons_a_day }
+import ../rules/wind { layer_count }
+import ../words
+
+fn set_release(level: Int) {
+  game.adjust(Settings { ..game.settings, release: Release.of(level) else return })
+}
+
+fn set_lift(size: Int) {
+  game.adjust(Settings { ..game.settings, lift: Lift.of(size) else return })
+}
+
+fn set_parachute(size: Int) {
+  game.adjust(Settings { ..game.settings, parachute: Parachute.of(size) else return })
+}
+
+pub view LaunchPad() {
+  live settings = game.settings
+
+  <section class="launch-pad">
+    <header><h2>"Balloon"</h2><Supply/></header>
+    <Dial
+      name="Let go at"
+      setting={@settings.release}
+      shown={words.height(@settings.release)}
+      low={lowest_release}
+      high={layer_count}
+      on.set={set_release(value)}
+    >
+      "Sets which winds it rides, and so which way it goes."
+    </Dial>
+    <Dial
+      name="Lift"
+      setting={@settings.lift}
+      shown="{@settings.lift} kg"
+      low={1}
+      high={largest_size}
+      on.set={set_lift(value)}
+    >
+      "Less lift lingers longer, above all in the high winds."
+    </Dial>
+    <Dial
+      name="Parachute"
+      setting={@settings.parachute}
+      shown="{@settings.parachute} m²"
+      low={1}
+      high={largest_size}
+      on.set={set_parachute(value)}
+    >
+      "A larger one lingers longer, above all in the low winds."
+    </Dial>
+    if game.address is some(village) {
+      <button class="primary release" disabled={game.is_flying} on.click={game.release()}>
+        if game.is_flying { "In the air…" } else { "Release for {village.title}" }
+      </button>
+    }
+  </section>
+}
+
+view Dial(name: Str, setting: Int, shown: Str, low: Int, high: Int, on.set: Int, children: view()) {
+  <label>
+    <span class="reading"><span>{name}</span><b>{shown}</b></span>
+    <input
+      type="range"
+      aria-label={name}
+      aria-valuetext={shown}
+      min={low}
+      max={high}
+      value={setting}
+      disabled={game.is_flying or game.address is none}
+      on.input={on.set(value)}
+    />
+    <small>children()</small>
+  </label>
+}
+
+view Supply() {
+  live left = game.today.balloons_left()
+
+  <p class="hint supply">
+    for i in 0..balloons_a_day { <i class.used={i >= @left}></i> }
+    <span>"{@left} left"</span>
+  </p>
+}

@@ -1,0 +1,47 @@
+header { display: flex; align-items: baseline; justify-content: space-between }
+ul { display: grid; gap: 0.3rem; margin: 0; padding: 0; list-style: none }
+li { margin: 0 }
+
+button {
+  display: flex;
+  align-items: center;
+  justify-content: space-between;
+  width: 100%;
+  padding: 0.15rem 0.35rem 0.15rem 0.55rem;
+  border: 3px solid transparent;
+  border-radius: 4px;
+  background: var(--card-paper);
+  box-shadow: 0 0 0 1px var(--rule);
+  color: inherit;
+  line-height: 1.15;
+  text-align: left;
+}
+
+button:disabled { opacity: 1 }
+button:enabled:hover { box-shadow: 0 0 0 1px var(--ink) }
+
+button[aria-pressed="true"] {
+  background: linear-gradient(white, white) padding-box, var(--airmail) border-box;
+}
+
+button.served { background: #e9f1dc }
+strong { font-family: var(--font-heading); font-size: 1rem }
+small { display: block; color: var(--faded-ink); font-size: 0.72rem }
+
+.stamp { display: grid; padding: 0.25rem; border: 2px dotted var(--card-paper); background: var(--post-blue); color: white }
+[aria-pressed="true"] .stamp { background: var(--post-red) }
+
+.postmark {
+  padding: 0.1rem 0.3rem;
+  border: 2px solid;
+  border-radius: 4px;
+  color: var(--post-green);
+  font-size: 0.66rem;
+  font-weight: 700;
+  letter-spacing: 0.05em;
+  text-transform: uppercase;
+  rotate: -7deg;
+  animation: thump 0.35s ease-in;
+}
+
+@keyframes thump { from { scale: 2.5; opacity: 0 } }

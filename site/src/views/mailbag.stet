@@ -1,0 +1,64 @@
+// The day's mail, from which the player picks the next address.
+import icons { Icon }
+import ../game
+import ../rules/round { orders_a_day }
+import ../rules/villages { Village }
+
+const goods = [
+  "A wheel of cheese",
+  "Love letters",
+  "Seed potatoes",
+  "Spare spectacles",
+  "A birthday cake",
+  "Fiddle strings",
+  "Cough syrup",
+  "The next chess move",
+  "Knitting wool",
+  "A very late library book",
+  "Lamp wicks",
+  "Plum jam",
+  "One left boot",
+  "Wedding invitations",
+  "Tide tables",
+  "Good coffee",
+  "A tax demand",
+]
+
+pub view Mailbag() {
+  <section class="mailbag">
+    <header>
+      <h2>"Day {game.day_number}"</h2>
+      <p class="hint tally">"{game.today.served_count()} of {orders_a_day} delivered"</p>
+    </header>
+    <ul aria-label="Mailbag">
+      for i, order in game.today.round.orders key i {
+        <Envelope
+          village={order.village}
+          contents={goods[((game.day_number - 1) % goods.size * orders_a_day + i) % goods.size]}
+        />
+      }
+    </ul>
+  </section>
+}
+
+view Envelope(village: Village, contents: Str) {
+  live is_served = game.today.is_served(village)
+
+  <li>
+    <button
+      class="plain"
+      class.served={@is_served}
+      aria-label="Mail for {village.title}{if @is_served { ", delivered" } else { "" }}"
+      aria-pressed={game.address == village}
+      disabled={not game.today.can_release(village)}
+      on.click={game.pick(village)}
+    >
+      <span><strong>{village.title}</strong><small>{contents}</small></span>
+      if @is_served {
+        <span class="postmark">"Delivered"</span>
+      } else {
+        <span class="stamp"><Icon name={icons.mail}/></span>
+      }
+    </button>
+  </li>
+}
