@@ -79,3 +79,38 @@ test "a fast flight takes a fifth of the time, and lands in the same place" {
   wait(3s)
   expect text_of(tab, ".news") == "Delivered! It came down 360 m ESE of Pumice Green."
 }
+
+test "the forecast follows the settings and the address, and holds still during a flight" {
+  tab = open_game()
+  wait(10s)
+
+  // By the rings' readings, with a calm in the lowest layer, it lands at (-1891, -1190).
+  expect text_of(tab, ".outlook p")
+    == "The chart says 540 m NW of Pumice Green, give or take 570 m each way."
+  tab.click("Mail for Gull Quay")
+  expect text_of(tab, ".outlook p")
+    == "The chart says 2,510 m WNW of Gull Quay, give or take 570 m each way."
+
+  tab.click("Mail for Pumice Green")
+  set_balloon(tab, 1_500, 5, 6)
+  expect chart_column(tab, ":is(.ridden > .height)")
+    == ["1,500 m", "1,200 m", "900 m", "600 m", "300 m"]
+  promise = "The chart says 410 m E of Pumice Green, give or take 810 m each way."
+  expect text_of(tab, ".outlook p") == promise
+  tab.click("Release for Pumice Green")
+  wait(6s)
+  expect text_of(tab, ".outlook p") == promise
+
+  // The same settings are now known to within 0.2 m/s, for all of their 824 seconds.
+  wait_for_landing(tab)
+  expect text_of(tab, ".outlook p").ends_with("give or take 170 m each way.")
+}
+
+test "once three flights have been through its layers, a forecast is exact" {
+  tab = open_game()
+  tab.click("Fast flights")
+  for _ in 0..3 { send(tab, "Pumice Green", 600, 9, 1) }
+  expect text_of(tab, ".outlook p")
+    == "The chart is sure that it will land 1,250 m NE of Pumice Green."
+  expect text_of(tab, ".news") == "Lost in the wilds, 1,250 m NE of Pumice Green."
+}

@@ -3,6 +3,7 @@ import ./rules/balloon { Settings }
 import ./rules/day { Day }
 import ./rules/flight { Launch }
 import ./rules/villages { Village }
+import ./rules/forecast { Forecast }
 import ./rules/round { DayNumber }
 
 // How many of the island's seconds pass in one real second.
@@ -16,6 +17,10 @@ pub var day_number: DayNumber = 1
 pub var today = open_day(1)
 pub var settings = Settings { lift: 5, release: 4, parachute: 4 }
 pub var is_hurrying = false
+pub var uses_pencil = true
+
+// The forecast for the latest flight, as it stood at the release.
+var promised: Forecast? = none
 
 // The village that the player last picked, which may have had its mail since.
 var picked: Village? = none
@@ -35,6 +40,15 @@ pub live address: Village? = if @today.is_over() {
   @waiting.first_where(village => village == @picked) else @waiting.first()
 }
 
+// A flight's own measurements don't move the forecast that it's being judged against.
+pub live penciled: Forecast? = if not @uses_pencil or @address is none {
+  none
+} else if @is_flying {
+  @promised
+} else {
+  forecast.forecast(@chart, @settings)
+}
+
 pub fn pick(village: Village) {
   if @today.can_release(village) { @picked = village }
 }
@@ -43,10 +57,13 @@ pub fn adjust(changed: Settings) { @settings = changed }
 
 pub fn release() {
   village = @address else return
-  _ = @today.release(Launch { address: village, settings: @settings })
+  expected = @today.forecast(@settings)
+  if @today.release(Launch { address: village, settings: @settings }) { @promised = expected }
 }
 
 pub fn toggle_hurry() { @is_hurrying = not @is_hurrying }
+
+pub fn set_pencil(is_on: Bool) { @uses_pencil = is_on }
 
 fn open_day(number: DayNumber) -> Day {
   var opened = Day(number)

@@ -2,6 +2,7 @@
 import ./rules/chart { Reading }
 import ./rules/day { Day }
 import ./rules/flight { Flight }
+import ./rules/forecast { Forecast }
 import ./rules/villages { Village }
 import ./picture/camera
 import ./picture/terrain
@@ -44,6 +45,12 @@ pub fn whereabouts(spot: Spot, village: Village) -> Text {
   "{length(F64(east).hypot(F64(north)))} {compass_point(east, north)} of {village.title}"
 }
 
+pub fn outlook(expected: Forecast, village: Village) -> Text {
+  place = whereabouts(expected.track.end, village)
+  if expected.margin == 0 { return "The chart is sure that it will land {place}." }
+  "The chart says {place}, give or take {length(F64(expected.margin))} each way."
+}
+
 pub fn report(flight: Flight) -> Text {
   (landing, address) = (flight.track.end, flight.launch.address)
   match flight.outcome() {
@@ -62,7 +69,7 @@ pub fn wilderness(spot: Spot) -> Str {
 // What's going on, in a sentence.
 pub fn news(today: Day) -> Text {
   flight = today.flights.last()
-    else return "Watch the rings drift, then send a parcel down in the red circle."
+    else return "Watch the rings drift, then set a balloon to land in the red circle."
 
   if flight.lands_at() <= today.now { return report(flight) }
   release = flight.launch.settings.release

@@ -5,6 +5,8 @@ import ./brush { Brush }
 import ./camera { Camera }
 import ./island
 import ./mail
+import ./pencil
+import ../rules/forecast { Forecast }
 import ./signs
 import ../rules/balloon { Settings }
 import ../rules/villages { Village }
@@ -20,6 +22,7 @@ pub data Scene {
   seconds: F64,
   address: Village?,
   settings: Settings,
+  forecast: Forecast?,
 }
 
 pub fn paint(canvas: HTMLCanvasElement, today: Day, scene: Scene) {
@@ -34,10 +37,19 @@ pub fn paint(canvas: HTMLCanvasElement, today: Day, scene: Scene) {
   standings =
     Village.all.map(village => (village, signs.standing_of(village, today, scene.address)))
   for (village, standing) in standings { signs.draw_range(brush, village, standing) }
+  if scene.forecast is some(expected) { pencil.draw_square(brush, expected) }
   steam.draw_shadows(brush, today.ring, scene.now)
   island.draw_standing(brush, scene.seconds)
   steam.draw(brush, today.ring, scene.now)
   for (village, standing) in standings { signs.draw_sign(brush, village, standing) }
+  if scene.forecast is some(expected) {
+    if today.aloft() is none {
+      pencil.draw_route(brush, expected, today.chart(), scene.seconds)
+    }
+
+    pencil.draw_cross(brush, expected)
+  }
+
   if today.aloft() is some(flight) {
     mail.draw_flight(brush, flight, scene.now, scene.seconds)
   } else if not today.is_over() {

@@ -16,10 +16,14 @@ header h2, header .hint { margin: 0 }
 .supply i.used { background: var(--rule) }
 .supply span { margin-left: 0.2rem }
 
-label { gap: 0 }
+section > label { gap: 0 }
 label small { color: var(--faded-ink); font-size: 0.68rem; font-weight: 400 }
 .reading { display: flex; justify-content: space-between; font-size: 0.86rem }
 .reading b { color: var(--post-blue); font-variant-numeric: tabular-nums }
-input { width: 100%; height: 1.4rem; min-height: 0; margin: 0 }
+input[type="range"] { width: 100%; height: 1.4rem; min-height: 0; margin: 0 }
 
 .release { min-height: 2.7rem; font: 700 1.05rem var(--font-heading) }
+
+.outlook { padding: 0.5rem 0.6rem; border: 1px dashed #24324d70; border-radius: 4px; background: var(--card-paper) }
+.outlook label { font-size: 0.8rem }
+.outlook p { min-height: 2.6em; margin: 0.3rem 0 0; font: italic 0.95rem / 1.3 var(--font-heading) }

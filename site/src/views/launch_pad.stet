@@ -3,6 +3,7 @@ import ../game
 import ../rules/balloon { Lift, Parachute, Release, Settings, largest_size, lowest_release }
 import ../rules/day { balloons_a_day }
 import ../rules/wind { layer_count }
+import ../rules/villages { Village }
 import ../words
 
 fn set_release(level: Int) {
@@ -53,6 +54,7 @@ pub view LaunchPad() {
       "A larger one lingers longer, above all in the low winds."
     </Dial>
     if game.address is some(village) {
+      <Outlook village={village}/>
       <button class="primary release" disabled={game.is_flying} on.click={game.release()}>
         if game.is_flying { "In the air…" } else { "Release for {village.title}" }
       </button>
@@ -75,6 +77,25 @@ view Dial(name: Str, setting: Int, shown: Str, low: Int, high: Int, on.set: Int,
     />
     <small>children()</small>
   </label>
+}
+
+view Outlook(village: Village) {
+  <div class="outlook">
+    <label>
+      <input
+        type="checkbox"
+        role="switch"
+        checked={game.uses_pencil}
+        on.change={game.set_pencil(checked)}
+      />
+      "Pencil in the route"
+    </label>
+    if game.penciled is some(expected) {
+      <p>{words.outlook(expected, village)}</p>
+    } else {
+      <p>"You're flying by eye. The rings' shadows show where each height leads."</p>
+    }
+  </div>
 }
 
 view Supply() {

@@ -16,6 +16,7 @@ fn animate(canvas: HTMLCanvasElement) {
       seconds: frame / 1000.0,
       address: game.address,
       settings: game.settings,
+      forecast: game.penciled,
     }
 
     scene.paint(canvas, game.today, shown)

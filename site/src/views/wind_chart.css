@@ -1,4 +1,4 @@
-ol { margin: 0; padding: 0; list-style: none; border: 1px solid var(--rule); border-radius: 6px; background: var(--card-paper) }
+ol { overflow: hidden; margin: 0; padding: 0; list-style: none; border: 1px solid var(--rule); border-radius: 6px; background: var(--card-paper) }
 
 li {
   position: relative;
@@ -15,6 +15,7 @@ li {
 }
 
 li + li { border-top: 1px solid var(--rule) }
+li.ridden::before { content: ""; position: absolute; inset: -1px auto 0 0; width: 4px; background: var(--post-red) }
 li.blank { background: repeating-linear-gradient(135deg, transparent 0 5px, #24324d10 5px 6px) }
 
 .height, small, em { color: var(--faded-ink) }
@@ -29,3 +30,5 @@ path { fill: none; stroke: var(--ink); stroke-width: 2.2; stroke-linecap: round;
 svg.rough path { stroke-width: 1.3 }
 
 @keyframes arrive { from { scale: 2; opacity: 0 } }
+
+p.key { margin: 0.35rem 0 0; font-size: 0.7rem }

@@ -16,11 +16,17 @@ pub view WindChart() {
         <Row layer={layer} reading={game.chart.readings[layer]}/>
       }
     </ol>
+    <p class="hint key">
+      "Each row is the layer below its height. The red bar marks those that the balloon will ride."
+    </p>
   </section>
 }
 
 view Row(layer: Layer, reading: Reading?) {
-  <li class.blank={reading is none}>
+  <li
+    class.blank={reading is none}
+    class.ridden={game.address is not none and layer < game.settings.release}
+  >
     <span class="height">{words.height(layer + 1)}</span>
     if reading is some(found) {
       <Arrow layer={layer} reading={found}/>
