@@ -2,7 +2,7 @@
 // of a meter a second east and north, are:
 //
 //     (-11, -14) (-48, 52) (-69, 16) (3, -91) (76, -17) (52, -71) (36, 64) (81, 32) (0, 111) (-78, -28)
-import test_tabs { BrowserTab, becomes_true, css, open_tab }
+import test_tabs { BrowserTab, css, open_tab, wait }
 
 pub fn open_game() -> BrowserTab {
   tab = open_tab("/")
@@ -21,7 +21,12 @@ pub fn set_balloon(tab: BrowserTab, meters: Int, lift: Int, parachute: Int) {
 }
 
 pub fn wait_for_landing(tab: BrowserTab) {
-  expect becomes_true(60s, () => not tab.is_visible("In the air…"))
+  for _ in 0..60 {
+    if not tab.is_visible("In the air…") { return }
+    wait(1s)
+  }
+
+  panic("the parcel never came down")
 }
 
 pub fn send(tab: BrowserTab, village: Str, meters: Int, lift: Int, parachute: Int) {

@@ -5,6 +5,26 @@ import ./camera { Lens, Pixel, Point }
 
 pub data Brush { pen: CanvasRenderingContext2D, lens: Lens }
 
+pub fn pixel_ratio() -> F64 { window.device_pixel_ratio.clamp(1.0, 2.0) }
+
+// Gives the canvas a pixel for each of the screen's, and lets the brush work in CSS pixels.
+pub fn for_canvas(canvas: HTMLCanvasElement, lens: Lens) -> Brush? {
+  pen = try canvas.get_context("2d")
+  ratio = pixel_ratio()
+  (width, height) = ((lens.width * ratio).to_int_clamped(), (lens.height * ratio).to_int_clamped())
+  if canvas.width != width or canvas.height != height {
+    canvas.width = width
+    canvas.height = height
+  }
+
+  pen.set_transform(ratio, 0, 0, ratio, 0, 0)
+  pen.line_cap = :round
+  pen.line_join = :round
+  pen.text_align = :center
+  pen.text_baseline = :middle
+  Brush { pen, lens }
+}
+
 pub fn Brush.trace(self, points: [Point]) {
   @pen.begin_path()
   for point in points {

@@ -13,11 +13,10 @@ import ./terrain { contours, rim }
 const coast_points = 144
 const volcano_sides = 20
 
-pub fn draw_ground(brush: Brush, seconds: F64) {
-  swell = 28.0 * (seconds * 0.9).sin()
+pub fn draw_ground(brush: Brush) {
   brush.shape(coast(560.0, sea_level), "rgb(110 220 215 / 0.2)")
   brush.shape(coast(340.0, sea_level), "rgb(130 230 215 / 0.4)")
-  brush.shape(coast(170.0 + swell, sea_level), "rgb(255 255 255 / 0.65)")
+  brush.shape(coast(170.0, sea_level), "rgb(255 255 255 / 0.65)")
   brush.shape(coast(110.0, sea_level), "#f3dfae")
 
   // The cliffs are a stack of slices, which looks right from every side.
@@ -64,15 +63,20 @@ fn draw_road(brush: Brush, from: Point, to: Point) {
 }
 
 // Whatever stands up is drawn from the back to the front, with the volcano in its turn.
-pub fn draw_standing(brush: Brush, seconds: F64) {
+pub fn draw_standing(brush: Brush) {
   standing = terrain.props.sorted_by(prop => -brush.lens.depth(prop.at).to_int_clamped())
   in_front = standing.partition_point(prop => brush.lens.depth(prop.at) > 0.0)
-  for prop in standing[..in_front] { props.draw(brush, prop, seconds) }
-  draw_volcano(brush, seconds)
-  for prop in standing[in_front..] { props.draw(brush, prop, seconds) }
+  for prop in standing[..in_front] { props.draw(brush, prop) }
+  draw_volcano(brush)
+  for prop in standing[in_front..] { props.draw(brush, prop) }
 }
 
-fn draw_volcano(brush: Brush, seconds: F64) {
+pub fn draw_moving(brush: Brush, seconds: F64) {
+  for prop in terrain.props { props.draw_moving(brush, prop, seconds) }
+  brush.disc(Point { up: rim.up }, 92.0 + 12.0 * (seconds * 2.0).sin(), "#ffab40")
+}
+
+fn draw_volcano(brush: Brush) {
   for band, rock in [hex(0x7c9a58), hex(0x86705f), hex(0x6b5652)] {
     for side in 0..volcano_sides {
       // The light comes from the southeast, and each ridge catches a little more of it.
@@ -83,10 +87,8 @@ fn draw_volcano(brush: Brush, seconds: F64) {
     }
   }
 
-  crater = Point { up: rim.up }
   brush.shape(List.filled_by(volcano_sides, side => crag(3, side)), "#40302f")
-  brush.disc(crater, 140.0, "#c8452a")
-  brush.disc(crater, 92.0 + 12.0 * (seconds * 2.0).sin(), "#ffab40")
+  brush.disc(Point { up: rim.up }, 140.0, "#c8452a")
 }
 
 // A corner of the volcano's surface. Ridges and gullies take turns.

@@ -9,7 +9,7 @@ import ./terrain { Prop }
 const shadow = "rgb(30 60 40 / 0.2)"
 const roofs = [hex(0xd3593c), hex(0xe08a45), hex(0x4a76a8), hex(0xb9483f)]
 
-pub fn draw(brush: Brush, prop: Prop, seconds: F64) {
+pub fn draw(brush: Brush, prop: Prop) {
   match prop.kind {
     :tree => draw_tree(brush, prop)
     :pine => draw_pine(brush, prop)
@@ -24,9 +24,15 @@ pub fn draw(brush: Brush, prop: Prop, seconds: F64) {
       [color.paper, color.post_red, color.paper, color.post_red],
       "#ffe28a",
     )
-    :windmill => draw_windmill(brush, prop.at, seconds)
-    :boat => draw_boat(brush, prop, seconds)
+    :windmill => draw_tower(brush, prop.at, ["#d9c7a5", "#efe2c6"], "#8a4b38")
+    :boat => {}
   }
+}
+
+// The parts that are painted afresh in each frame.
+pub fn draw_moving(brush: Brush, prop: Prop, seconds: F64) {
+  if prop.kind == :windmill { draw_sails(brush, prop.at.at_height(224.0), seconds) }
+  if prop.kind == :boat { draw_boat(brush, prop, seconds) }
 }
 
 fn draw_tree(brush: Brush, tree: Prop) {
@@ -73,8 +79,8 @@ fn draw_house(brush: Brush, at: Point, bearing: F64, size: F64, roof: Color) {
   }
 }
 
-// A tower is a stack of discs, which narrows as it rises. Returns the top.
-fn draw_tower(brush: Brush, at: Point, bands: [Str], cap: Str) -> ignorable Point {
+// A tower is a stack of discs, which narrows as it rises.
+fn draw_tower(brush: Brush, at: Point, bands: [Str], cap: Str) {
   brush.disc(at + Point { east: -50.0 }, 110.0, shadow)
   slices = bands.size * 6
   for i in 0..slices {
@@ -83,11 +89,9 @@ fn draw_tower(brush: Brush, at: Point, bands: [Str], cap: Str) -> ignorable Poin
 
   top = at.at_height(F64(slices) * 17.0 + 20.0)
   brush.dot(brush.lens.pixel(top), 48.0 * brush.lens.scale, cap)
-  top
 }
 
-fn draw_windmill(brush: Brush, at: Point, seconds: F64) {
-  hub = draw_tower(brush, at, ["#d9c7a5", "#efe2c6"], "#8a4b38")
+fn draw_sails(brush: Brush, hub: Point, seconds: F64) {
   for blade in 0..4 {
     angle = seconds * 0.7 + F64(blade) * tau / 4.0
     reach = Point { east: angle.cos(), up: angle.sin() } * 190.0

@@ -1,17 +1,18 @@
 // Puts the whole picture together, from the back to the front.
 import browser
+import ../rules/balloon { Settings }
+import ../rules/day { Day }
+import ../rules/forecast { Forecast }
+import ../rules/villages { Village }
 import ./backdrop
 import ./brush { Brush }
 import ./camera { Camera }
 import ./island
 import ./mail
 import ./pencil
-import ../rules/forecast { Forecast }
+import ./sheet { Sheet }
 import ./signs
-import ../rules/balloon { Settings }
-import ../rules/villages { Village }
 import ./steam
-import ../rules/day { Day }
 
 // `now` is the day's clock with its fraction of a second. `seconds` is real time, which moves only
 // the things that are for show.
@@ -25,50 +26,52 @@ pub data Scene {
   forecast: Forecast?,
 }
 
-pub fn paint(canvas: HTMLCanvasElement, today: Day, scene: Scene) {
-  pen = canvas.get_context("2d") else return
-  (width, height) = (F64(canvas.client_width), F64(canvas.client_height))
-  if width == 0.0 or height == 0.0 { return }
-  sharpen(canvas, pen, width, height)
+// The scenery is on two sheets, so that marks on the ground can go between them.
+pub type Easel { canvas: HTMLCanvasElement, ground: Sheet, standing: Sheet }
 
-  brush = Brush { pen, lens: scene.camera.lens(width, height) }
-  backdrop.draw(brush, scene.evening, scene.seconds)
-  island.draw_ground(brush, scene.seconds)
-  standings =
-    Village.all.map(village => (village, signs.standing_of(village, today, scene.address)))
-  for (village, standing) in standings { signs.draw_range(brush, village, standing) }
-  if scene.forecast is some(expected) { pencil.draw_square(brush, expected) }
-  steam.draw_shadows(brush, today.ring, scene.now)
-  island.draw_standing(brush, scene.seconds)
-  steam.draw(brush, today.ring, scene.now)
-  for (village, standing) in standings { signs.draw_sign(brush, village, standing) }
+pub fn Easel.new(canvas: HTMLCanvasElement) -> Easel {
+  Easel { canvas, ground: Sheet(), standing: Sheet() }
+}
+
+pub fn Easel.paint(edit self, today: Day, scene: Scene) {
+  (width, height) = (F64(@canvas.client_width), F64(@canvas.client_height))
+  if width == 0.0 or height == 0.0 { return }
+  painter = brush.for_canvas(@canvas, scene.camera.lens(width, height)) else return
+
+  backdrop.draw(painter, scene.evening, scene.seconds)
+  @ground.show(painter, own => island.draw_ground(own))
+  draw_ground_marks(painter, today, scene)
+  @standing.show(painter, own => island.draw_standing(own))
+  island.draw_moving(painter, scene.seconds)
+  steam.draw(painter, today.ring, scene.now)
+  for village in Village.all {
+    signs.draw_sign(painter, village, signs.standing_of(village, today, scene.address))
+  }
+
+  draw_post(painter, today, scene)
+}
+
+fn draw_ground_marks(painter: Brush, today: Day, scene: Scene) {
+  for village in Village.all {
+    signs.draw_range(painter, village, signs.standing_of(village, today, scene.address))
+  }
+
+  if scene.forecast is some(expected) { pencil.draw_square(painter, expected) }
+  steam.draw_shadows(painter, today.ring, scene.now)
+}
+
+fn draw_post(painter: Brush, today: Day, scene: Scene) {
   if scene.forecast is some(expected) {
     if today.aloft() is none {
-      pencil.draw_route(brush, expected, today.chart(), scene.seconds)
+      pencil.draw_route(painter, expected, today.chart(), scene.seconds)
     }
 
-    pencil.draw_cross(brush, expected)
+    pencil.draw_cross(painter, expected)
   }
 
   if today.aloft() is some(flight) {
-    mail.draw_flight(brush, flight, scene.now, scene.seconds)
+    mail.draw_flight(painter, flight, scene.now, scene.seconds)
   } else if not today.is_over() {
-    mail.draw_tethered(brush, scene.settings.lift, scene.seconds)
+    mail.draw_tethered(painter, scene.settings.lift, scene.seconds)
   }
-}
-
-// Gives the canvas a pixel for each of the screen's, and lets the pen work in CSS pixels.
-fn sharpen(canvas: HTMLCanvasElement, pen: CanvasRenderingContext2D, width: F64, height: F64) {
-  ratio = min(window.device_pixel_ratio, 2.0)
-  (across, down) = ((width * ratio).to_int_clamped(), (height * ratio).to_int_clamped())
-  if canvas.width != across or canvas.height != down {
-    canvas.width = across
-    canvas.height = down
-  }
-
-  pen.set_transform(ratio, 0, 0, ratio, 0, 0)
-  pen.line_cap = :round
-  pen.line_join = :round
-  pen.text_align = :center
-  pen.text_baseline = :middle
 }

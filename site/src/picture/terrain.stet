@@ -60,8 +60,8 @@ fn place_props() -> List<Prop> {
       at: point_at(balloon.post_office) + Point { east: -210.0 },
       variety: 0.0,
     },
-    Prop { kind: :lighthouse, at: Point { east: -2_080.0, north: 1_620.0 }, variety: 0.0 },
-    Prop { kind: :windmill, at: Point { east: 1_960.0, north: 1_330.0 }, variety: 0.0 },
+    Prop { kind: :lighthouse, at: Point { east: -2_380.0, north: 1_130.0 }, variety: 0.0 },
+    Prop { kind: :windmill, at: Point { east: 2_300.0, north: 750.0 }, variety: 0.0 },
     Prop { kind: :boat, at: Point { east: 800.0, north: -3_350.0, up: -90.0 }, variety: 0.2 },
     Prop { kind: :boat, at: Point { east: 1_250.0, north: -3_550.0, up: -90.0 }, variety: 0.9 },
     Prop { kind: :boat, at: Point { east: -2_900.0, north: 2_300.0, up: -90.0 }, variety: 0.5 },

@@ -4,9 +4,10 @@ import icons { Icon }
 import ../words
 import ../game
 import ../picture/camera { Camera }
-import ../picture/scene { Scene }
+import ../picture/scene { Easel, Scene }
 
 fn animate(canvas: HTMLCanvasElement) {
+  var easel = Easel(canvas)
   loop {
     frame = await Window.next_frame()
     shown = Scene {
@@ -19,7 +20,7 @@ fn animate(canvas: HTMLCanvasElement) {
       forecast: game.penciled,
     }
 
-    scene.paint(canvas, game.today, shown)
+    easel.paint(game.today, shown)
   }
 }
 
