@@ -33,6 +33,13 @@ pub live chart = @today.chart()
 pub live waiting = @today.waiting()
 pub live is_flying = @today.aloft() is not none
 
+// The sun crosses the sky as the balloons are used, from 0 at the start to 1 when the day is over.
+pub live evening = if @today.is_over() {
+  1.0
+} else {
+  F64(@today.flights.size) / F64(day.balloons_a_day + 1)
+}
+
 // Whom the parcel in the air, or the next one, is for.
 pub live address: Village? = if @today.is_over() {
   none

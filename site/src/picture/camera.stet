@@ -58,6 +58,33 @@ pub fn Camera.lens(self, width: F64, height: F64) -> Lens {
   }
 }
 
+// Pulls back, if it has to, until all the points are well inside the canvas.
+pub fn Camera.zoomed_to_fit(self, points: [Point], width: F64, height: F64) -> Camera {
+  lens = Camera { ..self, zoom: 1.0 }.lens(width, height)
+  var overflow = 1.0
+  for point in points {
+    pixel = lens.pixel(point)
+    room = if pixel.y < lens.center.y { lens.center.y } else { height - lens.center.y }
+    overflow = max(overflow, (pixel.x - lens.center.x).abs() / (lens.center.x * 0.94))
+    overflow = max(overflow, (pixel.y - lens.center.y).abs() / (room * 0.88))
+  }
+
+  Camera { ..self, zoom: 1.0 / overflow }
+}
+
+pub fn Camera.glided_to(self, wanted: Camera, seconds: F64) -> Camera {
+  Camera {
+    turn: ease(@turn, wanted.turn, seconds * 6.0),
+    pitch: ease(@pitch, wanted.pitch, seconds * 6.0),
+    zoom: ease(@zoom, wanted.zoom, seconds * 4.0),
+  }
+}
+
+// It arrives exactly, so that the scenery can stop being repainted.
+pub fn ease(from: F64, to: F64, step: F64) -> F64 {
+  if (to - from).abs() < 0.001 { to } else { from + (to - from) * min(step, 1.0) }
+}
+
 // How far beyond the crater a point is, as the camera sees it.
 pub fn Lens.depth(self, point: Point) -> F64 { point.east * @sin_turn + point.north * @cos_turn }
 

@@ -9,3 +9,10 @@ test "a quarter turn brings east to the top" {
   lens = Camera { turn: pi / 2.0, pitch: overhead_pitch }.lens(690.0, 720.0)
   expect is_at(lens.pixel(Point { east: 1_000.0 }), 345.0, 260.0)
 }
+
+test "the camera pulls back for a point far out at sea, and not for one on the island" {
+  overhead = Camera { pitch: overhead_pitch }
+  expect overhead.zoomed_to_fit([Point { east: 2_000.0 }], 690.0, 720.0).zoom == 1.0
+  far = Point { east: -9_000.0, north: 3_000.0 }
+  expect 0.0 < overhead.zoomed_to_fit([far], 690.0, 720.0).lens(690.0, 720.0).pixel(far).x < 30.0
+}

@@ -34,15 +34,26 @@ pub fn draw_range(brush: Brush, village: Village, standing: Standing) {
 }
 
 // A sign stands on the seaward side of its village, where it hides the least.
-pub fn sign_place(lens: Lens, village: Village) -> Pixel {
+fn sign_place(lens: Lens, village: Village) -> Pixel {
   middle = lens.pixel(point_at(village.spot))
   outward = (middle.x - lens.center.x).atan2((middle.y - lens.center.y) / lens.ground_squash)
   range = F64(walking_meters) * lens.scale
   Pixel {
-    x: (middle.x + outward.sin() * (range + 30.0)).clamp(42.0, max(lens.width - 42.0, 42.0)),
+    x: (middle.x + outward.sin() * (range + 30.0)).clamp(54.0, max(lens.width - 54.0, 54.0)),
     y: middle.y
       + outward.cos().sign() * (range * lens.ground_squash * outward.cos().abs().sqrt() + 14.0),
   }
+}
+
+// The village that a tap is on, counting its sign and its walking range.
+pub fn village_at(lens: Lens, tap: Pixel) -> Village? {
+  nearest = try Village.all.min_by(village => pixels_from(lens, village, tap).to_int_clamped())
+  if pixels_from(lens, nearest, tap) > max(F64(walking_meters) * lens.scale, 24.0) { return none }
+  nearest
+}
+
+fn pixels_from(lens: Lens, village: Village, tap: Pixel) -> F64 {
+  min(tap.distance(lens.pixel(point_at(village.spot))), tap.distance(sign_place(lens, village)))
 }
 
 pub fn draw_sign(brush: Brush, village: Village, standing: Standing) {

@@ -1,5 +1,6 @@
 .stage { position: relative; grid-area: stage; min-width: 0; min-height: 0; background: #2587b0 }
-canvas { position: absolute; inset: 0; width: 100%; height: 100% }
+canvas { position: absolute; inset: 0; width: 100%; height: 100%; cursor: grab; touch-action: pan-y }
+canvas:active { cursor: grabbing }
 
 h1 {
   position: absolute;
@@ -29,6 +30,10 @@ h1 small { display: block; color: inherit; font-size: 0.95rem; font-style: itali
 
 .tools button:hover { background: #14315cc0 }
 .tools button[aria-pressed="true"] { background: var(--card-paper); color: var(--ink) }
+
+.compass { position: absolute; top: 3.4rem; right: 0.9rem; width: 2.9rem; height: 2.9rem; padding: 0; border-radius: 50%; background: #14315c80 }
+.compass:hover { background: #14315cc0 }
+.compass svg { display: block; width: 100%; height: 100% }
 
 .news {
   position: absolute;

@@ -1,27 +1,45 @@
-// The canvas.
+// The canvas, and the controls that lie over it.
 import browser
 import icons { Icon }
-import ../words
+import extra/gestures
 import ../game
-import ../picture/camera { Camera }
+import ../picture/camera { Pixel }
 import ../picture/scene { Easel, Scene }
+import ../picture/signs
+import ../viewpoint
+import ../words
+
+var pointers = gestures.Pointers.new()
 
 fn animate(canvas: HTMLCanvasElement) {
-  var easel = Easel(canvas)
+  var easel = Easel(canvas), evening = game.evening
+  var last_frame = await Window.next_frame()
   loop {
-    frame = await Window.next_frame()
-    shown = Scene {
-      camera: Camera {},
-      evening: 0.0,
+    easel.paint(game.today, Scene {
+      camera: viewpoint.camera,
+      evening,
       now: game.now,
-      seconds: frame / 1000.0,
+      seconds: last_frame / 1000.0,
       address: game.address,
       settings: game.settings,
       forecast: game.penciled,
-    }
+    })
 
-    easel.paint(game.today, shown)
+    frame = await Window.next_frame()
+    seconds = (frame - last_frame) / 1000.0
+    last_frame = frame
+    viewpoint.glide(
+      seconds,
+      max(F64(canvas.client_width), 1.0),
+      max(F64(canvas.client_height), 1.0),
+    )
+    evening = camera.ease(evening, game.evening, seconds * 0.5)
   }
+}
+
+fn pick_village(tap: PointerEvent) {
+  lens = viewpoint.camera.lens(tap.width, tap.height)
+  game.pick(signs.village_at(lens, Pixel { x: tap.x, y: tap.y }) else return)
 }
 
 pub view Stage() {
@@ -30,13 +48,42 @@ pub view Stage() {
       role="img"
       aria-label="The island, with steam rings drifting up from its volcano"
       on.mount={await animate(element)}
+      on.pointerdown={if event.button == 0 { @pointers.press(event) }}
+      on.pointermove={if @pointers.move(event) is some(motion) { viewpoint.drag(motion.dx) }}
+      on.pointerup={if @pointers.lift(event) { pick_village(event) }}
+      on.pointercancel={@pointers.cancel(event)}
     ></canvas>
     <h1>"Balloon Post " <small>"by Steam Ring"</small></h1>
     <div class="tools">
-      <button aria-pressed={game.is_hurrying} on.click={game.toggle_hurry()}>
-        <Icon name={icons.fast_forward}/>"Fast flights"
+      <button
+        title="Look from above"
+        aria-pressed={viewpoint.is_overhead}
+        on.click={viewpoint.toggle_overhead()}
+      >
+        <Icon name={icons.map}/><span>"Map"</span>
+      </button>
+      <button title="Fast flights" aria-pressed={game.is_hurrying} on.click={game.toggle_hurry()}>
+        <Icon name={icons.fast_forward}/><span>"Fast flights"</span>
       </button>
     </div>
+    <Compass/>
     <p class="news" role="status">{words.news(game.today)}</p>
   </div>
+}
+
+view Compass() {
+  <button
+    class="compass plain"
+    aria-label="Face north"
+    title="Drag the island to turn it. Press here to face north."
+    on.click={viewpoint.face_north()}
+  >
+    <svg viewBox="-22 -22 44 44" aria-hidden="true">
+      <g transform="rotate({0.0 - viewpoint.turn_degrees})">
+        <path d="M 0 -9 L 5 4 H -5 Z" fill="#ff7a66"/>
+        <path d="M 0 17 L 5 4 H -5 Z" fill="white"/>
+        <text y="-11" fill="white" font-size="10" font-weight="700" text-anchor="middle">"N"</text>
+      </g>
+    </svg>
+  </button>
 }

@@ -3,6 +3,7 @@ import ../game
 import ../picture/color
 import ../rules/chart { Reading }
 import ../rules/wind { Layer, layer_count }
+import ../viewpoint
 import ../words
 
 pub view WindChart() {
@@ -39,8 +40,10 @@ view Row(layer: Layer, reading: Reading?) {
   </li>
 }
 
+// The arrow turns with the island, so that the two can be compared.
 view Arrow(layer: Layer, reading: Reading) {
-  live bearing = words.bearing(reading.wind.east, reading.wind.north).round()
+  live bearing =
+    words.bearing(reading.wind.east, reading.wind.north).round() - viewpoint.turn_degrees
 
   <svg viewBox="-12 -12 24 24" aria-hidden="true" class.rough={reading.flights == 0}>
     <circle r="11.5" fill={color.layer_colors[layer]}/>

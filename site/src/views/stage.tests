@@ -1,0 +1,91 @@
+// These tests read the canvas. From above, at the default size, the crater is at its middle and a
+// pixel is a little over 10 m.
+import test_tabs { BrowserTab, TestColor, css, wait }
+import ../playing { open_game, set_balloon, wait_for_landing }
+
+with test_tabs
+
+fn open_map() -> BrowserTab {
+  tab = open_game()
+  tab.click("Map")
+  wait(2s)
+  tab
+}
+
+fn place_on_map(tab: BrowserTab, east: F64, north: F64) -> (F64, F64) {
+  box = tab.bounding_box(css("canvas"))
+  scale = box.width / 6_900.0
+  (box.width / 2.0 + east * scale, box.height / 2.0 - north * scale)
+}
+
+fn color_on_map(tab: BrowserTab, east: F64, north: F64) -> TestColor {
+  (x, y) = place_on_map(tab, east, north)
+  tab.color_at(css("canvas"), x, y)
+}
+
+fn point_on_map(tab: BrowserTab, east: F64, north: F64) {
+  (x, y) = place_on_map(tab, east, north)
+  tab.point_at(css("canvas"), x, y)
+}
+
+fn tap_on_map(tab: BrowserTab, east: F64, north: F64) {
+  point_on_map(tab, east, north)
+  tab.pointer_down()
+  tab.pointer_up()
+}
+
+fn is_ink(color: TestColor) -> Bool { color.r < 70 and color.g < 80 and color.b < 110 }
+fn is_red(color: TestColor) -> Bool { color.r > 180 and color.g < 110 and color.b < 90 }
+
+// The chart's arrow for the wind below 600 m, which blows northwest.
+fn arrow(tab: BrowserTab) -> Text? {
+  tab.attribute(css(".wind-chart li:nth-child(9) path"), "transform")
+}
+
+test "the cross is drawn where the chart says, and only while the pencil is on" {
+  tab = open_map()
+  expect is_ink(color_on_map(tab, -1_891.0, -1_190.0))
+  tab.click("Pencil in the route")
+  wait(1s)
+  expect not is_ink(color_on_map(tab, -1_891.0, -1_190.0))
+  expect not tab.has_text(css(".outlook"), "The chart says")
+}
+
+test "tapping a waiting village addresses the parcel, and moves the red circle to its walking range" {
+  tab = open_map()
+  expect not is_red(color_on_map(tab, 1_400.0 - 400.0, -1_200.0))
+  tap_on_map(tab, 1_400.0, -1_200.0)
+  wait(1s)
+  expect tab.is_enabled("Release for Great Kettle")
+  expect is_red(color_on_map(tab, 1_400.0 - 400.0, -1_200.0))
+
+  // Ashby has no mail today, and nobody lives in the crater.
+  tap_on_map(tab, 100.0, 2_150.0)
+  tap_on_map(tab, 0.0, 0.0)
+  expect tab.is_enabled("Release for Great Kettle")
+}
+
+test "a drag turns the island and the chart's arrows, and picks nothing" {
+  tab = open_map()
+  tab.point_at(css("canvas"), 378.0, 518.0)
+  tab.pointer_down()
+  tab.point_at(css("canvas"), 478.0, 518.0)
+  tab.pointer_up()
+  tab.point_at(css("canvas"), 100.0, 518.0)
+  expect arrow(tab) == "rotate(281)"
+  expect tab.is_enabled("Release for Pumice Green")
+  tab.click("Face north")
+  wait(2s)
+  expect arrow(tab) == "rotate(315)"
+}
+
+test "a touch that's interrupted picks nothing, and the next tap still works" {
+  tab = open_map()
+  (x, y) = place_on_map(tab, 1_400.0, -1_200.0)
+  tab.finger_down(css("canvas"), x, y)
+  tab.cancel_touch()
+  expect tab.is_enabled("Release for Pumice Green")
+  tab.finger_down(css("canvas"), x, y)
+  tab.finger_up()
+  expect tab.is_enabled("Release for Great Kettle")
+}
