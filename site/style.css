@@ -11,6 +11,7 @@
   --post-red: #c93a2a;
   --post-blue: #2a5b9e;
   --post-green: #24703f;
+  --amber: #a3620a;
   --airmail: repeating-linear-gradient(135deg,
     var(--post-red) 0 12px, var(--card-paper) 12px 20px,
     var(--post-blue) 20px 32px, var(--card-paper) 32px 40px);

@@ -1,4 +1,5 @@
 import ./views/launch_pad { LaunchPad }
+import ./views/ledger { Ledger }
 import ./views/mailbag { Mailbag }
 import ./views/stage { Stage }
 import ./views/wind_chart { WindChart }
@@ -7,6 +8,6 @@ view Page() {
   <main class="game light">
     <Stage/>
     <div class="panel desk"><Mailbag/><LaunchPad/></div>
-    <div class="panel records"><WindChart/></div>
+    <div class="panel records"><WindChart/><Ledger/></div>
   </main>
 }

@@ -31,6 +31,7 @@ var part_second = 0.0
 pub live now = F64(@today.now) + @part_second
 pub live chart = @today.chart()
 pub live waiting = @today.waiting()
+pub live landed = @today.landed()
 pub live is_flying = @today.aloft() is not none
 
 // The sun crosses the sky as the balloons are used, from 0 at the start to 1 when the day is over.

@@ -1,4 +1,5 @@
 // Puts the game's numbers into words.
+import ./rules/balloon { Settings }
 import ./rules/chart { Reading }
 import ./rules/day { Day }
 import ./rules/flight { Flight }
@@ -23,6 +24,10 @@ pub fn compass_point(east: Int, north: Int) -> Str {
 }
 
 pub fn height(level: Level) -> Text { "{(level * meters_per_layer).with_commas()} m" }
+
+pub fn settings(chosen: Settings) -> Text {
+  "{height(chosen.release)} · {chosen.lift} kg · {chosen.parachute} m²"
+}
 
 // A speed that was judged from the rings doesn't deserve a decimal place.
 pub fn wind_speed(reading: Reading) -> Text {

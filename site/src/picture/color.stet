@@ -15,6 +15,7 @@ pub const paper = "#fffaf0"
 pub const post_red = "#d3402f"
 pub const post_blue = "#2a5b9e"
 pub const post_green = "#24703f"
+pub const amber = "#a3620a"
 
 // Each layer has a color, which it keeps on the chart and in the sky.
 pub const layer_colors: [Literal; 10] = [

@@ -105,5 +105,12 @@ fn draw_boat(brush: Brush, boat: Prop, seconds: F64) {
   bow = toward(1.0 + boat.variety, 100.0)
   brush.line([at - bow, at + bow], "#7a4630", 52.0 * brush.lens.scale)
   deck = at + Point { up: 45.0 }
-  brush.shape([deck - bow, deck + bow * 0.7, deck + bow * 0.3 + Point { up: 230.0 }], color.paper)
+  brush.shape(
+    [
+      deck + toward(4.9 + boat.variety, 130.0),
+      deck + bow * 0.7,
+      deck + bow * 0.3 + Point { up: 230.0 },
+    ],
+    color.paper,
+  )
 }

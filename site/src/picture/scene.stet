@@ -8,6 +8,7 @@ import ./backdrop
 import ./brush { Brush }
 import ./camera { Camera }
 import ./island
+import ./landings
 import ./mail
 import ./pencil
 import ./sheet { Sheet }
@@ -61,6 +62,7 @@ fn draw_ground_marks(painter: Brush, today: Day, scene: Scene) {
 }
 
 fn draw_post(painter: Brush, today: Day, scene: Scene) {
+  for i, flight in today.landed() { landings.draw_pin(painter, flight, i + 1, scene.now) }
   if scene.forecast is some(expected) {
     if today.aloft() is none {
       pencil.draw_route(painter, expected, today.chart(), scene.seconds)
@@ -69,6 +71,7 @@ fn draw_post(painter: Brush, today: Day, scene: Scene) {
     pencil.draw_cross(painter, expected)
   }
 
+  for flight in today.landed() { landings.draw_arrival(painter, flight, scene.now) }
   if today.aloft() is some(flight) {
     mail.draw_flight(painter, flight, scene.now, scene.seconds)
   } else if not today.is_over() {

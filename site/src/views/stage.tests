@@ -89,3 +89,15 @@ test "a touch that's interrupted picks nothing, and the next tap still works" {
   tab.finger_up()
   expect tab.is_enabled("Release for Great Kettle")
 }
+
+test "a pin marks where a lost parcel really came down" {
+  tab = open_map()
+  tab.click("Fast flights")
+  tab.click("Pencil in the route")
+  expect not is_red(color_on_map(tab, -1_964.0 - 52.0, -1_289.0))
+  tab.click("Release for Pumice Green")
+  wait(5s)
+
+  // This reads the pin just to the left of its number.
+  expect is_red(color_on_map(tab, -1_964.0 - 52.0, -1_289.0))
+}
