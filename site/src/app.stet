@@ -1,3 +1,5 @@
+import ./game
+import ./views/day_report { DayReport }
 import ./views/launch_pad { LaunchPad }
 import ./views/ledger { Ledger }
 import ./views/mailbag { Mailbag }
@@ -7,7 +9,10 @@ import ./views/wind_chart { WindChart }
 view Page() {
   <main class="game light">
     <Stage/>
-    <div class="panel desk"><Mailbag/><LaunchPad/></div>
+    <div class="panel desk">
+      <Mailbag/>
+      if game.is_over { <DayReport/> } else { <LaunchPad/> }
+    </div>
     <div class="panel records"><WindChart/><Ledger/></div>
   </main>
 }

@@ -1,21 +1,23 @@
-// The state of play.
+// The state of play, and all that the player can do to it.
+import storage
 import ./rules/balloon { Settings }
-import ./rules/day { Day }
+import ./rules/day { balloons_a_day }
 import ./rules/flight { Launch }
-import ./rules/villages { Village }
 import ./rules/forecast { Forecast }
-import ./rules/round { DayNumber }
+import ./rules/logbook { Logbook }
+import ./rules/villages { Village }
 
 // How many of the island's seconds pass in one real second.
 const time_scale = 80.0
 const hurried_time_scale = 400.0
 
-// The volcano has been puffing for a while when the post office opens.
-const opening_time = 420
+const first_settings = Settings { lift: 5, release: 4, parachute: 4 }
 
-pub var day_number: DayNumber = 1
-pub var today = open_day(1)
-pub var settings = Settings { lift: 5, release: 4, parachute: 4 }
+// Each launch is saved as it's made, so a reload can't take back a bad one.
+live saved = storage.slot("logbook", Logbook {}, on.outside_change: resume())
+
+pub var today = @saved.value.replay()
+pub var settings = first_settings
 pub var is_hurrying = false
 pub var uses_pencil = true
 
@@ -28,28 +30,27 @@ var picked: Village? = none
 // The rules count whole seconds. The picture adds this, so that things glide.
 var part_second = 0.0
 
+pub live day_number = @saved.value.day_number
 pub live now = F64(@today.now) + @part_second
 pub live chart = @today.chart()
 pub live waiting = @today.waiting()
 pub live landed = @today.landed()
 pub live is_flying = @today.aloft() is not none
+pub live is_over = @today.is_over()
+pub live stars = @saved.value.earlier_stars + (if @is_over { @today.stars() } else { 0 })
 
 // The sun crosses the sky as the balloons are used, from 0 at the start to 1 when the day is over.
-pub live evening = if @today.is_over() {
-  1.0
-} else {
-  F64(@today.flights.size) / F64(day.balloons_a_day + 1)
-}
+pub live evening = if @is_over { 1.0 } else { F64(@today.flights.size) / F64(balloons_a_day + 4) }
 
 // Whom the parcel in the air, or the next one, is for.
-pub live address: Village? = if @today.is_over() {
+pub live address: Village? = if @is_over {
   none
 } else {
   @waiting.first_where(village => village == @picked) else @waiting.first()
 }
 
 // A flight's own measurements don't move the forecast that it's being judged against.
-pub live penciled: Forecast? = if not @uses_pencil or @address is none {
+pub live penciled: Forecast? = if not @uses_pencil or @is_over {
   none
 } else if @is_flying {
   @promised
@@ -62,21 +63,33 @@ pub fn pick(village: Village) {
 }
 
 pub fn adjust(changed: Settings) { @settings = changed }
+pub fn toggle_hurry() { @is_hurrying = not @is_hurrying }
+pub fn set_pencil(is_on: Bool) { @uses_pencil = is_on }
 
 pub fn release() {
   village = @address else return
   expected = @today.forecast(@settings)
-  if @today.release(Launch { address: village, settings: @settings }) { @promised = expected }
+  if not @today.release(Launch { address: village, settings: @settings }) { return }
+  @promised = expected
+  @saved.set(Logbook { ..@saved.value, launches: @today.flights.map(flight => flight.launch) })
 }
 
-pub fn toggle_hurry() { @is_hurrying = not @is_hurrying }
+pub fn start_next_day() {
+  start(Logbook { day_number: @day_number + 1, earlier_stars: Size(@stars) })
+}
 
-pub fn set_pencil(is_on: Bool) { @uses_pencil = is_on }
+pub fn repeat_day() { start(Logbook { ..@saved.value, launches: [] }) }
 
-fn open_day(number: DayNumber) -> Day {
-  var opened = Day(number)
-  opened.advance(opening_time)
-  opened
+fn start(fresh: Logbook) {
+  if not @is_over { return }
+  @saved.set(fresh)
+  @settings = first_settings
+  resume()
+}
+
+fn resume() {
+  @today = @saved.value.replay()
+  @picked = none
 }
 
 task keep_time {
@@ -86,16 +99,15 @@ task keep_time {
 
     // A hidden tab gets no frames, so a long gap counts as a short one.
     real_seconds = min(frame - last_frame, 500.0) / 1000.0
-    pass_time(
-      real_seconds * (if @is_hurrying and @is_flying { hurried_time_scale } else { time_scale })
-    )
     last_frame = frame
+    scale = if @is_hurrying and @is_flying { hurried_time_scale } else { time_scale }
+    pass_time(real_seconds * scale)
   }
 }
 
 fn pass_time(seconds: F64) {
   due = @part_second + seconds
-  whole = due.to_int_clamped(0, 100_000)
-  @part_second = due - F64(whole)
-  @today.advance(whole)
+  whole = due.floor()
+  @part_second = due - whole
+  @today.advance(Size(whole.to_int_clamped()))
 }

@@ -71,6 +71,15 @@ pub fn wilderness(spot: Spot) -> Str {
   if terrain.on_ground(point).up > 0.0 { "on the volcano" } else { "in the wilds" }
 }
 
+pub fn summary(today: Day) -> Text {
+  lost = today.landed().count(flight => flight.outcome() == :lost)
+  astray = today.landed().count(flight => flight.outcome() is :astray(_))
+  var parts: List<Text> = ["{today.served_count()} delivered"]
+  if astray > 0 { parts.push("{astray} astray") }
+  if lost > 0 { parts.push("{lost} lost") }
+  "{today.flights.size} balloons flown: {parts.join(", ")}."
+}
+
 // What's going on, in a sentence.
 pub fn news(today: Day) -> Text {
   flight = today.flights.last()

@@ -1,4 +1,5 @@
 // How a balloon rises and its parcel falls.
+import json { Json }
 import ./track { Crossing, Leg, Track }
 import ./wind { Layer, Sky, Spot, layer_count, meters_per_layer }
 
@@ -14,6 +15,7 @@ pub type Parachute = Int where 1 <= it <= largest_size
 pub type Release = Int where lowest_release <= it <= layer_count
 
 pub data Settings { lift: Lift, release: Release, parachute: Parachute }
+pub Settings is Json
 
 // A balloon slows as the air thins, and a weak one slows most. So less lift gives the high winds
 // more of a say.

@@ -1,4 +1,5 @@
 // One balloon, from its release to what becomes of its parcel.
+import json { Json }
 import ./balloon { Settings }
 import ./track { Track }
 import ./villages { Village }
@@ -6,6 +7,7 @@ import ./wind { Layer }
 
 // All that the player decides about a flight.
 pub data Launch { address: Village, settings: Settings }
+pub Launch is Json
 
 // A parcel is astray if a village other than its address picked it up.
 pub type Outcome = delivered | astray(Village) | lost

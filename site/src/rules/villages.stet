@@ -1,4 +1,5 @@
 // The island's villages, and who gets a parcel that has come down.
+import json { Json }
 import ./wind { Spot }
 
 pub const walking_meters = 400
@@ -14,6 +15,8 @@ pub table Village | title: Str      | spot: Spot {
   lantern_head    | "Lantern Head"  | Spot { east: -16_000, north: 12_500 }
   saltmarsh       | "Saltmarsh"     | Spot { east: -22_500, north: -2_500 }
 }
+
+pub Village is Json
 
 spec fn squared_walk(village: Village, landing: Spot) -> Int {
   east = village.spot.east - landing.east

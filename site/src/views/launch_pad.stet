@@ -72,7 +72,7 @@ view Dial(name: Str, setting: Int, shown: Str, low: Int, high: Int, on.set: Int,
       min={low}
       max={high}
       value={setting}
-      disabled={game.is_flying or game.address is none}
+      disabled={game.is_flying}
       on.input={on.set(value)}
     />
     <small>children()</small>

@@ -1,4 +1,6 @@
-header { display: flex; align-items: baseline; justify-content: space-between }
+header { display: flex; align-items: baseline; gap: 0.6rem }
+.tally { margin-left: auto }
+.total-stars { color: var(--amber); font-weight: 600 }
 ul { display: grid; gap: 0.3rem; margin: 0; padding: 0; list-style: none }
 li { margin: 0 }
 

@@ -1,0 +1,98 @@
+// Whole days, and what's kept between visits.
+import json
+import test_tabs { BrowserTab, css, role, wait }
+import ./playing { chart_column, open_game, send, set_balloon, text_of }
+
+with test_tabs
+
+fn launch(address: Village, meters: Int, lift: Int, parachute: Int) -> Launch {
+  Launch { address, settings: Settings { release: meters / 300, lift, parachute } }
+}
+
+const four_deliveries: List<Launch> = [
+  launch(:pumice_green, 1_500, 5, 6),
+  launch(:gull_quay, 2_100, 3, 9),
+  launch(:great_kettle, 2_400, 6, 5),
+  launch(:windlass, 2_700, 3, 5),
+]
+
+const short_hop = launch(:saltmarsh, 600, 9, 1)
+
+fn open_saved(book: Logbook) -> BrowserTab {
+  tab = open_game()
+  tab.store(:local, "logbook", json.encode(book))
+  tab.reload()
+  tab
+}
+
+test "the last delivery ends the day, and the next has new wind, new mail and a fresh chart" {
+  tab = open_saved(Logbook { launches: four_deliveries + [short_hop], earlier_stars: 4 })
+  expect text_of(tab, ".total-stars") == "★ 4"
+  tab.click("Fast flights")
+  send(tab, "Saltmarsh", 900, 5, 6)
+  expect tab.is_visible(role(:img, "3 of 3 stars")) and text_of(tab, ".total-stars") == "★ 7"
+  expect text_of(tab, ".summary") == "6 balloons flown: 5 delivered, 1 lost."
+
+  first_mail = text_of(tab, ".mailbag strong")
+  tab.click("Start Day 2")
+  expect text_of(tab, ".mailbag strong") != first_mail
+  tab.reload()
+  expect text_of(tab, ".mailbag h2") == "Day 2" and text_of(tab, ".total-stars") == "★ 7"
+  expect text_of(tab, ".supply") == "8 left" and text_of(tab, ".ledger .fate") == ""
+  expect chart_column(tab, "small") == ["rings", "rings", "rings"]
+  expect tab.is_visible("Mild air. The rings melt at 2,400 m.")
+}
+
+test "a day that runs out of balloons gives a hint that works, and can be tried again" {
+  astray = launch(:saltmarsh, 1_500, 5, 6)
+  tab = open_saved(Logbook {
+    launches: four_deliveries + [astray, short_hop, short_hop, short_hop],
+  })
+
+  expect tab.is_visible(role(:img, "1 of 3 stars")) and text_of(tab, ".total-stars") == "★ 1"
+  expect text_of(tab, ".summary") == "8 balloons flown: 4 delivered, 1 astray, 3 lost."
+  expect text_of(tab, ".day-report li") == "Saltmarsh 900 m · 5 kg · 6 m²"
+  expect tab.is_disabled("Mail for Saltmarsh")
+
+  // The stars of a day that's tried again are given back, so they can't be earned twice.
+  tab.click("Try this day again")
+  expect text_of(tab, ".mailbag h2") == "Day 1" and text_of(tab, ".total-stars") == ""
+  tab.click("Fast flights")
+  send(tab, "Saltmarsh", 900, 5, 6)
+  expect text_of(tab, ".tally") == "1 of 5 delivered"
+}
+
+test "a reload doesn't call back a balloon" {
+  tab = open_game()
+  tab.click("Release for Pumice Green")
+  tab.reload()
+  expect text_of(tab, ".supply") == "7 left"
+  expect text_of(tab, ".news") == "Lost in the wilds, 560 m WNW of Pumice Green."
+}
+
+test "two tabs share one day, even when both have balloons in the air" {
+  (first, second) = (open_game(), open_game())
+  set_balloon(first, 1_500, 5, 6)
+  first.click("Release for Pumice Green")
+  second.click("Release for Gull Quay")
+  wait(8s)
+  for tab in [first, second] {
+    expect text_of(tab, ".ledger .fate") == "Delivered | Lost in the wilds"
+    expect text_of(tab, ".supply") == "6 left"
+  }
+}
+
+test "a logbook that can't be read starts Day 1" {
+  tab = open_game()
+  tab.store(:local, "logbook", `{"day_number": 0}`)
+  tab.reload()
+  expect text_of(tab, ".mailbag h2") == "Day 1" and tab.is_enabled("Release for Pumice Green")
+}
+
+test "play goes on when the browser can't save" {
+  tab = open_saved(Logbook { launches: List.filled(8, short_hop) })
+  expect tab.is_visible(role(:img, "0 of 3 stars"))
+  tab.set_storage_full(true)
+  tab.click("Start Day 2")
+  expect text_of(tab, ".mailbag h2") == "Day 2" and text_of(tab, ".supply") == "8 left"
+}

@@ -1,0 +1,25 @@
+section {
+  display: grid;
+  gap: 0.4rem;
+  padding: 0.9rem 0.7rem 0.6rem;
+  border: 5px solid transparent;
+  border-radius: 6px;
+  background: linear-gradient(var(--card-paper), var(--card-paper)) padding-box, var(--airmail) border-box;
+  text-align: center;
+}
+
+section h2, section p { margin: 0 }
+.summary { font: italic 1rem / 1.3 var(--font-heading) }
+
+.stars { display: flex; justify-content: center; gap: 0.3rem }
+.stars span { display: grid; color: var(--rule) }
+.stars :global(svg) { width: 2.6rem; height: 2.6rem; fill: currentColor }
+.stars .earned { color: #eeab1f; animation: shine 0.45s backwards }
+.stars .earned:nth-child(2) { animation-delay: 0.3s }
+.stars .earned:nth-child(3) { animation-delay: 0.6s }
+
+ul { margin: 0; padding: 0; list-style: none; font-size: 0.76rem }
+li { display: flex; justify-content: space-between; margin: 0 }
+.primary { min-height: 2.7rem; margin-top: 0.4rem; font: 700 1.05rem var(--font-heading) }
+
+@keyframes shine { from { scale: 0; rotate: -90deg } }

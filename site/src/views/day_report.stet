@@ -1,0 +1,40 @@
+// How the day went, which takes the launch pad's place at the end.
+import icons { Icon }
+import ../game
+import ../words
+
+table verdict(stars: Int) -> Str {
+  3    => "First-class post!"
+  2    => "It all got there"
+  1    => "Most of it got there"
+  else => "The wind won today"
+}
+
+pub view DayReport() {
+  live stars = game.today.stars()
+  live missed = game.today.round.orders.filter(order => game.waiting.has(order.village))
+
+  <section class="day-report">
+    <div class="stars" role="img" aria-label="{@stars} of 3 stars">
+      for i in 0..3 {
+        <span class.earned={i < @stars}><Icon name={icons.star}/></span>
+      }
+    </div>
+    <h2>{verdict(@stars)}</h2>
+    <p class="summary">{words.summary(game.today)}</p>
+    if not @missed.is_empty() {
+      <p class="hint">"The old postmistress would have tried:"</p>
+      <ul>
+        for order in @missed key order.village {
+          <li><b>"{order.village.title} "</b><span>{words.settings(order.solution)}</span></li>
+        }
+      </ul>
+    } else if @stars < 3 {
+      <p class="hint">"Miss no more than once for a third star."</p>
+    }
+    <button class="primary" autofocus on.click={game.start_next_day()}>
+      "Start Day {game.day_number + 1}"
+    </button>
+    <button class="ghost" on.click={game.repeat_day()}>"Try this day again"</button>
+  </section>
+}
