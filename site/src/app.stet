@@ -1,5 +1,6 @@
 import ./game
 import ./views/day_report { DayReport }
+import ./views/help { Help }
 import ./views/launch_pad { LaunchPad }
 import ./views/ledger { Ledger }
 import ./views/mailbag { Mailbag }
@@ -12,6 +13,7 @@ view Page() {
     <div class="panel desk">
       <Mailbag/>
       if game.is_over { <DayReport/> } else { <LaunchPad/> }
+      <Help/>
     </div>
     <div class="panel records"><WindChart/><Ledger/></div>
   </main>

@@ -122,3 +122,23 @@ test "once three flights have been through its layers, a forecast is exact" {
     == "The chart is sure that it will land 1,250 m NE of Pumice Green."
   expect text_of(tab, ".news") == "Lost in the wilds, 1,250 m NE of Pumice Green."
 }
+
+test "aiming at another waiting village offers to send its mail instead" {
+  tab = open_game()
+  expect tab.count(css(".readdress")) == 0
+  wait(10s)
+  set_balloon(tab, 2_400, 5, 4)
+  tab.click("That's Great Kettle. Send their mail instead?")
+  expect tab.is_enabled("Release for Great Kettle") and tab.count(css(".readdress")) == 0
+}
+
+test "the help opens, and closes by its button or by Escape" {
+  tab = open_game()
+  tab.click("How to play")
+  expect tab.has_text(css("dialog"), "5 villages are waiting for mail, and you have 8 balloons.")
+  tab.click("Back to the post")
+  expect tab.count(css("dialog")) == 0
+  tab.click("How to play")
+  tab.press("escape")
+  expect tab.count(css("dialog")) == 0
+}

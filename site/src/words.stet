@@ -81,9 +81,11 @@ pub fn summary(today: Day) -> Text {
 }
 
 // What's going on, in a sentence.
-pub fn news(today: Day) -> Text {
-  flight = today.flights.last()
-    else return "Watch the rings drift, then set a balloon to land in the red circle."
+pub fn news(today: Day, uses_pencil: Bool) -> Text {
+  flight = today.flights.last() else {
+    goal = if uses_pencil { "slide the ✕ into" } else { "set a balloon to land in" }
+    return "Watch the rings drift, then {goal} the red circle."
+  }
 
   if flight.lands_at() <= today.now { return report(flight) }
   release = flight.launch.settings.release

@@ -27,3 +27,4 @@ input[type="range"] { width: 100%; height: 1.4rem; min-height: 0; margin: 0 }
 .outlook { padding: 0.5rem 0.6rem; border: 1px dashed #24324d70; border-radius: 4px; background: var(--card-paper) }
 .outlook label { font-size: 0.8rem }
 .outlook p { min-height: 2.6em; margin: 0.3rem 0 0; font: italic 0.95rem / 1.3 var(--font-heading) }
+.readdress { justify-self: center; font-size: 0.78rem }

@@ -2,7 +2,7 @@
 import ../game
 import ../rules/balloon { Lift, Parachute, Release, Settings, largest_size, lowest_release }
 import ../rules/day { balloons_a_day }
-import ../rules/wind { layer_count }
+import ../rules/wind { Spot, layer_count }
 import ../rules/villages { Village }
 import ../words
 
@@ -58,6 +58,7 @@ pub view LaunchPad() {
       <button class="primary release" disabled={game.is_flying} on.click={game.release()}>
         if game.is_flying { "In the air…" } else { "Release for {village.title}" }
       </button>
+      if game.penciled is some(expected) { <Readdress landing={expected.track.end}/> }
     }
   </section>
 }
@@ -96,6 +97,17 @@ view Outlook(village: Village) {
       <p>"You're flying by eye. The rings' shadows show where each height leads."</p>
     }
   </div>
+}
+
+// It's easy to aim at one village while the parcel is addressed to another.
+view Readdress(landing: Spot) {
+  finder = villages.finder_of(landing) else return
+
+  if finder != game.address and game.today.can_release(finder) {
+    <button class="link readdress" on.click={game.pick(finder)}>
+      "That's {finder.title}. Send their mail instead?"
+    </button>
+  }
 }
 
 view Supply() {

@@ -67,7 +67,7 @@ pub view Stage() {
       </button>
     </div>
     <Compass/>
-    <p class="news" role="status">{words.news(game.today)}</p>
+    <p class="news" role="status">{words.news(game.today, game.uses_pencil)}</p>
   </div>
 }
 

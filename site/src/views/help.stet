@@ -1,0 +1,47 @@
+// How to play.
+import icons { Icon }
+import widgets/dialog
+import ../rules/day { balloons_a_day }
+import ../rules/round { orders_a_day }
+import ../rules/villages { walking_meters }
+
+pub view Help() {
+  var is_open = false
+
+  <button class="ghost help" on.click={@is_open = true}>
+    <Icon name={icons.book_open}/>"How to play"
+  </button>
+  if @is_open {
+    <dialog.Dialog aria-label="How to play" on.close={@is_open = false}>
+      <h2 tabindex="-1" autofocus>"How to play"</h2>
+      <p>
+        "{orders_a_day} villages are waiting for mail, and you have {balloons_a_day} balloons. The wind blows a different way at every height, and stays the same all day."
+      </p>
+      <ol>
+        <li>
+          <b>"Read the rings. "</b>
+          "They drift on the same wind as your balloons, and give the chart a rough reading of each layer that they rise through."
+        </li>
+        <li>
+          <b>"Set the balloon. "</b>
+          "The height where it lets go matters most for direction. Less lift or a larger parachute keeps the parcel up longer, so it usually goes farther."
+        </li>
+        <li>
+          <b>"Check the pencil. "</b>
+          "The ✕ is the chart's best guess, and the parcel always lands inside the dashed square. Turn the pencil off for a harder game."
+        </li>
+        <li>
+          <b>"Release. "</b>
+          "The parcel goes to the nearest village within {walking_meters} m, or is lost. It counts only if that's the village on its label."
+        </li>
+      </ol>
+      <p>
+        "Each flight measures the layers that it climbs through, and three flights make a layer exact. So a quick, high flight early on can be worth a lost parcel."
+      </p>
+      <p>"Drag the island to turn it, and tap a village to address the parcel."</p>
+      <footer>
+        <button class="primary" on.click={@is_open = false}>"Back to the post"</button>
+      </footer>
+    </dialog.Dialog>
+  }
+}
