@@ -40,3 +40,15 @@
 
 .panel h2 { margin: 0 0 0.3rem; font-size: 1.2rem }
 .hint { margin: 0 0 0.45rem; color: var(--faded-ink); font-size: 0.78rem; line-height: 1.35 }
+
+/* On a narrower screen the panels share one column, and the island stays in view as they scroll. */
+@media (width < 1100px) {
+  .game { grid-template: "stage desk" auto "stage records" 1fr / 1fr 19.5rem; min-height: 100dvh }
+  .panel { overflow: visible }
+}
+
+@media (width < 660px) {
+  :root { scroll-padding-top: 54svh }
+  .game { grid-template: "stage" "desk" "records" 1fr / 100% }
+  .panel { gap: 0.5rem; padding-top: 0.85rem }
+}

@@ -142,3 +142,11 @@ test "the help opens, and closes by its button or by Escape" {
   tab.press("escape")
   expect tab.count(css("dialog")) == 0
 }
+
+test "on a phone, the island and the release button fit on one screen" {
+  tab = open_game()
+  tab.resize(390, 800)
+  button = tab.bounding_box("Release for Pumice Green")
+  expect button.y + button.height <= 800.0 and not button.overlaps(tab.bounding_box(css("canvas")))
+  expect not tab.overflows_horizontally(css("html"))
+}

@@ -41,13 +41,14 @@ fn wash(brush: Brush, top: F64, bottom: F64, colors: [Color]) {
 }
 
 fn draw_sun(brush: Brush, horizon: F64, evening: F64) {
+  scale = brush.lens.scale
   sun = Pixel {
     x: brush.lens.width * (0.86 - 0.72 * evening),
-    y: horizon - 14.0 - 420.0 * evening * (1.0 - evening),
+    y: horizon - (100.0 + 8_000.0 * evening * (1.0 - evening)) * scale,
   }
 
-  for radius in [74.0, 50.0, 34.0] { brush.dot(sun, radius, "rgb(255 240 200 / 0.16)") }
-  brush.dot(sun, 23.0, hex(0xfff8e0).mix(hex(0xffe2a0), evening).css())
+  for radius in [740.0, 500.0, 340.0] { brush.dot(sun, radius * scale, "rgb(255 240 200 / 0.16)") }
+  brush.dot(sun, 230.0 * scale, hex(0xfff8e0).mix(hex(0xffe2a0), evening).css())
 }
 
 // The glints swell and fade where they are, so they give no hint of the wind.

@@ -28,3 +28,18 @@ input[type="range"] { width: 100%; height: 1.4rem; min-height: 0; margin: 0 }
 .outlook label { font-size: 0.8rem }
 .outlook p { min-height: 2.6em; margin: 0.3rem 0 0; font: italic 0.95rem / 1.3 var(--font-heading) }
 .readdress { justify-self: center; font-size: 0.78rem }
+
+@media (width < 660px) {
+  section { gap: 0.3rem }
+  section > label { grid-template-columns: 8.6rem 1fr; align-items: center; column-gap: 0.7rem }
+  .reading { grid-column: 1 }
+  label small { display: none }
+  input[type="range"] { grid-column: 2; height: 2.1rem }
+  .outlook { padding: 0.3rem 0.5rem }
+  .outlook p { margin-top: 0.15rem; font-size: 0.86rem }
+}
+
+@media (height < 700px) {
+  section { gap: 0.3rem }
+  label small { display: none }
+}

@@ -38,19 +38,18 @@ pub view Ledger() {
 
   <section class="ledger">
     <h2>"Ledger"</h2>
-    <data_table.Table
-      table={@table}
-      label="Ledger"
-      cards={false}
-      empty="No parcel has come down yet."
-    >
-      view cell(entry, field) {
-        match field {
-          "number" => <span class="pin {entry.tone.name}">"{entry.number}"</span>
-          "address" => <div><b>{entry.address}</b><small>{entry.settings}</small></div>
-          else => <span class="fate {entry.tone.name}">{entry.fate}</span>
+    if @entries.is_empty() {
+      <p class="hint">"No parcel has come down yet."</p>
+    } else {
+      <data_table.Table table={@table} label="Ledger" cards={false}>
+        view cell(entry, field) {
+          match field {
+            "number" => <span class="pin {entry.tone.name}">"{entry.number}"</span>
+            "address" => <div><b>{entry.address}</b><small>{entry.settings}</small></div>
+            else => <span class="fate {entry.tone.name}">{entry.fate}</span>
+          }
         }
-      }
-    </data_table.Table>
+      </data_table.Table>
+    }
   </section>
 }
