@@ -38,7 +38,7 @@
 .records { grid-area: records }
 .desk { grid-area: desk }
 
-.panel h2 { margin: 0 0 0.3rem; font-size: 1.2rem }
+.panel h2 { margin: 0 0 0.3rem; font: 700 1.25rem var(--font-heading) }
 .hint { margin: 0 0 0.45rem; color: var(--faded-ink); font-size: 0.78rem; line-height: 1.35 }
 
 /* On a narrower screen the panels share one column, and the island stays in view as they scroll. */

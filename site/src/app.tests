@@ -150,3 +150,11 @@ test "on a phone, the island and the release button fit on one screen" {
   expect button.y + button.height <= 800.0 and not button.overlaps(tab.bounding_box(css("canvas")))
   expect not tab.overflows_horizontally(css("html"))
 }
+
+test "a slow flight through uncharted heights has no forecast, until the rings have been up there" {
+  tab = open_game()
+  set_balloon(tab, 2_700, 3, 5)
+  expect text_of(tab, ".outlook p") == "It could land anywhere. Too much of its route is uncharted."
+  wait(10s)
+  expect text_of(tab, ".outlook p").starts_with("The chart says")
+}

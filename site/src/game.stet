@@ -55,7 +55,7 @@ pub live penciled: Forecast? = if not @uses_pencil or @is_over {
 } else if @is_flying {
   @promised
 } else {
-  forecast.forecast(@chart, @settings)
+  @today.forecast(@settings)
 }
 
 pub fn pick(village: Village) {

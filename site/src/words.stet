@@ -51,6 +51,10 @@ pub fn whereabouts(spot: Spot, village: Village) -> Text {
 }
 
 pub fn outlook(expected: Forecast, village: Village) -> Text {
+  if expected.is_hopeless() {
+    return "It could land anywhere. Too much of its route is uncharted."
+  }
+
   place = whereabouts(expected.track.end, village)
   if expected.margin == 0 { return "The chart is sure that it will land {place}." }
   "The chart says {place}, give or take {length(F64(expected.margin))} each way."

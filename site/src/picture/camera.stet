@@ -58,6 +58,9 @@ pub fn Camera.lens(self, width: F64, height: F64) -> Lens {
   }
 }
 
+// This many pixels are kept clear above and below, for the balloon and for the news.
+const edge_room = 52.0
+
 // Pulls back, if it has to, until all the points are well inside the canvas.
 pub fn Camera.zoomed_to_fit(self, points: [Point], width: F64, height: F64) -> Camera {
   lens = Camera { ..self, zoom: 1.0 }.lens(width, height)
@@ -66,7 +69,7 @@ pub fn Camera.zoomed_to_fit(self, points: [Point], width: F64, height: F64) -> C
     pixel = lens.pixel(point)
     room = if pixel.y < lens.center.y { lens.center.y } else { height - lens.center.y }
     overflow = max(overflow, (pixel.x - lens.center.x).abs() / (lens.center.x * 0.94))
-    overflow = max(overflow, (pixel.y - lens.center.y).abs() / (room * 0.88))
+    overflow = max(overflow, (pixel.y - lens.center.y).abs() / max(room - edge_room, 1.0))
   }
 
   Camera { ..self, zoom: 1.0 / overflow }

@@ -62,8 +62,8 @@ fn draw_ripples(brush: Brush, at: Point, share: F64) {
 
 fn draw_confetti(brush: Brush, at: Point, share: F64) {
   for i in 0..40 {
-    thrown = camera.toward(F64(i) * 2.4, 200.0 + 11.0 * F64(i)) * share
-    up = (2_200.0 + 300.0 * F64(i % 7)) * share * (1.0 - share)
+    thrown = camera.toward(F64(i) * 2.4, 300.0 + 24.0 * F64(i)) * share
+    up = (1_500.0 + 400.0 * F64(i % 7)) * share * (1.0 - share)
     size = 3.2 * min(1.0, 4.0 * (1.0 - share))
     brush.dot(
       brush.lens.pixel(at + thrown.at_height(up)),

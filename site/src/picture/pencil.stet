@@ -6,17 +6,30 @@ import ./brush { Brush }
 import ./camera { Pixel, Point, point_at }
 import ./color
 import ./route
+import ./terrain
 
-// The square in which the parcel will come down.
+const points_on_a_side = 24
+
+// The square in which the parcel will come down. It's draped over the volcano, as a landing there
+// would be.
 pub fn draw_square(brush: Brush, expected: Forecast) {
+  if expected.is_hopeless() { return }
   center = point_at(expected.track.end)
-  margin = F64(expected.margin) / 10.0
-  brush.trace([(-1.0, -1.0), (1.0, -1.0), (1.0, 1.0), (-1.0, 1.0)].map(((east, north)) => {
-    center + Point { east, north } * margin
-  }))
+  var corner = Point { east: 1.0, north: 1.0 } * (F64(expected.margin) / 10.0)
+  var outline = List<Point>()
+  for _ in 0..4 {
+    next = Point { east: corner.north, north: -corner.east }
+    for i in 0..points_on_a_side {
+      along = corner + (next - corner) * (F64(i) / F64(points_on_a_side))
+      outline.push(terrain.on_ground(center + along))
+    }
 
+    corner = next
+  }
+
+  brush.trace(outline)
   brush.pen.close_path()
-  brush.fill("rgb(36 50 77 / 0.14)")
+  brush.fill("rgb(36 50 77 / 0.1)")
   brush.stroke("rgb(36 50 77 / 0.75)", 1.2, dashes: [5.0, 4.0])
 }
 

@@ -44,6 +44,7 @@ pub fn Easel.paint(edit self, today: Day, scene: Scene) {
   draw_ground_marks(painter, today, scene)
   @standing.show(painter, own => island.draw_standing(own))
   island.draw_moving(painter, scene.seconds)
+  if scene.forecast is some(expected) { pencil.draw_square(painter, expected) }
   steam.draw(painter, today.ring, scene.now)
   for village in Village.all {
     signs.draw_sign(painter, village, signs.standing_of(village, today, scene.address))
@@ -57,7 +58,6 @@ fn draw_ground_marks(painter: Brush, today: Day, scene: Scene) {
     signs.draw_range(painter, village, signs.standing_of(village, today, scene.address))
   }
 
-  if scene.forecast is some(expected) { pencil.draw_square(painter, expected) }
   steam.draw_shadows(painter, today.ring, scene.now)
 }
 

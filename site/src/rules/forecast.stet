@@ -14,6 +14,9 @@ pub fn forecast(known: Chart, settings: Settings) -> Forecast {
   }
 }
 
+// A square that's wider than the island says nothing. Only uncharted layers can make one.
+pub fn Forecast.is_hopeless(self) -> Bool { @margin > 30_000 }
+
 pub spec fn Forecast.covers(self, landing: Spot) -> Bool {
   -@margin <= landing.east - @track.end.east <= @margin
     and -@margin <= landing.north - @track.end.north <= @margin

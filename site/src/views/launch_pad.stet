@@ -94,7 +94,7 @@ view Outlook(village: Village) {
     if game.penciled is some(expected) {
       <p>{words.outlook(expected, village)}</p>
     } else {
-      <p>"You're flying by eye. The rings' shadows show where each height leads."</p>
+      <p>"You're flying by eye. The rings' shadows hint at where each height leads."</p>
     }
   </div>
 }

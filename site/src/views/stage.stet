@@ -33,7 +33,7 @@ fn animate(canvas: HTMLCanvasElement) {
       max(F64(canvas.client_width), 1.0),
       max(F64(canvas.client_height), 1.0),
     )
-    evening = camera.ease(evening, game.evening, seconds * 0.5)
+    evening = camera.ease(evening, game.evening, seconds * 0.9)
   }
 }
 

@@ -101,3 +101,14 @@ test "a pin marks where a lost parcel really came down" {
   // This reads the pin just to the left of its number.
   expect is_red(color_on_map(tab, -1_964.0 - 52.0, -1_289.0))
 }
+
+test "the square is shaded out to the margin that the chart gives, and no farther" {
+  tab = open_map()
+
+  // The square reaches 566 m from the cross, so its west side is at -2,457.
+  (inside, outside) = (color_on_map(tab, -2_430.0, -1_700.0), color_on_map(tab, -2_490.0, -1_700.0))
+  tab.click("Pencil in the route")
+  wait(1s)
+  expect color_on_map(tab, -2_430.0, -1_700.0).g > inside.g + 5
+  expect color_on_map(tab, -2_490.0, -1_700.0) == outside
+}
