@@ -1,5 +1,6 @@
 // The state of play, and all that the player can do to it.
 import storage
+import ./preferences
 import ./rules/balloon { Settings }
 import ./rules/day { balloons_a_day }
 import ./rules/flight { Launch }
@@ -18,8 +19,6 @@ live saved = storage.slot("logbook", Logbook {}, on.outside_change: resume())
 
 pub var today = @saved.value.replay()
 pub var settings = first_settings
-pub var is_hurrying = false
-pub var uses_pencil = true
 
 // The forecast for the latest flight, as it stood at the release.
 var promised: Forecast? = none
@@ -50,7 +49,7 @@ pub live address: Village? = if @is_over {
 }
 
 // A flight's own measurements don't move the forecast that it's being judged against.
-pub live penciled: Forecast? = if not @uses_pencil or @is_over {
+pub live penciled: Forecast? = if not preferences.uses_pencil or @is_over {
   none
 } else if @is_flying {
   @promised
@@ -63,8 +62,6 @@ pub fn pick(village: Village) {
 }
 
 pub fn adjust(changed: Settings) { @settings = changed }
-pub fn toggle_hurry() { @is_hurrying = not @is_hurrying }
-pub fn set_pencil(is_on: Bool) { @uses_pencil = is_on }
 
 pub fn release() {
   village = @address else return
@@ -100,7 +97,7 @@ task keep_time {
     // A hidden tab gets no frames, so a long gap counts as a short one.
     real_seconds = min(frame - last_frame, 500.0) / 1000.0
     last_frame = frame
-    scale = if @is_hurrying and @is_flying { hurried_time_scale } else { time_scale }
+    scale = if preferences.is_hurrying and @is_flying { hurried_time_scale } else { time_scale }
     pass_time(real_seconds * scale)
   }
 }

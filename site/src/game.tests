@@ -96,3 +96,20 @@ test "play goes on when the browser can't save" {
   tab.click("Start Day 2")
   expect text_of(tab, ".mailbag h2") == "Day 2" and text_of(tab, ".supply") == "8 left"
 }
+
+test "the pencil, the speed and the sound stay as they were left" {
+  tab = open_game()
+  for control in ["Pencil in the route", "Fast flights", "Mute"] { tab.click(control) }
+  tab.reload()
+  expect not tab.is_checked("Pencil in the route")
+  expect text_of(tab, ".news")
+    == "Watch the rings drift, then set a balloon to land in the red circle."
+  for control in ["Fast flights", "Mute"] {
+    expect tab.attribute(control, "aria-pressed") == "true"
+  }
+}
+
+test "clicking about at random breaks nothing" {
+  set_time_limit(120s)
+  open_game().run_random_steps(40)
+}

@@ -92,10 +92,9 @@ pub fn news(today: Day, uses_pencil: Bool) -> Text {
   }
 
   if flight.lands_at() <= today.now { return report(flight) }
-  release = flight.launch.settings.release
-  if flight.has_climbed(release - 1, today.now) {
+  if flight.has_let_go(today.now) {
     "It has let go, and the parcel is floating down…"
   } else {
-    "The parcel for {flight.launch.address.title} is climbing to {height(release)}…"
+    "The parcel for {flight.launch.address.title} is climbing to {height(flight.launch.settings.release)}…"
   }
 }

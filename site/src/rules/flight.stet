@@ -21,6 +21,8 @@ pub fn Flight.has_climbed(self, layer: Layer, now: Int) -> Bool {
   @track.has_climbed(layer, now - @released_at)
 }
 
+pub fn Flight.has_let_go(self, now: Int) -> Bool { @has_climbed(@launch.settings.release - 1, now) }
+
 pub fn Flight.outcome(self) -> Outcome {
   spec finder = villages.finder_of(@track.end)
   claim (result == :lost) == (finder is none)

@@ -1,9 +1,11 @@
 // The balloon's three settings, and the button that releases it.
 import ../game
+import ../preferences
 import ../rules/balloon { Lift, Parachute, Release, Settings, largest_size, lowest_release }
 import ../rules/day { balloons_a_day }
 import ../rules/wind { Spot, layer_count }
 import ../rules/villages { Village }
+import ../sound
 import ../words
 
 fn set_release(level: Int) {
@@ -16,6 +18,11 @@ fn set_lift(size: Int) {
 
 fn set_parachute(size: Int) {
   game.adjust(Settings { ..game.settings, parachute: Parachute.of(size) else return })
+}
+
+fn release() {
+  game.release()
+  sound.accompany_flight()
 }
 
 pub view LaunchPad() {
@@ -55,7 +62,7 @@ pub view LaunchPad() {
     </Dial>
     if game.address is some(village) {
       <Outlook village={village}/>
-      <button class="primary release" disabled={game.is_flying} on.click={game.release()}>
+      <button class="primary release" disabled={game.is_flying} on.click={release()}>
         if game.is_flying { "In the air…" } else { "Release for {village.title}" }
       </button>
       if game.penciled is some(expected) { <Readdress landing={expected.track.end}/> }
@@ -86,8 +93,8 @@ view Outlook(village: Village) {
       <input
         type="checkbox"
         role="switch"
-        checked={game.uses_pencil}
-        on.change={game.set_pencil(checked)}
+        checked={preferences.uses_pencil}
+        on.change={preferences.set_pencil(checked)}
       />
       "Pencil in the route"
     </label>

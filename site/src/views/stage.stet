@@ -6,6 +6,7 @@ import ../game
 import ../picture/camera { Pixel }
 import ../picture/scene { Easel, Scene }
 import ../picture/signs
+import ../preferences
 import ../viewpoint
 import ../words
 
@@ -54,20 +55,36 @@ pub view Stage() {
       on.pointercancel={@pointers.cancel(event)}
     ></canvas>
     <h1>"Balloon Post " <small>"by Steam Ring"</small></h1>
-    <div class="tools">
-      <button
-        title="Look from above"
-        aria-pressed={viewpoint.is_overhead}
-        on.click={viewpoint.toggle_overhead()}
-      >
-        <Icon name={icons.map}/><span>"Map"</span>
-      </button>
-      <button title="Fast flights" aria-pressed={game.is_hurrying} on.click={game.toggle_hurry()}>
-        <Icon name={icons.fast_forward}/><span>"Fast flights"</span>
-      </button>
-    </div>
+    <Tools/>
     <Compass/>
-    <p class="news" role="status">{words.news(game.today, game.uses_pencil)}</p>
+    <p class="news" role="status">{words.news(game.today, preferences.uses_pencil)}</p>
+  </div>
+}
+
+view Tools() {
+  <div class="tools">
+    <button
+      title="Look from above"
+      aria-pressed={viewpoint.is_overhead}
+      on.click={viewpoint.toggle_overhead()}
+    >
+      <Icon name={icons.map}/><span>"Map"</span>
+    </button>
+    <button
+      title="Fast flights"
+      aria-pressed={preferences.is_hurrying}
+      on.click={preferences.toggle_hurry()}
+    >
+      <Icon name={icons.fast_forward}/><span>"Fast flights"</span>
+    </button>
+    <button
+      title="Mute"
+      aria-label="Mute"
+      aria-pressed={not preferences.has_sound}
+      on.click={preferences.toggle_sound()}
+    >
+      <Icon name={if preferences.has_sound { icons.volume_2 } else { icons.volume_x }}/>
+    </button>
   </div>
 }
 
