@@ -34,6 +34,7 @@ pub type Day {
     track.rides_the_wind(flight.track, @round.sky, balloon.post_office)
       and balloon.goes_up_and_down(flight.track, flight.launch.settings.release)
   }
+
   claim @flights.size <= balloons_a_day
 
 pub fn Day.new(number: DayNumber) -> Day {
@@ -118,10 +119,19 @@ pub fn Day.chart(self) -> Chart {
   Chart { readings }
 }
 
+spec fn has_risen_through(journey: Track, layer: Int, started_at: Int, now: Int) -> Bool {
+  any stretch in journey.stretches {
+    stretch.leg.from_level() == layer
+      and stretch.leg.to_level() == layer + 1
+      and started_at + stretch.ends_at <= now
+  }
+}
+
 fn Day.reading(self, layer: Layer) -> Reading? {
   // A layer is on the chart just when a ring or a balloon has risen right through it.
-  spec balloons = @flights.count(flight => flight.has_climbed(layer, @now))
-  claim (result is not none) == (@ring.has_climbed(layer, @now) or balloons > 0)
+  spec balloons =
+    @flights.count(flight => has_risen_through(flight.track, layer, flight.released_at, @now))
+  claim (result is not none) == (has_risen_through(@ring, layer, 0, @now) or balloons > 0)
   claim if result is some(reading) {
     reading.flights == balloons
       and chart.is_near(reading.wind, @round.sky.winds[layer], reading.error)
@@ -136,7 +146,7 @@ fn Day.reading(self, layer: Layer) -> Reading? {
   // A flight that's over has measured every layer below its release.
   claim every flight in @flights {
     if flight.lands_at() <= @now and layer < flight.launch.settings.release {
-      flight.has_climbed(layer, @now)
+      has_risen_through(flight.track, layer, flight.released_at, @now)
     }
   }
 

@@ -24,6 +24,7 @@ pub data Order { village: Village, solution: Settings }
 
 pub type Round { pub readonly air: Air, pub readonly sky: Sky, pub readonly orders: List<Order> }
   claim @sky.is_within_limits()
+  claim @orders.size == orders_a_day
   // Every delivery can be made.
   claim every order in @orders { finder_for(@sky, order.solution) == order.village }
 
