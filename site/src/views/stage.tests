@@ -112,3 +112,27 @@ test "the square is shaded out to the margin that the chart gives, and no farthe
   expect color_on_map(tab, -2_430.0, -1_700.0).g > inside.g + 5
   expect color_on_map(tab, -2_490.0, -1_700.0) == outside
 }
+
+test "the rings' thread marks where the wind has taken them, as far as they've risen" {
+  tab = open_map()
+  (at_900_meters, at_2700_meters) =
+    (TestColor { r: 255, g: 208, b: 88, a: 255 }, TestColor { r: 208, g: 176, b: 255, a: 255 })
+
+  // A ring spends 120 seconds in each layer.
+  expect color_on_map(tab, -1_404.0, 816.0) == at_900_meters
+  expect color_on_map(tab, 1_572.0, 1_152.0) != at_2700_meters
+  wait(6s)
+  expect color_on_map(tab, 1_572.0, 1_152.0) == at_2700_meters
+}
+
+test "a balloon's trail follows the real wind, as far as the balloon has gone" {
+  tab = open_map()
+  fourth_layer = TestColor { r: 227, g: 232, b: 98, a: 255 }
+  tab.click("Release for Pumice Green")
+
+  // It's half way up the fourth layer after 224 seconds, which is 2.8 real ones.
+  wait(2s)
+  expect color_on_map(tab, -1_063.0, -769.0) != fourth_layer
+  wait(2s)
+  expect color_on_map(tab, -1_063.0, -769.0) == fourth_layer
+}
