@@ -33,6 +33,8 @@ test "the last delivery ends the day, and the next has new wind, new mail and a 
   expect tab.is_visible(role(:img, "3 of 3 stars")) and text_of(tab, ".total-stars") == "★ 7"
   expect text_of(tab, ".summary") == "6 balloons flown: 5 delivered, 1 lost."
 
+  expect tab.count(css(".earned")) == 3
+
   first_mail = text_of(tab, ".mailbag strong")
   tab.click("Start Day 2")
   expect text_of(tab, ".mailbag strong") != first_mail
@@ -52,7 +54,7 @@ test "a day that runs out of balloons gives a hint that works, and can be tried 
   expect tab.is_visible(role(:img, "1 of 3 stars")) and text_of(tab, ".total-stars") == "★ 1"
   expect text_of(tab, ".summary") == "8 balloons flown: 4 delivered, 1 astray, 3 lost."
   expect text_of(tab, ".day-report li") == "Saltmarsh 900 m · 5 kg · 6 m²"
-  expect tab.is_disabled("Mail for Saltmarsh")
+  expect tab.is_disabled("Mail for Saltmarsh") and tab.count(css(".earned")) == 1
 
   // The stars of a day that's tried again are given back, so they can't be earned twice.
   tab.click("Try this day again")
@@ -62,11 +64,18 @@ test "a day that runs out of balloons gives a hint that works, and can be tried 
   expect text_of(tab, ".tally") == "1 of 5 delivered"
 }
 
+test "a day starts over with its first village, whichever was picked last" {
+  tab = open_saved(Logbook { launches: List.filled(7, short_hop) })
+  send(tab, "Windlass", 600, 9, 1)
+  tab.click("Try this day again")
+  expect tab.is_enabled("Release for Pumice Green")
+}
+
 test "a reload doesn't call back a balloon" {
   tab = open_game()
   tab.click("Release for Pumice Green")
   tab.reload()
-  expect text_of(tab, ".supply") == "7 left"
+  expect text_of(tab, ".supply") == "7 left" and tab.count(css(".supply .used")) == 1
   expect text_of(tab, ".news") == "Lost in the wilds, 560 m WNW of Pumice Green."
 }
 
