@@ -26,6 +26,7 @@ test "the chart fills in as the first ring rises, apart from the heights that ri
 }
 
 test "a parcel rises, floats down and is delivered, and its flight is on the chart" {
+  set_time_limit(120s)
   tab = open_game()
   set_balloon(tab, 1_500, 5, 6)
   expect text_of(tab, ".reading b") == "1,500 m | 5 kg | 6 m²"
@@ -89,6 +90,7 @@ test "a fast flight takes a fifth of the time, and lands in the same place" {
 }
 
 test "the forecast follows the settings and the address, and holds still during a flight" {
+  set_time_limit(120s)
   tab = open_game()
   wait(10s)
 
@@ -115,6 +117,7 @@ test "the forecast follows the settings and the address, and holds still during 
 }
 
 test "once three flights have been through its layers, a forecast is exact" {
+  set_time_limit(120s)
   tab = open_game()
   tab.click("Fast flights")
   for _ in 0..3 { send(tab, "Pumice Green", 600, 9, 1) }

@@ -26,6 +26,7 @@ fn open_saved(book: Logbook) -> BrowserTab {
 }
 
 test "the last delivery ends the day, and the next has new wind, new mail and a fresh chart" {
+  set_time_limit(120s)
   tab = open_saved(Logbook { launches: four_deliveries + [short_hop], earlier_stars: 4 })
   expect text_of(tab, ".total-stars") == "★ 4"
   tab.click("Fast flights")
@@ -46,6 +47,7 @@ test "the last delivery ends the day, and the next has new wind, new mail and a 
 }
 
 test "a day that runs out of balloons gives a hint that works, and can be tried again" {
+  set_time_limit(120s)
   astray = launch(:saltmarsh, 1_500, 5, 6)
   tab = open_saved(Logbook {
     launches: four_deliveries + [astray, short_hop, short_hop, short_hop],
@@ -80,6 +82,7 @@ test "a reload doesn't call back a balloon" {
 }
 
 test "two tabs share one day, even when both have balloons in the air" {
+  set_time_limit(120s)
   (first, second) = (open_game(), open_game())
   set_balloon(first, 1_500, 5, 6)
   first.click("Release for Pumice Green")

@@ -74,6 +74,7 @@ test "a drag turns the island and the chart's arrows, and picks nothing" {
   tab.point_at(css("canvas"), 100.0, 518.0)
   expect arrow(tab) == "rotate(281)"
   expect tab.attribute(css(".compass g"), "transform") == "rotate(-34)"
+  expect tab.has_text(css(".wind-chart"), "The arrows have turned with the island.")
   expect tab.is_enabled("Release for Pumice Green")
   tab.click("Face north")
   wait(2s)

@@ -19,6 +19,7 @@ pub view WindChart() {
     </ol>
     <p class="hint key">
       "Each row is the layer below its height. The red bar marks those that the balloon will ride."
+      if viewpoint.turn_degrees != 0.0 { " The arrows have turned with the island." }
     </p>
   </section>
 }
