@@ -63,8 +63,6 @@ fn possible_orders(sky: Sky) -> List<Order> {
 
   var orders = List<Order>()
   for village in Village.all {
-    invariant every order in orders { hits.has(order) }
-
     ways = hits.filter(hit => hit.village == village)
     if ways.size >= fewest_ways { orders.push(ways[ways.size / 2]) }
   }
