@@ -38,7 +38,7 @@ pub type Day {
   claim @flights.size <= balloons_a_day
 
 pub fn Day.new(number: DayNumber) -> Day {
-  claim result.flights.is_empty() and result.now == 0
+  claim result.round.number == number and result.flights.is_empty() and result.now == 0
 
   today = Round(number)
   Day { ring: rings.ring_track(today.sky, today.air.ring_top), round: today, now: 0, flights: [] }

@@ -99,3 +99,14 @@ test "a careful player can deliver all the mail by the chart alone" {
   while not day.is_over() { fly(edit day, best_guess(day)) }
   expect day.served_count() == 5
 }
+
+test "the rings chart less of the sky each day, until Day 6 starts over" {
+  for (number, meters) in [
+    (1, 2_700), (2, 2_400), (3, 2_100), (4, 1_800), (5, 1_500), (6, 2_700), (8, 2_100), (10, 1_500),
+    (11, 2_700), (1_004, 1_800),
+  ] {
+    var day = Day(number)
+    day.advance(10_000)
+    expect flights_by_layer(day).find_last_where(flights => flights == 0) == meters / 300 - 1
+  }
+}

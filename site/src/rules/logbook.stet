@@ -16,6 +16,8 @@ pub Logbook is Json
 
 // A balloon that was in the air has landed by the time that this returns.
 pub fn Logbook.replay(self) -> Day {
+  claim result.round.number == @day_number
+
   var today = Day(@day_number)
   today.advance(opening_time)
   for launch in @launches {

@@ -22,13 +22,23 @@ pub type DayNumber = Int where it >= 1
 // `solution` is one way to make the delivery.
 pub data Order { village: Village, solution: Settings }
 
-pub type Round { pub readonly air: Air, pub readonly sky: Sky, pub readonly orders: List<Order> }
+pub type Round {
+  pub readonly number: DayNumber,
+  pub readonly air: Air,
+  pub readonly sky: Sky,
+  pub readonly orders: List<Order>,
+}
+  // The rings melt 300 m lower each day, from 2,700 m to 1,500 m, and then that starts over.
+  claim @air.ring_top * wind.meters_per_layer == 2_700 - 300 * ((@number - 1) % 5)
+
   claim @sky.is_within_limits()
   claim @orders.size == orders_a_day
   // Every delivery can be made.
   claim every order in @orders { finder_for(@sky, order.solution) == order.village }
 
 pub fn Round.new(number: DayNumber) -> Round {
+  claim result.number == number
+
   var rng = random.stream(seed, number)
   air = Air.all[(number - 1) % Air.all.size]
   for _ in 0..most_tries {
@@ -40,7 +50,7 @@ pub fn Round.new(number: DayNumber) -> Round {
 
     // The nearest village comes first, since a short flight is the safest way to begin.
     orders.sort_by(order => order.village.spot.squared_distance(balloon.post_office))
-    return Round { air, sky, orders }
+    return Round { number, air, sky, orders }
   }
 
   panic("no sky reaches enough villages")
