@@ -81,6 +81,30 @@ test "a reload doesn't call back a balloon" {
   expect text_of(tab, ".news") == "Lost in the wilds, 560 m WNW of Pumice Green."
 }
 
+test "a Day 13 that the first release saved comes back as it was played" {
+  tab = open_game()
+  launches = [
+    `{"address":"pumice_green","settings":{"lift":3,"release":4,"parachute":9}}`,
+    `{"address":"great_kettle","settings":{"lift":5,"release":3,"parachute":8}}`,
+    `{"address":"lantern_head","settings":{"lift":3,"release":9,"parachute":6}}`,
+  ]
+
+  tab.store(
+    :local,
+    "logbook",
+    `{"day_number":13,"earlier_stars":20,"launches":[` + launches.join(",") + "]}",
+  )
+  tab.reload()
+  expect text_of(tab, ".mailbag h2") == "Day 13" and text_of(tab, ".total-stars") == "★ 20"
+  expect tab.is_visible("Crisp air. The rings melt at 2,100 m.")
+  expect text_of(tab, ".mailbag strong")
+    == "Pumice Green | Gull Quay | Great Kettle | Saltmarsh | Lantern Head"
+  expect text_of(tab, ".ledger .fate") == "Delivered | Went to Gull Quay | Delivered"
+
+  // It lands 130.1 m east and 313.9 m north of the village.
+  expect text_of(tab, ".news") == "Delivered! It came down 340 m NNE of Lantern Head."
+}
+
 test "two tabs share one day, even when both have balloons in the air" {
   set_time_limit(120s)
   (first, second) = (open_game(), open_game())

@@ -23,3 +23,17 @@ test "a layer counts as climbed only once the balloon has left its top" {
   expect not flown.has_climbed(1, 135) and flown.has_climbed(1, 136)
   expect not flown.has_climbed(2, 10_000)
 }
+
+// A saved flight is flown again from its settings, so these times must never change.
+test "the time that each lift takes to climb to 3,000 m, and each parachute to fall from there" {
+  flights = List.filled_by(9, i => fly(sample_sky(), Settings {
+    lift: i + 1,
+    release: 10,
+    parachute: i + 1,
+  }))
+
+  expect flights.map(it => it.stretches[9].ends_at)
+    == [1_923, 1_400, 1_115, 930, 800, 702, 627, 566, 516]
+  expect flights.map(it => it.seconds - it.stretches[9].ends_at)
+    == [230, 345, 460, 575, 690, 805, 920, 1_035, 1_150]
+}

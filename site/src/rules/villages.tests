@@ -13,3 +13,11 @@ test "a parcel in the crater or far out at sea is lost" {
   expect finder_of(Spot {}) is none
   expect finder_of(Spot { east: -900_000, north: 900_000 }) is none
 }
+
+// Who got a saved parcel is worked out again from these, so they must never change.
+test "the villages are where they were published" {
+  expect Village.all.map(it => (it.spot.east, it.spot.north)) == [
+    (-14_500, -15_000), (3_500, -23_000), (14_000, -12_000), (18_500, -6_500),
+    (16_500, 10_500), (1_000, 21_500), (-16_000, 12_500), (-22_500, -2_500),
+  ]
+}
