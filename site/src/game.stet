@@ -64,6 +64,7 @@ pub fn pick(village: Village) {
 pub fn adjust(changed: Settings) { @settings = changed }
 
 pub fn release() {
+  if catch_up() { return }
   village = @address else return
   expected = @today.forecast(@settings)
   if not @today.release(Launch { address: village, settings: @settings }) { return }
@@ -78,10 +79,20 @@ pub fn start_next_day() {
 pub fn repeat_day() { start(Logbook { ..@saved.value, launches: [] }) }
 
 fn start(fresh: Logbook) {
-  if not @is_over { return }
+  if catch_up() or not @is_over { return }
   @saved.set(fresh)
   @settings = first_settings
   resume()
+}
+
+// A frozen tab doesn't hear what the others save. Returns true if this one was behind, since what
+// the player has just asked for was then meant for a day that has moved on.
+fn catch_up() -> Bool {
+  known = copy @saved.value
+  @saved.read_again()
+  if @saved.value == known { return false }
+  resume()
+  true
 }
 
 fn resume() {

@@ -118,6 +118,22 @@ test "two tabs share one day, even when both have balloons in the air" {
   }
 }
 
+test "a tab that slept through another's play catches up, and doesn't save over it" {
+  (launches, button) = each(
+    (List<Launch>(), "Release for Pumice Green"),
+    (List.filled(8, short_hop), "Start Day 2"),
+    (List.filled(8, short_hop), "Try this day again"),
+  )
+
+  tab = open_saved(Logbook { launches })
+  later = json.encode(Logbook { day_number: 5, earlier_stars: 9 })
+  tab.store(:local, "logbook", later, is_heard: false)
+  tab.click(button)
+  expect tab.stored(:local, "logbook") == later
+  expect text_of(tab, ".mailbag h2") == "Day 5" and text_of(tab, ".total-stars") == "★ 9"
+  expect text_of(tab, ".supply") == "8 left"
+}
+
 test "a logbook that can't be read starts Day 1" {
   tab = open_game()
   tab.store(:local, "logbook", `{"day_number": 0}`)
@@ -126,11 +142,14 @@ test "a logbook that can't be read starts Day 1" {
 }
 
 test "play goes on when the browser can't save" {
+  set_time_limit(120s)
   tab = open_saved(Logbook { launches: List.filled(8, short_hop) })
   expect tab.is_visible(role(:img, "0 of 3 stars"))
   tab.set_storage_full(true)
   tab.click("Start Day 2")
   expect text_of(tab, ".mailbag h2") == "Day 2" and text_of(tab, ".supply") == "8 left"
+  for _ in 0..2 { send(tab, "Pumice Green", 600, 9, 1) }
+  expect text_of(tab, ".mailbag h2") == "Day 2" and text_of(tab, ".supply") == "6 left"
 }
 
 test "the pencil, the speed and the sound stay as they were left" {
