@@ -1,6 +1,7 @@
 // These tests read the canvas. From above, at the default size, the crater is at its middle and a
 // pixel is a little over 10 m.
 import test_tabs { BrowserTab, TestColor, css, wait }
+import ../looking { is_ink, is_red }
 import ../playing { open_game, set_balloon, wait_for_landing }
 
 with test_tabs
@@ -33,9 +34,6 @@ fn tap_on_map(tab: BrowserTab, east: F64, north: F64) {
   tab.pointer_down()
   tab.pointer_up()
 }
-
-fn is_ink(color: TestColor) -> Bool { color.r < 70 and color.g < 80 and color.b < 110 }
-fn is_red(color: TestColor) -> Bool { color.r > 180 and color.g < 110 and color.b < 90 }
 
 // The chart's arrow for the wind below 600 m, which blows northwest.
 fn arrow(tab: BrowserTab) -> Text? {

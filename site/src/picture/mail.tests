@@ -1,0 +1,35 @@
+import test_tabs { TestColor }
+import ../looking {
+  Angle, Look, Place, first_balloon, is_red, look_from, parcel_at, post_office, real_winds,
+}
+
+with test_tabs
+
+// Each of these sways, so it's looked for at a few pixels.
+fn shows_balloon(look: Look, parcel: Place) -> Bool {
+  [-2.0, 0.0, 2.0].any(right => is_red(look.color(parcel, right: right, above: 31.0)))
+}
+
+fn shows_parachute(look: Look, parcel: Place) -> Bool {
+  blue = TestColor { r: 42, g: 91, b: 158, a: 255 }
+  [4.0, 6.0, 8.0].any(right => look.color(parcel, right: right, above: 27.0) == blue)
+}
+
+test "the parcel leaves the post office under its balloon, and comes down under its parachute" {
+  set_time_limit(120s)
+  var look = look_from(each(Angle.overhead, :side, :turned))
+
+  expect look.shows_parcel(post_office) and shows_balloon(look, post_office)
+  look.tab.click("Release for Pumice Green")
+  released_at = look.now
+  look.watch(500ms)
+
+  // It lets go after 259 seconds, and lands after 549.
+  for is_rising in [true, true, false, false, false, false] {
+    look.watch(1s)
+    place = parcel_at(real_winds, first_balloon, look.now - released_at)
+    expect look.shows_parcel(place) and not look.shows_parcel(post_office)
+    expect shows_balloon(look, place) == is_rising
+    expect shows_parachute(look, place) == (not is_rising)
+  }
+}
