@@ -1,4 +1,5 @@
 import ./game
+import ./picture/lettering { CanvasLettering, Lettering }
 import ./views/day_report { DayReport }
 import ./views/help { Help }
 import ./views/launch_pad { LaunchPad }
@@ -6,6 +7,8 @@ import ./views/ledger { Ledger }
 import ./views/mailbag { Mailbag }
 import ./views/stage { Stage }
 import ./views/wind_chart { WindChart }
+
+with Lettering = CanvasLettering {}
 
 view Page() {
   <main class="game light">

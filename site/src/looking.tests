@@ -1,6 +1,8 @@
 // Helpers for the tests that read the canvas. They work out for themselves where things should be
 // on Day 1, and share no code with the rules or the picture.
 import test_tabs { BrowserTab, TestColor, css, wait }
+import browser
+import ./picture/lettering { Lettering }
 import ./playing { open_game }
 
 // In meters from the foot of the crater. `up` is the height at which it's drawn.
@@ -107,4 +109,33 @@ pub fn is_red(color: TestColor) -> Bool { color.r > 180 and color.g < 110 and co
 // A parcel stands on its place. This reads it just to the left of its string.
 pub fn Look.shows_parcel(self, place: Place) -> Bool {
   @color(place, right: -2.5, above: 4.0) == TestColor { r: 223, g: 174, b: 108, a: 255 }
+}
+
+pub data Words { text: Text, x: F64, y: F64 }
+
+// Takes what the picture writes, and leaves it unpainted.
+pub data Reader {}
+
+pub Reader is Lettering {
+  fn write(self, _pen: CanvasRenderingContext2D, _text: Str, _x: F64, _y: F64, _is_outlined: Bool) {}
+}
+
+// All that's written in the picture as it stands. The test needs `Lettering = Reader {}`.
+pub fn read_picture() -> List<Words> {
+  earlier = Lettering.write.calls.size
+
+  // Even the shortest wait draws a few frames, which are all alike.
+  wait(1ms)
+  var written = List<Words>()
+  for call in Lettering.write.calls[earlier..] {
+    words = Words { text: call.args.text, x: call.args.x, y: call.args.y }
+    if not written.has(words) { written.push(words) }
+  }
+
+  written
+}
+
+pub fn Look.pixels_between(self, words: Words, place: Place) -> F64 {
+  (x, y) = @pixel(place)
+  (words.x - x).hypot(words.y - y)
 }

@@ -2,6 +2,7 @@
 import browser
 import math { tau }
 import ./camera { Lens, Pixel, Point }
+import ./lettering { Lettering }
 
 pub data Brush { pen: CanvasRenderingContext2D, lens: Lens }
 
@@ -90,19 +91,16 @@ pub fn Brush.disc(self, center: Point, meters: F64, color: Str) {
   @fill(color)
 }
 
-pub fn Brush.write(self, text: Str, pixel: Pixel, font: Str, color: Str) {
+pub fn Brush.write(self, text: Str, pixel: Pixel, font: Str, color: Str, is_outlined: Bool = false) {
   @pen.font = font
   @pen.fill_style = color
-  @pen.fill_text(text, pixel.x, pixel.y)
+  Lettering.write(@pen, text, pixel.x, pixel.y, is_outlined)
 }
 
 // Small white writing, outlined so that it can be read over land, sea, sky and steam.
 pub fn Brush.label(self, text: Str, pixel: Pixel) {
-  font = "600 11px system-ui, sans-serif"
-  @pen.font = font
   @pen.stroke_style = "rgb(28 52 88 / 0.7)"
   @pen.line_width = 3
   @pen.set_line_dash(List<F64>())
-  @pen.stroke_text(text, pixel.x, pixel.y)
-  @write(text, pixel, font, "white")
+  @write(text, pixel, "600 11px system-ui, sans-serif", "white", is_outlined: true)
 }

@@ -1,5 +1,9 @@
+import math { tau }
+import test_tabs { TestColor, wait }
+import ../looking { Angle, Look, Place, Reader, look_from, read_picture, ring_at }
 import ../rules/helpers { sample_sky }
 import ../rules/rings
+import ./lettering { Lettering }
 
 test "each ring follows the one before it, and is gone once it reaches the top" {
   ring = rings.ring_track(sample_sky(), 3)
@@ -8,4 +12,82 @@ test "each ring follows the one before it, and is gone once it reaches the top" 
   aloft = rings_aloft(ring, 195.0)
   expect aloft.map(it => (it.at.east, it.at.north)) == [(0.0, 240.0), (-472.5, 315.0)]
   expect rings_aloft(ring, 241.0).map(it => it.number) == [1]
+}
+
+// Eight points on a ring of this age, or on a wider circle around it.
+fn rim(age: F64, wider_by: F64 = 0.0) -> List<Place> {
+  (middle, radius) = (ring_at(age), 80.0 + 6.5 * age.sqrt() + wider_by)
+  List.filled_by(8, i => Place {
+    east: middle.east + radius * (F64(i) * tau / 8.0).sin(),
+    north: middle.north + radius * (F64(i) * tau / 8.0).cos(),
+    up: middle.up,
+  })
+}
+
+// Steam runs from white to a pale blue shade. The sky is never this blue where it is this pale.
+fn is_steam(color: TestColor) -> Bool { color.r > 195 and color.b > 229 }
+
+fn steam_at(look: Look, places: [Place]) -> Int { places.count(it => is_steam(look.color(it))) }
+
+test "each ring is painted where the wind has carried it, from any angle"
+    with test_tabs, Lettering = Reader {} {
+  set_time_limit(120s)
+  var look = look_from(each(Angle.overhead, :side, :turned))
+  look.tab.click("Pencil in the route")
+  for pause in [5s, 500ms] {
+    look.watch(pause)
+
+    // A ring leaves every 135 seconds. This takes all but the one that's forming or melting.
+    youngest = 25.0 + (look.now - 25.0).floor_mod(135.0)
+    for older in 0..6 {
+      age = youngest + 135.0 * F64(older)
+
+      // A sign or the balloon may be in front of a ring, and another ring beside it.
+      expect steam_at(look, rim(age)) >= 6
+      expect steam_at(look, rim(age, wider_by: 220.0)) <= 2
+    }
+  }
+}
+
+test "a ring's shadow is on the ground right below it" with test_tabs {
+  var look = look_from(:side)
+  look.tab.click("Pencil in the route")
+  look.watch(500ms)
+
+  // This is the third ring. In a second it has moved on, and the next hasn't yet come.
+  below = rim(look.now - 270.0).map(it => Place { ..it, up: 0.0 })
+  shaded = below.map(it => look.color(it).g)
+  look.watch(1s)
+  for i, place in below { expect look.color(place).g > shaded[i] + 5 }
+}
+
+test "each height is written where the rings reach it, and not until one has"
+    with test_tabs, Lettering = Reader {} {
+  set_time_limit(120s)
+
+  // From these two angles, no height is left out for running into another.
+  var look = look_from(each(Angle.overhead, :turned))
+  heights: List<Text> = ["600", "900", "1,200", "1,500", "1,800", "2,100", "2,400", "2,700"]
+
+  // The first ring is 580 seconds old, then 820 and then gone. It takes 120 to cross a layer.
+  for reached in [4, 6, 8] {
+    marks = read_picture().filter(it => it.text[0].is_digit())
+    expect marks.map(it => it.text) == heights[..reached]
+    for i, mark in marks {
+      expect look.pixels_between(mark, ring_at(120.0 * F64(i + 1))) < 25.0
+    }
+
+    look.watch(3s)
+  }
+}
+
+test "the page's own lettering paints a height in white" with test_tabs {
+  var look = look_from(:side)
+  top = ring_at(960.0)
+  across = List.filled_by(24, i => 10.0 + F64(i))
+  expect not across.any(right => is_steam(look.color(top, right: right, above: 7.0)))
+
+  // No ring is near the top just now.
+  look.watch(5s)
+  expect across.any(right => is_steam(look.color(top, right: right, above: 7.0)))
 }
