@@ -1,4 +1,8 @@
+import test_tabs
+import ../looking { Place, Reader, look_from, read_picture }
 import ../rules/flight { Launch }
+import ../playing { set_balloon }
+import ./lettering { Lettering }
 
 test "a sign says whether its village is addressed, waiting, served or has no mail" {
   var today = Day(1)
@@ -9,4 +13,28 @@ test "a sign says whether its village is addressed, waiting, served or has no ma
     it => standing_of(it, today, :gull_quay)
   )
   expect standings == [:served, :addressed, :waiting, :no_mail]
+}
+
+test "each sign is beside its own village, and gets its tick only once the parcel has landed"
+    with test_tabs, Lettering = Reader {} {
+  set_time_limit(120s)
+  var look = look_from(:overhead)
+  set_balloon(look.tab, 1_500, 5, 6)
+  look.tab.click("Release for Pumice Green")
+
+  // The flight takes 824 seconds, so it's looked at after 800 and 840.
+  for (pause, first_sign) in [(10s, "✉ Pumice Green"), (500ms, "✓ Pumice Green")] {
+    look.watch(pause)
+    written = read_picture()
+    for (title, east, north) in [
+      (first_sign, -1_450.0, -1_500.0), ("✉ Gull Quay", 350.0, -2_300.0),
+      ("✉ Great Kettle", 1_400.0, -1_200.0), ("Little Kettle", 1_850.0, -650.0),
+      ("✉ Windlass", 1_650.0, 1_050.0), ("Ashby", 100.0, 2_150.0),
+      ("Lantern Head", -1_600.0, 1_250.0), ("✉ Saltmarsh", -2_250.0, -250.0),
+    ] {
+      expect written.any(it => {
+        it.text == title and look.pixels_between(it, Place { east, north }) < 80.0
+      })
+    }
+  }
 }

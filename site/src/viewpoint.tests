@@ -1,0 +1,43 @@
+import test_tabs
+import ./looking { Look, Place, Reader, look_from, read_picture }
+import ./picture/lettering { Lettering }
+import ./playing { set_balloon }
+
+with test_tabs, Lettering = Reader {}
+
+// The rings pass 900 m at a known place, so where that's written shows how far the camera has
+// pulled back. The writing is 22 pixels to its left.
+fn zoom(look: Look) -> F64 {
+  mark = read_picture().first_where(it => it.text == "900") else panic("900 m is marked")
+  middle = look.width / 2.0
+  (mark.x + 22.0 - middle) / (look.pixel(Place { east: -1_404.0, north: 816.0 }).0 - middle)
+}
+
+test "the camera pulls back only as a balloon goes out to sea, so it can't give a landing away" {
+  set_time_limit(120s)
+  var look = look_from(:overhead)
+  look.tab.click("Pencil in the route")
+  set_balloon(look.tab, 900, 1, 9)
+  look.tab.click("Release for Pumice Green")
+
+  // It lands after 779 seconds, 3,573 m west of the crater. It's still well in view after 560.
+  for _ in 0..7 {
+    look.watch(1s)
+    expect zoom(look).is_near(1.0, 0.001)
+  }
+
+  // The landing is kept 94% of the way to the edge, which is at 3,450 m, and only for a while.
+  look.watch(4s)
+  expect zoom(look).is_near(0.94 * 3_450.0 / 3_573.2, 0.002)
+  look.watch(3s)
+  expect zoom(look).is_near(1.0, 0.001)
+}
+
+test "before a release, the camera frames the chart's route, and not the real one" {
+  var look = look_from(:overhead)
+  set_balloon(look.tab, 900, 1, 9)
+  look.watch(1s)
+
+  // The rings' readings put the landing 3,365.5 m west of the crater.
+  expect zoom(look).is_near(0.94 * 3_450.0 / 3_365.5, 0.002)
+}
