@@ -1,7 +1,7 @@
 // Helpers for the tests that read the canvas. They work out for themselves where things should be
 // on Day 1, and share no code with the rules or the picture.
-import test_tabs { BrowserTab, TestColor, css, wait }
 import browser
+import test_tabs { BrowserTab, TestColor, css, wait }
 import ./picture/lettering { Lettering }
 import ./playing { open_game }
 
@@ -117,7 +117,14 @@ pub data Words { text: Text, x: F64, y: F64 }
 pub data Reader {}
 
 pub Reader is Lettering {
-  fn write(self, _pen: CanvasRenderingContext2D, _text: Str, _x: F64, _y: F64, _is_outlined: Bool) {}
+  fn write(
+    self,
+    _pen: CanvasRenderingContext2D,
+    _text: Str,
+    _x: F64,
+    _y: F64,
+    _is_outlined: Bool,
+  ) {}
 }
 
 // All that's written in the picture as it stands. The test needs `Lettering = Reader {}`.

@@ -91,7 +91,14 @@ pub fn Brush.disc(self, center: Point, meters: F64, color: Str) {
   @fill(color)
 }
 
-pub fn Brush.write(self, text: Str, pixel: Pixel, font: Str, color: Str, is_outlined: Bool = false) {
+pub fn Brush.write(
+  self,
+  text: Str,
+  pixel: Pixel,
+  font: Str,
+  color: Str,
+  is_outlined: Bool = false,
+) {
   @pen.font = font
   @pen.fill_style = color
   Lettering.write(@pen, text, pixel.x, pixel.y, is_outlined)

@@ -1,14 +1,14 @@
 import test_tabs
 import ../looking { Place, Reader, look_from, read_picture }
+import ../rules/balloon { Settings }
 import ../rules/flight { Launch }
+import ../rules/logbook { Logbook }
 import ../playing { set_balloon }
 import ./lettering { Lettering }
 
 test "a sign says whether its village is addressed, waiting, served or has no mail" {
-  var today = Day(1)
-  first = today.round.orders[0]
-  expect today.release(Launch { address: first.village, settings: first.solution })
-  today.advance(10_000)
+  settings = Settings { lift: 5, release: 5, parachute: 6 }
+  today = Logbook { launches: [Launch { address: :pumice_green, settings }] }.replay()
   standings = [Village.pumice_green, :gull_quay, :windlass, :ashby].map(
     it => standing_of(it, today, :gull_quay)
   )

@@ -5,7 +5,7 @@ import ./chart { Chart, Reading }
 import ./flight { Flight, Launch }
 import ./forecast { Forecast }
 import ./rings
-import ./round { DayNumber, Round }
+import ./round { DayNumber, Order, Round }
 import ./track { Track }
 import ./villages { Village }
 import ./wind { Layer, layer_count }
@@ -37,7 +37,7 @@ pub type Day {
 
   claim @flights.size <= balloons_a_day
 
-pub fn Day.new(number: DayNumber) -> Day {
+internal fn Day.new(number: DayNumber) -> Day {
   claim result.round.number == number and result.flights.is_empty() and result.now == 0
 
   today = Round(number)
@@ -92,13 +92,23 @@ pub fn Day.is_served(self, village: Village) -> Bool {
 
 // The villages whose mail hasn't come yet.
 pub fn Day.waiting(self) -> List<Village> {
-  @round.orders.map(order => order.village).filter(village => not @is_served(village))
+  @round.villages().filter(village => not @is_served(village))
 }
 
 pub fn Day.served_count(self) -> Size { @round.orders.count(order => @is_served(order.village)) }
 
 pub fn Day.is_over(self) -> Bool {
   @aloft() is none and (@balloons_left() == 0 or @waiting().is_empty())
+}
+
+// A way to make each delivery that was missed.
+pub fn Day.hints(self) -> List<Order> {
+  // No solution is given away while there's a balloon left to try it with.
+  claim if not @is_over() { result.is_empty() }
+  claim every hint in result { round.finder_for(@round.sky, hint.solution) == hint.village }
+
+  if not @is_over() { return [] }
+  @round.orders.filter(order => not @is_served(order.village))
 }
 
 pub fn Day.stars(self) -> Int { stars_for(@served_count(), @flights.size) }
@@ -155,4 +165,10 @@ fn Day.reading(self, layer: Layer) -> Reading? {
   chart.measure(@round.sky.winds[layer], flights)
 }
 
-pub fn Day.forecast(self, settings: Settings) -> Forecast { forecast.forecast(@chart(), settings) }
+pub fn Day.forecast(self, settings: Settings) -> Forecast {
+  // The route rides the chart's wind, and a calm where the chart is blank.
+  claim track.rides_the_wind(result.track, @chart().guess(), balloon.post_office)
+  claim balloon.goes_up_and_down(result.track, settings.release)
+
+  forecast.forecast(@chart(), settings)
+}

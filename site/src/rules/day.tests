@@ -68,11 +68,12 @@ test "the day ends when the mail or the balloons run out, and misses cost stars"
     var day = Day(2)
     for _ in 0..misses { fly(edit day, hop(day)) }
     for i in 0..served {
-      expect not day.is_over()
+      expect not day.is_over() and day.hints().is_empty()
       fly(edit day, solution(day, i))
     }
 
     expect day.is_over() and day.served_count() == served and day.stars() == stars
+    expect day.hints() == day.round.orders[served..]
     expect not day.release(solution(day, 4))
   }
 }

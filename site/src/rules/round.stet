@@ -22,11 +22,12 @@ pub type DayNumber = Int where it >= 1
 // `solution` is one way to make the delivery.
 pub data Order { village: Village, solution: Settings }
 
+// The wind and the solutions are what the player has to work out, so only the rules can read them.
 pub type Round {
   pub readonly number: DayNumber,
   pub readonly air: Air,
-  pub readonly sky: Sky,
-  pub readonly orders: List<Order>,
+  internal readonly sky: Sky,
+  internal readonly orders: List<Order>,
 }
   // The rings melt 300 m lower each day, from 2,700 m to 1,500 m, and then that starts over.
   claim @air.ring_top * wind.meters_per_layer == 2_700 - 300 * ((@number - 1) % 5)
@@ -36,7 +37,7 @@ pub type Round {
   // Every delivery can be made.
   claim every order in @orders { finder_for(@sky, order.solution) == order.village }
 
-pub fn Round.new(number: DayNumber) -> Round {
+internal fn Round.new(number: DayNumber) -> Round {
   claim result.number == number
 
   var rng = random.stream(seed, number)
@@ -55,6 +56,8 @@ pub fn Round.new(number: DayNumber) -> Round {
 
   panic("no sky reaches enough villages")
 }
+
+pub fn Round.villages(self) -> List<Village> { @orders.map(order => order.village) }
 
 pub fn finder_for(sky: Sky, settings: Settings) -> Village? {
   villages.finder_of(balloon.fly(sky, settings).end)

@@ -14,7 +14,7 @@ pub table Air | title: Str | ring_top: RingTop {
 }
 
 // Most skies would sweep all the mail out to sea on one side, so this deals until one doesn't.
-pub fn random_sky(edit rng: Rng) -> Sky {
+internal fn random_sky(edit rng: Rng) -> Sky {
   claim result.is_within_limits()
 
   loop {

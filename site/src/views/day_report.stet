@@ -12,7 +12,7 @@ table verdict(stars: Int) -> Str {
 
 pub view DayReport() {
   live stars = game.today.stars()
-  live missed = game.today.round.orders.filter(order => game.waiting.has(order.village))
+  live missed = game.today.hints()
 
   <section class="day-report">
     <div class="stars" role="img" aria-label="{@stars} of 3 stars">

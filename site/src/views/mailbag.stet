@@ -34,9 +34,9 @@ pub view Mailbag() {
       <p class="hint tally">"{game.today.served_count()} of {orders_a_day} delivered"</p>
     </header>
     <ul aria-label="Mailbag">
-      for i, order in game.today.round.orders key i {
+      for i, village in game.today.round.villages() key i {
         <Envelope
-          village={order.village}
+          village={village}
           contents={goods[((game.day_number - 1) % goods.size * orders_a_day + i) % goods.size]}
         />
       }
