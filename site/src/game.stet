@@ -34,12 +34,16 @@ pub live now = F64(@today.now) + @part_second
 pub live chart = @today.chart()
 pub live waiting = @today.waiting()
 pub live landed = @today.landed()
-pub live is_flying = @today.aloft() is not none
+pub live is_flying = @today.is_flying()
 pub live is_over = @today.is_over()
 pub live stars = @saved.value.earlier_stars + (if @is_over { @today.stars() } else { 0 })
 
 // The sun crosses the sky as the balloons are used, from 0 at the start to 1 when the day is over.
-pub live evening = if @is_over { 1.0 } else { F64(@today.flights.size) / F64(balloons_a_day + 4) }
+pub live evening = if @is_over {
+  1.0
+} else {
+  F64(@today.balloons_used()) / F64(balloons_a_day + 4)
+}
 
 // Whom the parcel in the air, or the next one, is for.
 pub live address: Village? = if @is_over {
@@ -69,7 +73,7 @@ pub fn release() {
   expected = @today.forecast(@settings)
   if not @today.release(Launch { address: village, settings: @settings }) { return }
   @promised = expected
-  @saved.set(Logbook { ..@saved.value, launches: @today.flights.map(flight => flight.launch) })
+  @saved.set(Logbook { ..@saved.value, launches: @today.launches() })
 }
 
 pub fn start_next_day() {

@@ -22,12 +22,13 @@ var audio: AudioContext? = none
 pub action accompany_flight() {
   restart if running
 
-  flight = copy (game.today.aloft() else return)
+  if not game.is_flying { return }
+  number = game.landed.size
   play(rising_tune)
-  await until flight.has_let_go(game.today.now) or not game.is_flying
+  await until game.today.aloft()?.has_let_go() else true
   if game.is_flying { play(letting_go_tune) }
   await until not game.is_flying
-  play(landing_tune(flight.outcome()))
+  if game.landed.get(number) is some(flight) { play(landing_tune(flight.outcome())) }
 }
 
 fn play(tune: [Int]) {

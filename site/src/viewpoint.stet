@@ -40,9 +40,11 @@ pub fn glide(seconds: F64, width: F64, height: F64) {
 fn points_of_interest() -> List<Point> {
   var segments = List<route.Segment>()
   if game.penciled is some(expected) { segments.append(route.whole(expected.track)) }
-  if game.today.flights.last() is some(flight)
+  if game.today.aloft() is some(flight) {
+    segments.append(route.traveled(flight.seen.stretches, game.now - F64(flight.released_at)))
+  } else if game.landed.last() is some(flight)
       and flight.lands_at() + lingering_seconds > game.today.now {
-    segments.append(route.traveled(flight.track, game.now - F64(flight.released_at)))
+    segments.append(route.whole(flight.track))
   }
 
   segments.map(segment => segment.to)

@@ -2,7 +2,7 @@
 import ./rules/balloon { Settings }
 import ./rules/chart { Reading }
 import ./rules/day { Day }
-import ./rules/flight { Flight }
+import ./rules/flight { Flight, Launch }
 import ./rules/forecast { Forecast }
 import ./rules/villages { Village }
 import ./picture/camera
@@ -81,20 +81,18 @@ pub fn summary(today: Day) -> Text {
   var parts: List<Text> = ["{today.served_count()} delivered"]
   if astray > 0 { parts.push("{astray} astray") }
   if lost > 0 { parts.push("{lost} lost") }
-  "{today.flights.size} balloons flown: {parts.join(", ")}."
+  "{today.balloons_used()} balloons flown: {parts.join(", ")}."
 }
 
 // What's going on, in a sentence.
 pub fn news(today: Day, uses_pencil: Bool) -> Text {
-  flight = today.flights.last() else {
-    goal = if uses_pencil { "slide the ✕ into" } else { "set a balloon to land in" }
-    return "Watch the rings drift, then {goal} the red circle."
+  if today.aloft() is some(flight) {
+    if flight.has_let_go() { return "It has let go, and the parcel is floating down…" }
+    Launch { address, settings: chosen } = flight.launch
+    return "The parcel for {address.title} is climbing to {height(chosen.release)}…"
   }
 
-  if flight.lands_at() <= today.now { return report(flight) }
-  if flight.has_let_go(today.now) {
-    "It has let go, and the parcel is floating down…"
-  } else {
-    "The parcel for {flight.launch.address.title} is climbing to {height(flight.launch.settings.release)}…"
-  }
+  if today.landed().last() is some(flight) { return report(flight) }
+  goal = if uses_pencil { "slide the ✕ into" } else { "set a balloon to land in" }
+  "Watch the rings drift, then {goal} the red circle."
 }

@@ -2,7 +2,7 @@
 import browser
 import math { pi, tau }
 import ../rules/balloon { Lift, Parachute }
-import ../rules/flight { Flight }
+import ../rules/flight { Aloft }
 import ./brush { Brush }
 import ./camera { Pixel, Point }
 import ./color
@@ -21,9 +21,9 @@ pub fn draw_tethered(brush: Brush, lift: Lift, seconds: F64) {
   )
 }
 
-pub fn draw_flight(brush: Brush, flight: Flight, now: F64, seconds: F64) {
+pub fn draw_flight(brush: Brush, flight: Aloft, now: F64, seconds: F64) {
   elapsed = now - F64(flight.released_at)
-  trail = route.traveled(flight.track, elapsed)
+  trail = route.traveled(flight.seen.stretches, elapsed)
   latest = trail.last() else return
   for segment in trail {
     brush.line([segment.from, segment.to], "rgb(28 52 88 / 0.45)", 4.5)
@@ -41,7 +41,7 @@ pub fn draw_flight(brush: Brush, flight: Flight, now: F64, seconds: F64) {
   if latest.is_rising {
     hang_at(brush, latest.to, seconds, () => draw_balloon(brush, settings.lift))
   } else {
-    falling_for = elapsed - F64(flight.track.stretches[settings.release - 1].ends_at)
+    falling_for = elapsed - F64(flight.seen.stretches[settings.release - 1].ends_at)
     draw_burst(brush, trail[settings.release - 1].to, falling_for / burst_seconds)
     opened = min(0.2 + falling_for / 20.0, 1.0)
     hang_at(brush, latest.to, seconds, () => draw_parachute(brush, settings.parachute, opened))

@@ -15,12 +15,12 @@ pub fn point_on_level(spot: Spot, level: Level) -> Point {
 // A straight piece of a route, which lies within one layer.
 pub data Segment { from: Point, to: Point, layer: Layer, is_rising: Bool }
 
-// The part of the track that has been traveled after `elapsed` seconds.
-pub fn traveled(journey: Track, elapsed: F64) -> List<Segment> {
-  journey.stretches.filter_map(stretch => segment_of(stretch, elapsed))
+// The part of a journey that has been traveled after `elapsed` seconds.
+pub fn traveled(stretches: [Stretch], elapsed: F64) -> List<Segment> {
+  stretches.filter_map(stretch => segment_of(stretch, elapsed))
 }
 
-pub fn whole(journey: Track) -> List<Segment> { traveled(journey, F64(journey.seconds)) }
+pub fn whole(journey: Track) -> List<Segment> { traveled(journey.stretches, F64(journey.seconds)) }
 
 fn segment_of(stretch: Stretch, elapsed: F64) -> Segment? {
   leg = stretch.leg

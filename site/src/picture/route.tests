@@ -3,7 +3,7 @@ import ../rules/helpers { sample_sky }
 import ../rules/rings
 
 test "a ring is drawn where the wind has taken it, from the crater up" {
-  ring = rings.ring_track(sample_sky(), 3)
+  ring = rings.ring_track(sample_sky(), 3).stretches
   expect traveled(ring, 0.0).map(it => it.to) == [Point { up: 800.0 }]
 
   // Half way through layer 1, it has gone north at 4 m/s for 60 seconds.

@@ -45,7 +45,7 @@ pub fn Easel.paint(edit self, today: Day, scene: Scene) {
   @standing.show(painter, own => island.draw_standing(own))
   island.draw_moving(painter, scene.seconds)
   if scene.forecast is some(expected) { pencil.draw_square(painter, expected) }
-  steam.draw(painter, today.ring, scene.now)
+  steam.draw(painter, today.first_ring(), scene.now)
   for village in Village.all {
     signs.draw_sign(painter, village, signs.standing_of(village, today, scene.address))
   }
@@ -58,13 +58,13 @@ fn draw_ground_marks(painter: Brush, today: Day, scene: Scene) {
     signs.draw_range(painter, village, signs.standing_of(village, today, scene.address))
   }
 
-  steam.draw_shadows(painter, today.ring, scene.now)
+  steam.draw_shadows(painter, today.first_ring(), scene.now)
 }
 
 fn draw_post(painter: Brush, today: Day, scene: Scene) {
   for i, flight in today.landed() { landings.draw_pin(painter, flight, i + 1, scene.now) }
   if scene.forecast is some(expected) {
-    if today.aloft() is none {
+    if not today.is_flying() {
       pencil.draw_route(painter, expected, today.chart(), scene.seconds)
     }
 

@@ -1,7 +1,7 @@
 // The steam rings, and the thread that shows where they've been.
 import browser
 import math { tau }
-import ../rules/track { Track }
+import ../rules/track { Sighting }
 import ../rules/wind { meters_per_layer }
 import ./brush { Brush }
 import ./camera { Pixel, Point, toward }
@@ -12,7 +12,7 @@ const seconds_between_rings = 135.0
 const puffs_in_a_ring = 26
 
 // `now` is on the day's clock, which started with the first ring.
-pub fn draw_shadows(brush: Brush, ring: Track, now: F64) {
+pub fn draw_shadows(brush: Brush, ring: Sighting, now: F64) {
   for steam in rings_aloft(ring, now) {
     brush.trace_disc(steam.at.at_height(0.0), steam.radius)
     brush.stroke("rgb(20 50 60 / {0.13 * steam.opacity})", 60.0 * brush.lens.scale)
@@ -24,8 +24,8 @@ pub fn draw_shadows(brush: Brush, ring: Track, now: F64) {
   }
 }
 
-pub fn draw(brush: Brush, ring: Track, now: F64) {
-  thread = route.traveled(ring, now)
+pub fn draw(brush: Brush, ring: Sighting, now: F64) {
+  thread = route.traveled(ring.stretches, now)
   for segment in thread {
     brush.line([segment.from, segment.to], color.layer_colors[segment.layer], 2.2, dashes: [
       0.1, 5.0,
@@ -33,7 +33,7 @@ pub fn draw(brush: Brush, ring: Track, now: F64) {
   }
 
   for steam in rings_aloft(ring, now) { draw_ring(brush, steam, now) }
-  draw_heights(brush, thread.filter(it => ring.has_climbed(it.layer, now.to_int_clamped())))
+  draw_heights(brush, thread[..ring.stretches.count(it => F64(it.ends_at) <= now)])
 }
 
 // Marks the top of each layer. A height that would run into an earlier one is left out.
@@ -54,13 +54,13 @@ fn draw_heights(brush: Brush, climbed: [route.Segment]) {
 data Ring { number: Int, at: Point, radius: F64, opacity: F64 }
 
 // The youngest comes first, since it's the lowest.
-fn rings_aloft(ring: Track, now: F64) -> List<Ring> {
+fn rings_aloft(ring: Sighting, now: F64) -> List<Ring> {
   var aloft = List<Ring>()
   for number in reverse 0..=(now / seconds_between_rings).to_int_clamped() {
     age = now - F64(number) * seconds_between_rings
     seconds_left = F64(ring.seconds) - age
     if seconds_left <= 0.0 { break }
-    segment = route.traveled(ring, age).last() else continue
+    segment = route.traveled(ring.stretches, age).last() else continue
     aloft.push(Ring {
       number,
       at: segment.to,

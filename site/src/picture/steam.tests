@@ -6,7 +6,7 @@ import ../rules/rings
 import ./lettering { Lettering }
 
 test "each ring follows the one before it, and is gone once it reaches the top" {
-  ring = rings.ring_track(sample_sky(), 3)
+  ring = rings.ring_track(sample_sky(), 3).seen_after(195)
 
   // The first two rings are 195 and 60 seconds old.
   aloft = rings_aloft(ring, 195.0)

@@ -2,22 +2,23 @@
 // deliveries are worked out from those.
 import ./balloon { Settings }
 import ./chart { Chart, Reading }
-import ./flight { Flight, Launch }
+import ./flight { Aloft, Flight, Launch }
 import ./forecast { Forecast }
 import ./rings
 import ./round { DayNumber, Order, Round }
-import ./track { Track }
+import ./track { Sighting, Track }
 import ./villages { Village }
 import ./wind { Layer, layer_count }
 
 pub const balloons_a_day = 8
 
-// The clock starts as the first ring leaves the crater.
+// The clock starts as the first ring leaves the crater. The tracks say where things are going to
+// be, so they're private.
 pub type Day {
   pub readonly round: Round,
-  pub readonly ring: Track,
+  ring: Track,
   pub readonly now: Int,
-  pub readonly flights: List<Flight>,
+  flights: List<Flight>,
 }
   // The wind stays fixed for the day, and nothing that has happened is undone.
   claim every method {
@@ -73,14 +74,48 @@ pub fn Day.release(edit self, launch: Launch) -> Bool {
 }
 
 pub fn Day.can_release(self, address: Village) -> Bool {
-  @aloft() is none and @balloons_left() > 0 and @waiting().has(address)
+  not @is_flying() and @balloons_left() > 0 and @waiting().has(address)
 }
 
 pub fn Day.balloons_left(self) -> Int { balloons_a_day - @flights.size }
 
-pub fn Day.aloft(self) -> read Flight? { @flights.first_where(flight => flight.lands_at() > @now) }
+pub fn Day.balloons_used(self) -> Size { @flights.size }
 
-pub fn Day.landed(self) -> List<Flight> { @flights.filter(flight => flight.lands_at() <= @now) }
+pub fn Day.launches(self) -> List<Launch> { @flights.map(flight => flight.launch) }
+
+pub fn Day.is_flying(self) -> Bool { @flights.any(flight => flight.lands_at() > @now) }
+
+// Every later ring follows the first, so this is all that any of them has shown.
+pub fn Day.first_ring(self) -> Sighting {
+  claim result.is_seen_of(@ring, @now)
+
+  @ring.seen_after(@now)
+}
+
+pub fn Day.aloft(self) -> Aloft? {
+  claim (result is not none) == @is_flying()
+  claim if result is some(aloft) {
+    any flight in @flights {
+      flight.released_at + flight.track.seconds > @now
+        and (aloft.launch, aloft.released_at) == (flight.launch, flight.released_at)
+        and aloft.seen.is_seen_of(flight.track, @now - flight.released_at)
+    }
+  }
+
+  flight = try @flights.first_where(it => it.lands_at() > @now)
+  Aloft {
+    launch: flight.launch,
+    seen: flight.track.seen_after(@now - flight.released_at),
+    released_at: flight.released_at,
+  }
+}
+
+pub fn Day.landed(self) -> List<Flight> {
+  // Where a parcel comes down isn't told until it has.
+  claim result == @flights.filter(flight => flight.released_at + flight.track.seconds <= @now)
+
+  @flights.filter(flight => flight.lands_at() <= @now)
+}
 
 pub fn Day.is_served(self, village: Village) -> Bool {
   @flights.any(flight => {
@@ -98,7 +133,7 @@ pub fn Day.waiting(self) -> List<Village> {
 pub fn Day.served_count(self) -> Size { @round.orders.count(order => @is_served(order.village)) }
 
 pub fn Day.is_over(self) -> Bool {
-  @aloft() is none and (@balloons_left() == 0 or @waiting().is_empty())
+  not @is_flying() and (@balloons_left() == 0 or @waiting().is_empty())
 }
 
 // A way to make each delivery that was missed.

@@ -41,6 +41,23 @@ test "a balloon measures each layer as it leaves it, and none above its release"
   expect flights_by_layer(day) == [2, 2, 1, 1, 1, 1, 1, -1, -1, -1]
 }
 
+test "a journey is seen only as far as the layer that it's in" {
+  var day = Day(1)
+  settings = Settings { lift: 5, release: 2, parachute: 1 }
+  expect day.release(Launch { address: day.waiting()[0], settings })
+
+  // The balloon's legs end after 60, 123, 153 and 185 seconds, and the ring's first after 120.
+  for (now, balloon_legs, ring_legs) in [
+    (0, 1, 1), (59, 1, 1), (60, 2, 1), (122, 2, 2), (123, 3, 2), (184, 4, 2),
+  ] {
+    day.advance(Size(now - day.now))
+    flight = day.aloft() else panic("it's still in the air")
+    expect flight.seen.stretches == day.flights[0].track.stretches[..balloon_legs]
+    expect flight.has_let_go() == (now >= 123) and day.landed().is_empty()
+    expect day.first_ring().stretches == day.ring.stretches[..ring_legs]
+  }
+}
+
 test "a village is served when its parcel lands, and takes no more mail" {
   var day = Day(1)
   first = solution(day, 0)

@@ -1,7 +1,7 @@
 // One balloon, from its release to what becomes of its parcel.
 import json { Json }
 import ./balloon { Settings }
-import ./track { Track }
+import ./track { Sighting, Track }
 import ./villages { Village }
 import ./wind { Layer }
 
@@ -21,8 +21,6 @@ pub fn Flight.has_climbed(self, layer: Layer, now: Int) -> Bool {
   @track.has_climbed(layer, now - @released_at)
 }
 
-pub fn Flight.has_let_go(self, now: Int) -> Bool { @has_climbed(@launch.settings.release - 1, now) }
-
 pub fn Flight.outcome(self) -> Outcome {
   spec finder = villages.finder_of(@track.end)
   claim (result == :lost) == (finder is none)
@@ -32,3 +30,8 @@ pub fn Flight.outcome(self) -> Outcome {
   found_by = villages.finder_of(@track.end) else return :lost
   if found_by == @launch.address { :delivered } else { :astray(found_by) }
 }
+
+// All that the page is told of a flight that hasn't landed.
+pub data Aloft { launch: Launch, seen: Sighting, released_at: Int }
+
+pub fn Aloft.has_let_go(self) -> Bool { @seen.stretches.any(it => not it.leg.is_rising) }

@@ -21,8 +21,8 @@ pub fn Logbook.replay(self) -> Day {
   var today = Day(@day_number)
   today.advance(opening_time)
   for launch in @launches {
-    if today.release(launch) {
-      today.advance(Size(today.flights[today.flights.size - 1].track.seconds) + pause)
+    if today.release(launch) and today.aloft() is some(flight) {
+      today.advance(Size(flight.seen.seconds) + pause)
     }
   }
 

@@ -10,7 +10,7 @@ test "a day that's replayed from its logbook has the same flights and the same c
     played.advance(10_000)
   }
 
-  saved = json.encode(Logbook { day_number: 3, launches: played.flights.map(it => it.launch) })
+  saved = json.encode(Logbook { day_number: 3, launches: played.launches() })
   var replayed = json.decode<Logbook>(saved).replay()
   expect replayed.landed().map(it => it.track) == played.landed().map(it => it.track)
   replayed.advance(10_000)
@@ -19,7 +19,7 @@ test "a day that's replayed from its logbook has the same flights and the same c
 
 test "launches that the rules would refuse are left out" {
   settings = Settings { lift: 9, release: 2, parachute: 1 }
-  expect Logbook { launches: [Launch { address: :ashby, settings }] }.replay().flights.is_empty()
+  expect Logbook { launches: [Launch { address: :ashby, settings }] }.replay().balloons_used() == 0
   too_many = List.filled(20, Launch { address: :gull_quay, settings })
-  expect Logbook { launches: too_many }.replay().flights.size == 8
+  expect Logbook { launches: too_many }.replay().balloons_used() == 8
 }

@@ -79,6 +79,25 @@ pub fn carry(sky: Sky, start: Spot, legs: [Leg]) -> Track {
   track
 }
 
+// What can be seen of a journey that's under way, and will take `seconds` in all. The stretch that
+// the traveler is on is given whole, so that the picture can glide along it.
+pub data Sighting { stretches: List<Stretch>, seconds: Int }
+
+// It has all the stretches that have been begun, and none that lies ahead.
+pub spec fn Sighting.is_seen_of(self, journey: Track, elapsed: Int) -> Bool {
+  @seconds == journey.seconds
+    and @stretches == journey.stretches.filter(it => it.ends_at - it.leg.seconds <= elapsed)
+}
+
+pub fn Track.seen_after(self, elapsed: Int) -> Sighting {
+  claim result.is_seen_of(self, elapsed)
+
+  Sighting {
+    stretches: @stretches.filter(it => it.ends_at - it.leg.seconds <= elapsed),
+    seconds: @seconds,
+  }
+}
+
 // Whether the traveler has risen all the way through `layer`, `elapsed` seconds into its journey.
 pub fn Track.has_climbed(self, layer: Layer, elapsed: Int) -> Bool {
   @stretches.any(it => it.leg.is_rising and it.leg.layer == layer and it.ends_at <= elapsed)
