@@ -17,7 +17,7 @@ pub const balloons_a_day = 8
 pub type Day {
   pub readonly round: Round,
   ring: Track,
-  pub readonly now: Int,
+  pub readonly now: Size,
   flights: List<Flight>,
 }
   // The wind stays fixed for the day, and nothing that has happened is undone.
@@ -74,6 +74,8 @@ pub fn Day.release(edit self, launch: Launch) -> Bool {
 }
 
 pub fn Day.can_release(self, address: Village) -> Bool {
+  claim never panics
+
   not @is_flying() and @balloons_left() > 0 and @waiting().has(address)
 }
 
@@ -83,7 +85,11 @@ pub fn Day.balloons_used(self) -> Size { @flights.size }
 
 pub fn Day.launches(self) -> List<Launch> { @flights.map(flight => flight.launch) }
 
-pub fn Day.is_flying(self) -> Bool { @flights.any(flight => flight.lands_at() > @now) }
+pub fn Day.is_flying(self) -> Bool {
+  claim never panics
+
+  @flights.any(flight => flight.lands_at() > @now)
+}
 
 // Every later ring follows the first, so this is all that any of them has shown.
 pub fn Day.first_ring(self) -> Sighting {
@@ -133,6 +139,8 @@ pub fn Day.waiting(self) -> List<Village> {
 pub fn Day.served_count(self) -> Size { @round.orders.count(order => @is_served(order.village)) }
 
 pub fn Day.is_over(self) -> Bool {
+  claim never panics
+
   not @is_flying() and (@balloons_left() == 0 or @waiting().is_empty())
 }
 
@@ -156,6 +164,7 @@ table stars_for(served: Size, balloons_used: Size) -> Int {
 }
 
 pub fn Day.chart(self) -> Chart {
+  claim never panics
   claim result.is_true_of(@round.sky)
   claim every layer: Layer { result.readings[layer] == @reading(layer) }
 
@@ -173,6 +182,8 @@ spec fn has_risen_through(journey: Track, layer: Int, started_at: Int, now: Int)
 }
 
 fn Day.reading(self, layer: Layer) -> Reading? {
+  claim never panics
+
   // A layer is on the chart just when a ring or a balloon has risen right through it.
   spec balloons =
     @flights.count(flight => has_risen_through(flight.track, layer, flight.released_at, @now))
@@ -201,6 +212,8 @@ fn Day.reading(self, layer: Layer) -> Reading? {
 }
 
 pub fn Day.forecast(self, settings: Settings) -> Forecast {
+  claim never panics
+
   // The route rides the chart's wind, and a calm where the chart is blank.
   claim track.rides_the_wind(result.track, @chart().guess(), balloon.post_office)
   claim balloon.goes_up_and_down(result.track, settings.release)

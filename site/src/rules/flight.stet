@@ -13,15 +13,16 @@ pub Launch is Json
 pub type Outcome = delivered | astray(Village) | lost
 
 // `released_at` and each `now` are on the day's clock, in seconds.
-pub data Flight { launch: Launch, track: Track, released_at: Int }
+pub data Flight { launch: Launch, track: Track, released_at: Size }
 
 pub fn Flight.lands_at(self) -> Int { @released_at + @track.seconds }
 
-pub fn Flight.has_climbed(self, layer: Layer, now: Int) -> Bool {
+pub fn Flight.has_climbed(self, layer: Layer, now: Size) -> Bool {
   @track.has_climbed(layer, now - @released_at)
 }
 
 pub fn Flight.outcome(self) -> Outcome {
+  claim never panics
   spec finder = villages.finder_of(@track.end)
   claim (result == :lost) == (finder is none)
   claim (result == :delivered) == (finder == @launch.address)
@@ -32,6 +33,6 @@ pub fn Flight.outcome(self) -> Outcome {
 }
 
 // All that the page is told of a flight that hasn't landed.
-pub data Aloft { launch: Launch, seen: Sighting, released_at: Int }
+pub data Aloft { launch: Launch, seen: Sighting, released_at: Size }
 
 pub fn Aloft.has_let_go(self) -> Bool { @seen.stretches.any(it => not it.leg.is_rising) }

@@ -22,7 +22,7 @@ pub fn Logbook.replay(self) -> Day {
   today.advance(opening_time)
   for launch in @launches {
     if today.release(launch) and today.aloft() is some(flight) {
-      today.advance(Size(flight.seen.seconds) + pause)
+      today.advance(flight.seen.seconds + pause)
     }
   }
 

@@ -1,5 +1,5 @@
 // How the wind carries things. Steam rings, balloons and parachutes all move by `carry`.
-import ./wind { Layer, Level, Sky, Spot }
+import ./wind { Layer, Level, Sky, Spot, layer_count }
 
 pub type Crossing = Int where 1 <= it <= 600
 
@@ -15,10 +15,10 @@ pub fn Leg.to_level(self) -> Level {
 }
 
 // A leg as it was flown. Its times are in seconds from the start of the journey.
-pub data Stretch { leg: Leg, from: Spot, to: Spot, ends_at: Int }
+pub data Stretch { leg: Leg, from: Spot, to: Spot, ends_at: Size }
 
 // A whole journey, which ends at `end` after `seconds`.
-pub data Track { stretches: List<Stretch>, end: Spot, seconds: Int }
+pub data Track { stretches: List<Stretch>, end: Spot, seconds: Size }
 
 // Each stretch moves by just the wind of its layer for the time that it lasts, and starts where
 // and when the one before it ended.
@@ -56,6 +56,10 @@ pub spec fn drift_north(sky: Sky, legs: [Leg]) -> Int {
 }
 
 pub fn carry(sky: Sky, start: Spot, legs: [Leg]) -> Track {
+  // Nothing crosses a layer more than twice, or starts far from the crater, so no sum can overflow.
+  proved require legs.size <= 2 * layer_count
+  proved require -10_000 <= start.east <= 10_000 and -10_000 <= start.north <= 10_000
+  claim never panics
   claim rides_the_wind(result, sky, start)
   claim result.stretches.size == legs.size
   claim every i in 0..legs.size { result.stretches[i].leg == legs[i] }
@@ -81,7 +85,7 @@ pub fn carry(sky: Sky, start: Spot, legs: [Leg]) -> Track {
 
 // What can be seen of a journey that's under way, and will take `seconds` in all. The stretch that
 // the traveler is on is given whole, so that the picture can glide along it.
-pub data Sighting { stretches: List<Stretch>, seconds: Int }
+pub data Sighting { stretches: List<Stretch>, seconds: Size }
 
 // It has all the stretches that have been begun, and none that lies ahead.
 pub spec fn Sighting.is_seen_of(self, journey: Track, elapsed: Int) -> Bool {

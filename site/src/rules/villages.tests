@@ -12,6 +12,7 @@ test "between the two Kettles, the nearer gets the parcel, and a tie goes to Gre
 test "a parcel in the crater or far out at sea is lost" {
   expect finder_of(Spot {}) is none
   expect finder_of(Spot { east: -900_000, north: 900_000 }) is none
+  expect finder_of(Spot { east: Int.min_value(), north: Int.max_value() }) is none
 }
 
 // Who got a saved parcel is worked out again from these, so they must never change.
