@@ -36,7 +36,25 @@ pub type Day {
       and balloon.goes_up_and_down(flight.track, flight.launch.settings.release)
   }
 
-  claim @flights.size <= balloons_a_day
+  // No more than eight balloons fly, and only one at a time.
+  claim @flights.size <= 8
+  claim every later, flight in @flights {
+    flight.released_at <= @now
+      and (every earlier in 0..later { is_down(@flights[earlier], flight.released_at) })
+  }
+
+spec fn is_down(flight: Flight, now: Int) -> Bool {
+  flight.released_at + flight.track.seconds <= now
+}
+
+// A parcel that's addressed to the village has come down, and that village picked it up.
+spec fn has_had_mail(village: Village, flights: [Flight], now: Int) -> Bool {
+  any flight in flights {
+    flight.launch.address == village
+      and is_down(flight, now)
+      and villages.finder_of(flight.track.end) == village
+  }
+}
 
 internal fn Day.new(number: DayNumber) -> Day {
   claim result.round.number == number and result.flights.is_empty() and result.now == 0
@@ -59,6 +77,7 @@ pub fn Day.release(edit self, launch: Launch) -> Bool {
     @flights.size == old @flights.size + 1
       and @flights[@flights.size - 1].launch == launch
       and @flights[@flights.size - 1].released_at == @now
+      and @flights[@flights.size - 1].track == balloon.fly(@round.sky, launch.settings)
   }
 
   // The parcel comes down inside the square that the player was shown.
@@ -75,6 +94,11 @@ pub fn Day.release(edit self, launch: Launch) -> Bool {
 
 pub fn Day.can_release(self, address: Village) -> Bool {
   claim never panics
+  claim result
+    == (@flights.size < 8
+      and (every flight in @flights { is_down(flight, @now) })
+      and (any order in @round.orders { order.village == address })
+      and not has_had_mail(address, @flights, @now))
 
   not @is_flying() and @balloons_left() > 0 and @waiting().has(address)
 }
@@ -87,6 +111,7 @@ pub fn Day.launches(self) -> List<Launch> { @flights.map(flight => flight.launch
 
 pub fn Day.is_flying(self) -> Bool {
   claim never panics
+  claim result == (any flight in @flights { not is_down(flight, @now) })
 
   @flights.any(flight => flight.lands_at() > @now)
 }
@@ -102,7 +127,7 @@ pub fn Day.aloft(self) -> Aloft? {
   claim (result is not none) == @is_flying()
   claim if result is some(aloft) {
     any flight in @flights {
-      flight.released_at + flight.track.seconds > @now
+      not is_down(flight, @now)
         and (aloft.launch, aloft.released_at) == (flight.launch, flight.released_at)
         and aloft.seen.is_seen_of(flight.track, @now - flight.released_at)
     }
@@ -118,12 +143,14 @@ pub fn Day.aloft(self) -> Aloft? {
 
 pub fn Day.landed(self) -> List<Flight> {
   // Where a parcel comes down isn't told until it has.
-  claim result == @flights.filter(flight => flight.released_at + flight.track.seconds <= @now)
+  claim result == @flights.filter(flight => is_down(flight, @now))
 
   @flights.filter(flight => flight.lands_at() <= @now)
 }
 
 pub fn Day.is_served(self, village: Village) -> Bool {
+  claim result == has_had_mail(village, @flights, @now)
+
   @flights.any(flight => {
     flight.launch.address == village
       and flight.lands_at() <= @now
@@ -140,6 +167,13 @@ pub fn Day.served_count(self) -> Size { @round.orders.count(order => @is_served(
 
 pub fn Day.is_over(self) -> Bool {
   claim never panics
+  claim result
+    == ((every flight in @flights { is_down(flight, @now) })
+      and (@flights.size == 8
+        or (every order in @round.orders { has_had_mail(order.village, @flights, @now) })))
+
+  // The player is never left with nothing to wait for and nothing to send.
+  claim result or @is_flying() or (any village: Village { @can_release(village) })
 
   not @is_flying() and (@balloons_left() == 0 or @waiting().is_empty())
 }
@@ -148,13 +182,26 @@ pub fn Day.is_over(self) -> Bool {
 pub fn Day.hints(self) -> List<Order> {
   // No solution is given away while there's a balloon left to try it with.
   claim if not @is_over() { result.is_empty() }
-  claim every hint in result { round.finder_for(@round.sky, hint.solution) == hint.village }
+  claim every hint in result {
+    villages.finder_of(balloon.fly(@round.sky, hint.solution).end) == hint.village
+  }
+
+  claim if @is_over() {
+    result == @round.orders.filter(order => not has_had_mail(order.village, @flights, @now))
+  }
 
   if not @is_over() { return [] }
   @round.orders.filter(order => not @is_served(order.village))
 }
 
-pub fn Day.stars(self) -> Int { stars_for(@served_count(), @flights.size) }
+pub fn Day.stars(self) -> Int {
+  spec served = @round.orders.count(order => has_had_mail(order.village, @flights, @now))
+  claim 0 <= result <= 3
+  claim (result >= 1) == (served >= 3) and (result >= 2) == (served == 5)
+  claim (result == 3) == (served == 5 and @flights.size - served <= 1)
+
+  stars_for(@served_count(), @flights.size)
+}
 
 table stars_for(served: Size, balloons_used: Size) -> Int {
   5     | 0..=6 => 3
@@ -190,6 +237,7 @@ fn Day.reading(self, layer: Layer) -> Reading? {
   claim (result is not none) == (has_risen_through(@ring, layer, 0, @now) or balloons > 0)
   claim if result is some(reading) {
     reading.flights == balloons
+      and reading.error == (if balloons == 0 { 7 } else { max(3 - balloons, 0) })
       and chart.is_near(reading.wind, @round.sky.winds[layer], reading.error)
   }
 
@@ -201,7 +249,7 @@ fn Day.reading(self, layer: Layer) -> Reading? {
 
   // A flight that's over has measured every layer below its release.
   claim every flight in @flights {
-    if flight.lands_at() <= @now and layer < flight.launch.settings.release {
+    if is_down(flight, @now) and layer < flight.launch.settings.release {
       has_risen_through(flight.track, layer, flight.released_at, @now)
     }
   }

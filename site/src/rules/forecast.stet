@@ -8,6 +8,10 @@ import ./wind { Sky, Spot }
 pub data Forecast { track: Track, margin: Int }
 
 pub fn forecast(known: Chart, settings: Settings) -> Forecast {
+  // The square is no wider than the chart's errors could add up to on the way.
+  claim result.margin
+    == result.track.stretches.sum(it => known.error(it.leg.layer) * it.leg.seconds)
+
   Forecast {
     track: balloon.fly(known.guess(), settings),
     margin: settings.legs().sum(leg => known.error(leg.layer) * leg.seconds),

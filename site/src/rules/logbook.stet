@@ -17,6 +17,7 @@ pub Logbook is Json
 // A balloon that was in the air has landed by the time that this returns.
 pub fn Logbook.replay(self) -> Day {
   claim result.round.number == @day_number
+  claim not result.is_flying()
 
   var today = Day(@day_number)
   today.advance(opening_time)

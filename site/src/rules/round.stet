@@ -33,9 +33,15 @@ pub type Round {
   claim @air.ring_top * wind.meters_per_layer == 2_700 - 300 * ((@number - 1) % 5)
 
   claim @sky.is_within_limits()
-  claim @orders.size == orders_a_day
+
+  // The mail is for five different villages.
+  claim @orders.size == 5
+  claim every village: Village { @orders.count(order => order.village == village) <= 1 }
+
   // Every delivery can be made.
-  claim every order in @orders { finder_for(@sky, order.solution) == order.village }
+  claim every order in @orders {
+    villages.finder_of(balloon.fly(@sky, order.solution).end) == order.village
+  }
 
 internal fn Round.new(number: DayNumber) -> Round {
   claim result.number == number
@@ -59,13 +65,14 @@ internal fn Round.new(number: DayNumber) -> Round {
 
 pub fn Round.villages(self) -> List<Village> { @orders.map(order => order.village) }
 
-pub fn finder_for(sky: Sky, settings: Settings) -> Village? {
+fn finder_for(sky: Sky, settings: Settings) -> Village? {
   villages.finder_of(balloon.fly(sky, settings).end)
 }
 
 // Tries every setting, and gives each village the middle one of those that reach it.
 fn possible_orders(sky: Sky) -> List<Order> {
   claim every order in result { finder_for(sky, order.solution) == order.village }
+  claim every village: Village { result.count(order => order.village == village) <= 1 }
 
   var hits = List<Order>()
   for solution in every_setting() {
@@ -75,7 +82,11 @@ fn possible_orders(sky: Sky) -> List<Order> {
   }
 
   var orders = List<Order>()
-  for village in Village.all {
+  for i, village in Village.all {
+    invariant every other: Village {
+      orders.count(order => order.village == other) <= (if Int(other) < i { 1 } else { 0 })
+    }
+
     ways = hits.filter(hit => hit.village == village)
     if ways.size >= fewest_ways { orders.push(ways[ways.size / 2]) }
   }

@@ -36,6 +36,9 @@ pub fn finder_of(landing: Spot) -> Village? {
   claim if result is some(finder) {
     every other: Village {
       squared_walk(finder, landing) <= squared_walk(other, landing)
+        and (if Int(other) < Int(finder) {
+          squared_walk(finder, landing) < squared_walk(other, landing)
+        })
     }
   }
 
