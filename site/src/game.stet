@@ -20,6 +20,9 @@ live saved = storage.slot("logbook", Logbook {}, on.outside_change: resume())
 pub var today = @saved.value.replay()
 pub var settings = first_settings
 
+// The wind that's blowing is that of the day that's shown and saved.
+tested claim @today.round.number == @day_number
+
 // The forecast for the latest flight, as it stood at the release.
 var promised: Forecast? = none
 

@@ -5,6 +5,8 @@ import ./lettering { Lettering }
 
 with test_tabs, Lettering = Reader {}
 
+const villager = TestColor { r: 42, g: 91, b: 158, a: 255 }
+
 test "nothing marks a landing until it has happened, and then its parcel and its pin do" {
   set_time_limit(120s)
   var look = look_from(:overhead)
@@ -23,6 +25,10 @@ test "nothing marks a landing until it has happened, and then its parcel and its
 
     look.watch(flight - 1s)
     expect look.shows_parcel(landing)
+
+    // The second came down 16 seconds ago, and someone from Saltmarsh is on the way to it.
+    is_fetched = look.color(Place { east: -2_270.0, north: -195.0 }, above: 5.0) == villager
+    expect is_fetched == (number == "2")
 
     // The pin is red if it was lost, amber if it went astray, and green if it was delivered.
     look.watch(3s)
