@@ -53,6 +53,9 @@ pub fn Chart.guess(self) -> Sky {
 }
 
 pub fn Chart.error(self, layer: Layer) -> Error {
+  // A blank layer may be out by 15 m/s, or by 2 if it's the sheltered one.
+  claim result == (@readings[layer]?.error else (if layer == 0 { 20 } else { 150 }))
+
   @readings[layer]?.error else wind.speed_limit(layer)
 }
 

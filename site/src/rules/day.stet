@@ -160,6 +160,12 @@ pub fn Day.is_served(self, village: Village) -> Bool {
 
 // The villages whose mail hasn't come yet.
 pub fn Day.waiting(self) -> List<Village> {
+  claim every village: Village {
+    result.has(village)
+      == ((any order in @round.orders { order.village == village })
+        and not has_had_mail(village, @flights, @now))
+  }
+
   @round.villages().filter(village => not @is_served(village))
 }
 
