@@ -1,6 +1,6 @@
 // A day's round: its wind, and the villages that are waiting for mail. It depends only on the day's
 // number, so everyone gets the same Day 3.
-import random
+import random { Rng }
 import ./balloon { Settings, largest_size, lowest_release }
 import ./villages { Village }
 import ./weather { Air }
@@ -46,8 +46,18 @@ pub type Round {
 internal fn Round.new(number: DayNumber) -> Round {
   claim result.number == number
 
-  var rng = random.stream(seed, number)
-  air = Air.all[(number - 1) % Air.all.size]
+  // Every day is dealt in the same way, from its own stream of seed 10.
+  claim if deal(random.stream(10, number)) returns dealt { (result.sky, result.orders) == dealt }
+
+  (sky, orders) = deal(random.stream(seed, number))
+  Round { number, air: Air.all[(number - 1) % Air.all.size], sky, orders }
+}
+
+// This isn't told the day's number, so it can't treat one day differently from another.
+fn deal(stream: Rng) -> (Sky, List<Order>) {
+  claim result.0.is_within_limits()
+
+  var rng = copy stream
   for _ in 0..most_tries {
     sky = weather.random_sky(edit rng)
     var orders = possible_orders(sky)
@@ -57,7 +67,7 @@ internal fn Round.new(number: DayNumber) -> Round {
 
     // The nearest village comes first, since a short flight is the safest way to begin.
     orders.sort_by(order => order.village.spot.squared_distance(balloon.post_office))
-    return Round { number, air, sky, orders }
+    return (sky, orders)
   }
 
   panic("no sky reaches enough villages")
