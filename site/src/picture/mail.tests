@@ -33,3 +33,15 @@ test "the parcel leaves the post office under its balloon, and comes down under 
     expect shows_parachute(look, place) == (not is_rising)
   }
 }
+
+test "from the side, the trail climbs and falls through each layer in that layer's color" {
+  set_time_limit(120s)
+  var look = look_from(:side)
+  look.tab.click("Release for Pumice Green")
+  look.watch(6500ms)
+  (second, third) =
+    (TestColor { r: 255, g: 171, b: 94, a: 255 }, TestColor { r: 255, g: 208, b: 88, a: 255 })
+  for (elapsed, color) in [(90.0, second), (155.0, third), (360.0, third), (420.0, second)] {
+    expect look.color(parcel_at(real_winds, first_balloon, elapsed)) == color
+  }
+}

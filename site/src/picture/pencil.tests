@@ -1,4 +1,4 @@
-import test_tabs
+import test_tabs { wait }
 import ../looking {
   Angle, Look, Place, Reader, first_balloon, is_ink, look_from, parcel_at, read_picture, real_winds,
 }
@@ -47,4 +47,29 @@ test "the route goes straight up through each uncharted layer, past a question m
   expect look.pixels_between(high, Place { east: -184.0, north: -1_430.0, up: 3_272.5 }) < 2.0
   look.watch(1500ms)
   expect read_picture().filter(it => it.text == "?") == [low]
+}
+
+test "the cross and all four sides of its square lie on the ground, from any angle" {
+  set_time_limit(120s)
+  look = look_from(each(Angle.overhead, :side, :turned))
+  cross = parcel_at(charted_winds, first_balloon, 549.0)
+  expect is_ink(look.color(cross))
+
+  // The square reaches 566 m from the cross. These are clear of the signs and the route.
+  sides = [(-1.0, -0.5), (-0.4, 1.0), (1.0, 0.7), (0.3, -1.0)]
+  (inside, outside) = (around(cross, sides, 530.0), around(cross, sides, 620.0))
+  (shaded, clear) = (inside.map(it => look.color(it)), outside.map(it => look.color(it)))
+
+  // The clock all but stands still, so only the pencil's marks change.
+  look.tab.click("Pencil in the route")
+  wait(1ms)
+  for i, place in inside { expect look.color(place).g > shaded[i].g + 4 }
+  expect outside.map(it => look.color(it)) == clear
+}
+
+fn around(middle: Place, sides: [(F64, F64)], meters: F64) -> List<Place> {
+  sides.map(((east, north)) => Place {
+    east: middle.east + east * meters,
+    north: middle.north + north * meters,
+  })
 }

@@ -1,4 +1,4 @@
-import test_tabs
+import test_tabs { TestColor, css }
 import ../looking { Place, Reader, look_from, read_picture }
 import ../rules/balloon { Settings }
 import ../rules/flight { Launch }
@@ -23,9 +23,16 @@ test "each sign is beside its own village, and gets its tick only once the parce
   look.tab.click("Release for Pumice Green")
 
   // The flight takes 824 seconds, so it's looked at after 800 and 840.
-  for (pause, first_sign) in [(10s, "✉ Pumice Green"), (500ms, "✓ Pumice Green")] {
+  (red, green) =
+    (TestColor { r: 211, g: 64, b: 47, a: 255 }, TestColor { r: 36, g: 112, b: 63, a: 255 })
+  for (pause, first_sign, board) in [
+    (10s, "✉ Pumice Green", red),
+    (500ms, "✓ Pumice Green", green),
+  ] {
     look.watch(pause)
     written = read_picture()
+    sign = written.first_where(it => it.text == first_sign) else panic("no sign says {first_sign}")
+    expect look.tab.color_at(css("canvas"), sign.x - 30.0, sign.y) == board
     for (title, east, north) in [
       (first_sign, -1_450.0, -1_500.0), ("✉ Gull Quay", 350.0, -2_300.0),
       ("✉ Great Kettle", 1_400.0, -1_200.0), ("Little Kettle", 1_850.0, -650.0),

@@ -91,3 +91,16 @@ test "the page's own lettering paints a height in white" with test_tabs {
   look.watch(5s)
   expect across.any(right => is_steam(look.color(top, right: right, above: 7.0)))
 }
+
+test "the dotted thread runs along the rings' way, and no higher than the first has risen"
+    with test_tabs, Lettering = Reader {} {
+  var look = look_from(:side)
+
+  // The first ring is 580 seconds old, and will be in the layer below 2,700 m from 840 to 960.
+  dots = List.filled_by(16, i => ring_at(900.0 + F64(i)))
+  expect not dots.any(it => is_violet(look.color(it)))
+  look.watch(5s)
+  expect dots.any(it => is_violet(look.color(it)))
+}
+
+fn is_violet(color: TestColor) -> Bool { color.r > color.g + 10 and color.b > 230 }
