@@ -55,8 +55,8 @@ test "the cross and all four sides of its square lie on the ground, from any ang
   cross = parcel_at(charted_winds, first_balloon, 549.0)
   expect is_ink(look.color(cross))
 
-  // The square reaches 566 m from the cross. These are clear of the signs and the route.
-  sides = [(-1.0, -0.5), (-0.4, 1.0), (1.0, 0.7), (0.3, -1.0)]
+  // The square reaches 566 m from the cross. Its sides and a corner are read clear of the signs.
+  sides = [(-1.0, -0.5), (-0.4, 1.0), (1.0, 0.7), (0.3, -1.0), (1.0, 1.0)]
   (inside, outside) = (around(cross, sides, 530.0), around(cross, sides, 620.0))
   (shaded, clear) = (inside.map(it => look.color(it)), outside.map(it => look.color(it)))
 
