@@ -36,32 +36,79 @@ three if you missed no more than once. Three or four deliveries earn one.
 
 ## The rules that it keeps
 
-These are **proved**, for the code in site/src/rules:
+### Proved
+
+The proofs are about the code in site/src/rules, and none reaches the page. Under each rule is where
+its proof stops.
 
 - **Rings and balloons feel the same wind.** In each layer, each moves by just that layer's wind for
   the time that it spends there.
+  - How long that time is, and where they're painted, are only tested.
 - **The wind stays fixed for the day.** Nothing that can be done to a day changes its wind, or a
   flight that has been released.
+  - A reload or another tab's move rebuilds the day. That's proved to have the same number, and to
+    be dealt from that number in the one way that all days are. That its flights come back, and that
+    the dealing is still the one that was published, are only tested.
 - **The chart shows only heights that something has passed through.** A layer has a reading exactly
-  when a ring or a balloon has risen right through it, and the reading is within its stated error.
+  when a ring or a balloon has risen right through it. The reading is within 0.7 m/s each way from
+  the rings, 0.2 after one flight and 0.1 after two, and is exact after three. Working out the chart
+  never panics.
+  - This is about the chart's values. Its rows, arrows and words are only tested.
 - **Every flight adds measurements.** By the time it lands, it has been counted in every layer below
   its release.
-- **A parcel goes to the nearest village within 400 m, and is lost exactly when there's none.**
-- **A parcel lands inside the square that was forecast for it.**
-- **A day has five deliveries, and each can be made** with some setting. No more than eight balloons
-  fly.
+- **A parcel goes to the nearest village within 400 m, and is lost exactly when there's none.** A
+  tie goes to the one that's listed first. This holds for any landing at all, and never panics.
+  - The proof takes the villages' places as given. Those, and what the ledger, the news and the pins
+    say, are only tested.
+- **A parcel lands inside the square that was forecast for it.** The forecast's route rides the
+  chart's wind, and its square is just as wide as the chart's errors add up to.
+  - That the page draws this forecast, and holds it still during the flight, is only tested.
+- **The page is told nothing early.** It gets a journey only as far as the layer that it's in, a
+  landing once it has happened, and a solution once the day is over.
+  - The present layer is given whole, so that things can glide. That the picture and the camera
+    don't run ahead within it is only tested.
+- **The rings melt 300 m lower each day,** from 2,700 m to 1,500 m, and then that starts over.
+- **A day has mail for five different villages, and each delivery can be made** with some setting.
+  - This is for a day that has been dealt. Nothing proves that the search for its wind ends, and it
+    would panic after 400 tries, of which about one in eight works.
+- **A balloon can go exactly when** none is up, fewer than eight have flown and its village is
+  waiting. A village is served exactly when it has picked up a parcel with its own address. The day
+  ends when the mail or the balloons run out, and earns the stars that How to play gives.
+  - Adding up the stars of several days is only tested.
 
-These are **only tested**:
+`stet prove -v` lists what the proofs assume: the claims of Stet's own libraries, and that memory and
+time don't run out.
 
-- No two layers blow the same way, and a day's five villages are all different.
-- The search for a day's wind finds one. It would panic after 400 tries, and about one in eight works.
-- How long a balloon takes to cross a layer, how small the forecast's square is, and who wins a tie.
-- When a balloon may be released, which villages count as served, and the stars.
+### Kept by the compiler
+
+No view or picture can read the real wind, a solution or a journey's whole track, since those fields
+are private to the rules. Nor can one try a launch on a copy of the day, since package.stet lets only
+game.stet and the rules play one. That game.stet doesn't do so is only tested.
+
+### Checked as it runs
+
+A saved logbook is checked as it's read. One that's out of range starts Day 1, and a launch that the
+rules would refuse is left out. A few indexes and sums, such as the day's clock, keep guards that
+panic if they fail. `stet check -v` lists them.
+
+### Only tested
+
+- No two layers blow the same way, and the search for a day's wind finds one.
+- Days 1 to 60 and twelve later ones match site/src/rules/published_days.txt. A saved game is rebuilt
+  from its day's number, so **if that test fails, mend the code and not the file.** The villages'
+  places and the balloons' speeds are pinned for the same reason.
 - A careful player can finish each of the first ten days by the chart alone.
-- A saved day comes back the same, and two tabs share one.
+- A saved day comes back the same, and two tabs share one. A tab that has missed the other's moves
+  catches up at its next release or new day, and drops that click. Two saves within a few
+  milliseconds can still lose one, since a browser has no lock.
 - All that the page shows. Page tests read back the chart, the forecast, the ledger and the day's
-  report, and the canvas's pixels for the cross, the square, the walking range, the trails and the
-  pins.
+  report.
+- The canvas, on Day 1, against places that the tests work out for themselves:
+  - From above and from the side: the rings, their thread, the balloon, the parachute, the parcel,
+    the trail, the penciled route, the cross and the square.
+  - From one angle: the rings' shadows, the walking range, the pins, the villager who fetches a
+    parcel, and how far the camera pulls back.
+  - What's written, and where: the heights, the signs, the pins' numbers and the question marks.
 
 The sound and the scenery have next to no tests.
 
@@ -71,8 +118,9 @@ The sound and the scenery have next to no tests.
 |-|-|
 | rules/ | The wind, flights, the chart and the day, in whole numbers and with no page in sight |
 | game.stet, viewpoint.stet, preferences.stet | The page's state |
-| picture/ | What's painted on the canvas |
+| picture/ | What's painted on the canvas. Its writing goes through a port, so that tests can read it |
 | views/, words.stet, sound.stet | The panels, their sentences and the tunes |
+| playing.tests, looking.tests | Helpers that play the page and read its canvas |
 
 The ledger is Stet's extra/data_table, dragging is extra/gestures and the help is widgets/dialog.
 The wind chart is a plain list and not a data table, since it's a picture of the sky whose rows must
