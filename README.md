@@ -81,9 +81,10 @@ time don't run out.
 
 ### Kept by the compiler
 
-No view or picture can read the real wind, a solution or a journey's whole track, since those fields
-are private to the rules. Nor can one try a launch on a copy of the day, since package.stet lets only
-game.stet and the rules play one. That game.stet doesn't do so is only tested.
+No view or picture can read the real wind, a solution or the rest of a journey that's under way,
+since those fields are private to the rules. Nor can one try a launch on a copy of the day, since
+package.stet lets only game.stet and the rules play one. In game.stet itself, nothing but the page
+tests would notice that.
 
 ### Checked as it runs
 
