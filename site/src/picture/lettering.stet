@@ -3,7 +3,7 @@ import browser
 
 pub port Lettering {
   // Writes in the pen's font and colors, centered on `x` and `y`.
-  write(pen: CanvasRenderingContext2D, text: Str, x: F64, y: F64, is_outlined: Bool)
+  write(pen: CanvasRenderingContext2D, text: Str, x: F64, y: F64, is_outlined: Bool) keeps
 }
 
 pub data CanvasLettering {}
