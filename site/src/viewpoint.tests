@@ -1,7 +1,7 @@
-import test_tabs
+import test_tabs { css, wait }
 import ./looking { Look, Place, Reader, look_from, read_picture }
 import ./picture/lettering { Lettering }
-import ./playing { set_balloon }
+import ./playing { open_game, set_balloon }
 
 with test_tabs, Lettering = Reader {}
 
@@ -40,4 +40,12 @@ test "before a release, the camera frames the chart's route, and not the real on
 
   // The rings' readings put the landing 3,365.5 m west of the crater.
   expect zoom(look).is_near(0.94 * 3_450.0 / 3_365.5, 0.002)
+}
+
+test "on a small phone that's held sideways, the red sign isn't hidden behind the news" {
+  tab = open_game()
+  tab.resize(640, 360)
+  wait(2s)
+  sign = read_picture().first_where(it => it.text == "✉ Pumice Green") else panic("it has a sign")
+  expect sign.y + 8.0 < tab.bounding_box(css(".news")).y
 }

@@ -16,3 +16,8 @@ test "the camera pulls back for a point far out at sea, and not for one on the i
   far = Point { east: -9_000.0, north: 3_000.0 }
   expect 0.0 < overhead.zoomed_to_fit([far], 690.0, 720.0).lens(690.0, 720.0).pixel(far).x < 30.0
 }
+
+test "a canvas that's only 160 pixels high doesn't shrink the island to a dot" {
+  pumice_green = Point { east: -1_450.0, north: -1_500.0 }
+  expect Camera {}.zoomed_to_fit([pumice_green], 568.0, 160.0).zoom == 1.0
+}
