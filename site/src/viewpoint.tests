@@ -1,7 +1,8 @@
-import test_tabs { css, wait }
+import test_tabs { BoundingBox, css, wait }
 import ./looking { Look, Place, Reader, look_from, read_picture }
 import ./picture/lettering { Lettering }
 import ./playing { open_game, set_balloon }
+import ./rules/villages { Village }
 
 with test_tabs, Lettering = Reader {}
 
@@ -48,4 +49,31 @@ test "on a small phone that's held sideways, the red sign isn't hidden behind th
   wait(2s)
   sign = read_picture().first_where(it => it.text == "✉ Pumice Green") else panic("it has a sign")
   expect sign.y + 8.0 < tab.bounding_box(css(".news")).y
+}
+
+test "in a window of any shape, each sign stands apart, on the canvas and clear of the news" {
+  set_time_limit(120s)
+  tab = open_game()
+  for (width, height) in [
+    (320, 480), (360, 640), (390, 800), (568, 320), (600, 960), (640, 360), (659, 400), (667, 375),
+    (844, 390), (932, 430), (1_024, 768), (1_366, 600),
+  ] {
+    tab.resize(width, height)
+    wait(2s)
+    (canvas, news) = (tab.bounding_box(css("canvas")), tab.bounding_box(css(".news")))
+    signs =
+      read_picture().filter(it => Village.all.any(village => it.text.ends_with(village.title)))
+    expect signs.size == 8 and not tab.overflows_horizontally(css("html"))
+    for sign in signs {
+      middle = BoundingBox {
+        x: canvas.x + sign.x - 20.0,
+        y: canvas.y + sign.y - 4.0,
+        width: 40.0,
+        height: 8.0,
+      }
+
+      expect middle.overlaps(canvas) and not middle.overlaps(news)
+      expect signs.count(it => (it.x - sign.x).abs() < 40.0 and (it.y - sign.y).abs() < 8.0) == 1
+    }
+  }
 }
