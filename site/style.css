@@ -48,7 +48,11 @@
 }
 
 @media (width < 660px) {
+  .panel { gap: 0.5rem; padding-top: 0.85rem }
+}
+
+/* On a phone the island goes on top, unless it's held sideways and has no height to spare. */
+@media (width < 560px), (width < 660px) and (orientation: portrait) {
   :root { scroll-padding-top: 54svh }
   .game { grid-template: "stage" "desk" "records" 1fr / 100% }
-  .panel { gap: 0.5rem; padding-top: 0.85rem }
 }

@@ -58,7 +58,8 @@ pub fn Camera.lens(self, width: F64, height: F64) -> Lens {
   }
 }
 
-// This many pixels are kept clear above and below, for the balloon and for the news.
+// This many pixels are kept clear above and below, for the balloon and for the news. A short canvas
+// can't spare them, and gives up only half of its room.
 const edge_room = 52.0
 
 // Pulls back, if it has to, until all the points are well inside the canvas.
@@ -69,7 +70,7 @@ pub fn Camera.zoomed_to_fit(self, points: [Point], width: F64, height: F64) -> C
     pixel = lens.pixel(point)
     room = if pixel.y < lens.center.y { lens.center.y } else { height - lens.center.y }
     overflow = max(overflow, (pixel.x - lens.center.x).abs() / (lens.center.x * 0.94))
-    overflow = max(overflow, (pixel.y - lens.center.y).abs() / max(room - edge_room, 1.0))
+    overflow = max(overflow, (pixel.y - lens.center.y).abs() / max(room - edge_room, room / 2.0))
   }
 
   Camera { ..self, zoom: 1.0 / overflow }

@@ -1,4 +1,4 @@
-.stage { container-type: inline-size; position: relative; grid-area: stage; min-width: 0; min-height: 0; background: #2587b0 }
+.stage { container-type: size; position: relative; grid-area: stage; min-width: 0; min-height: 0; background: #2587b0 }
 canvas { position: absolute; inset: 0; width: 100%; height: 100%; cursor: grab; touch-action: pan-y }
 canvas:active { cursor: grabbing }
 
@@ -53,7 +53,7 @@ h1 small { display: block; color: inherit; font-size: 0.95rem; font-style: itali
   .stage { position: sticky; top: 0; z-index: 5; align-self: start; height: 100dvh }
 }
 
-@media (width < 660px) {
+@media (width < 560px), (width < 660px) and (orientation: portrait) {
   .stage { height: 52svh }
 }
 
@@ -63,6 +63,10 @@ h1 small { display: block; color: inherit; font-size: 0.95rem; font-style: itali
   .tools { top: 0.6rem; right: 0.6rem }
   .tools span { position: absolute; opacity: 0; width: 1px; overflow: hidden }
   .compass { top: 3.2rem; right: 0.6rem; width: 2.3rem; height: 2.3rem }
+}
+
+/* A small picture has no sea to spare for the news, which goes below it. */
+@container (width < 600px) or (height < 560px) {
   canvas { height: calc(100% - 1.6rem) }
   .news { inset: auto 0 0; width: auto; padding: 0.27rem 0.3rem; border-radius: 0; box-shadow: none; font-size: 0.84rem }
 }
