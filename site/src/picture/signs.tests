@@ -1,9 +1,9 @@
 import test_tabs { TestColor, css }
-import ../looking { Place, Reader, look_from, read_picture }
+import ../looking { Angle, Look, Place, Reader, look_from, read_picture }
 import ../rules/balloon { Settings }
 import ../rules/flight { Launch }
 import ../rules/logbook { Logbook }
-import ../playing { set_balloon }
+import ../playing { set_balloon, text_of }
 import ./lettering { Lettering }
 
 test "a sign says whether its village is addressed, waiting, served or has no mail" {
@@ -44,4 +44,29 @@ test "each sign is beside its own village, and gets its tick only once the parce
       })
     }
   }
+}
+
+// On Day 3, both of the Kettles have mail.
+fn look_at_day_3(angle: Angle) -> Look {
+  var look = look_from(angle)
+  look.tab.click("Pencil in the route")
+  look.tab.store(:local, "logbook", `{"day_number":3}`)
+  look.watch(2s)
+  look
+}
+
+fn address_after_tap(look: Look, x: F64, y: F64) -> Text {
+  look.tab.point_at(css("canvas"), x, y)
+  look.tab.pointer_down()
+  look.tab.pointer_up()
+  text_of(look.tab, ".mailbag [aria-pressed=true] strong")
+}
+
+test "a tap on the side of Great Kettle that faces Little Kettle picks Great Kettle"
+    with test_tabs, Lettering = Reader {} {
+  set_time_limit(120s)
+  look = look_at_day_3(:side)
+  sign = read_picture().first_where(it => it.text == "✉ Great Kettle") else panic("it has a sign")
+  (x, y) = each((sign.x + 42.0, sign.y), look.pixel(Place { east: 1_770.0, north: -1_200.0 }))
+  expect address_after_tap(look, x, y) == "Great Kettle"
 }
