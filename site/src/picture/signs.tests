@@ -1,9 +1,10 @@
 import test_tabs { TestColor, css }
-import ../looking { Angle, Look, Place, Reader, look_from, read_picture }
+import ../looking { Angle, Look, Place, Reader, Words, look_from, read_picture }
 import ../rules/balloon { Settings }
 import ../rules/flight { Launch }
 import ../rules/logbook { Logbook }
 import ../playing { set_balloon, text_of }
+import ./camera { Camera }
 import ./lettering { Lettering }
 
 test "a sign says whether its village is addressed, waiting, served or has no mail" {
@@ -69,4 +70,52 @@ test "a tap on the side of Great Kettle that faces Little Kettle picks Great Ket
   sign = read_picture().first_where(it => it.text == "✉ Great Kettle") else panic("it has a sign")
   (x, y) = each((sign.x + 42.0, sign.y), look.pixel(Place { east: 1_770.0, north: -1_200.0 }))
   expect address_after_tap(look, x, y) == "Great Kettle"
+}
+
+// Whether another village's sign may be in front of this pixel. It errs on the wide side.
+fn is_behind_sign(written: [Words], title: Str, x: F64, y: F64) -> Bool {
+  written.any(it => {
+    not it.text[0].is_digit()
+      and not it.text.ends_with(title)
+      and (x - it.x).abs() < 4.5 * F64(it.text.char_count()) + 6.0
+      and (y - it.y).abs() < 11.0
+  })
+}
+
+test "a tap on a far corner of any sign picks its village" with test_tabs, Lettering = Reader {} {
+  set_time_limit(120s)
+  look = look_at_day_3(each(Angle.side, :turned))
+  written = read_picture()
+  for side in [-1.0, 1.0] {
+    // Each tap is on a different village from the last, so one that does nothing is noticed.
+    for title in ["Great Kettle", "Saltmarsh", "Little Kettle", "Lantern Head", "Gull Quay"] {
+      sign = written.first_where(it => it.text == "✉ {title}") else panic("{title} has a sign")
+      (x, y) = (sign.x + side * 3.3 * F64(sign.text.char_count()), sign.y + side * 6.0)
+      if not is_behind_sign(written, title, x, y) { expect address_after_tap(look, x, y) == title }
+    }
+  }
+}
+
+type Side = Int where 200 <= it <= 2_000
+type Degrees = Int where 0 <= it < 360
+type Pitch = Int where 27 <= it <= 90
+
+test "from any angle, a tap anywhere in a walking range picks the village that's nearest on the ground" (
+  width: Side,
+  height: Side,
+  turn: Degrees,
+  pitch: Pitch,
+  bearing: Degrees,
+) {
+  lens = Camera { turn: F64(turn).to_radians(), pitch: F64(pitch).to_radians() }.lens(
+    F64(width),
+    F64(height),
+  )
+  for village in Village.all {
+    for meters in [0.0, 200.0, 340.0, 399.0] {
+      place = point_at(village.spot) + camera.toward(F64(bearing).to_radians(), meters)
+      picked = village_at(lens, lens.pixel(place)) else panic("{village.title} wasn't picked")
+      expect place.ground_distance(point_at(picked.spot)) < meters + 0.5
+    }
+  }
 }
