@@ -97,3 +97,13 @@ pub fn Lens.pixel(self, point: Point) -> Pixel {
   upward = @depth(point) * @ground_squash + point.up * @height_squash
   Pixel { x: @center.x + across * @scale, y: @center.y - upward * @scale }
 }
+
+// The place on level ground that's drawn at this pixel.
+pub fn Lens.spot_under(self, pixel: Pixel) -> Spot {
+  across = (pixel.x - @center.x) / @scale
+  depth = (@center.y - pixel.y) / @scale / @ground_squash
+  Spot {
+    east: ((across * @cos_turn + depth * @sin_turn) * 10.0).round().to_int_clamped(),
+    north: ((depth * @cos_turn - across * @sin_turn) * 10.0).round().to_int_clamped(),
+  }
+}

@@ -12,7 +12,7 @@ import ./landings
 import ./mail
 import ./pencil
 import ./sheet { Sheet }
-import ./signs
+import ./signs { Sign }
 import ./steam
 
 // `now` is the day's clock with its fraction of a second. `seconds` is real time, which moves only
@@ -34,10 +34,11 @@ pub fn Easel.new(canvas: HTMLCanvasElement) -> Easel {
   Easel { canvas, ground: Sheet(), standing: Sheet() }
 }
 
-pub fn Easel.paint(edit self, today: Day, scene: Scene) {
+// Returns the signs that it painted, so that a tap can be matched to one.
+pub fn Easel.paint(edit self, today: Day, scene: Scene) -> List<Sign> {
   (width, height) = (F64(@canvas.client_width), F64(@canvas.client_height))
-  if width == 0.0 or height == 0.0 { return }
-  painter = brush.for_canvas(@canvas, scene.camera.lens(width, height)) else return
+  if width == 0.0 or height == 0.0 { return [] }
+  painter = brush.for_canvas(@canvas, scene.camera.lens(width, height)) else return []
 
   backdrop.draw(painter, scene.evening, scene.seconds)
   @ground.show(painter, own => island.draw_ground(own))
@@ -46,11 +47,12 @@ pub fn Easel.paint(edit self, today: Day, scene: Scene) {
   island.draw_moving(painter, scene.seconds)
   if scene.forecast is some(expected) { pencil.draw_square(painter, expected) }
   steam.draw(painter, today.first_ring(), scene.now)
-  for village in Village.all {
+  painted = Village.all.map(village => {
     signs.draw_sign(painter, village, signs.standing_of(village, today, scene.address))
-  }
+  })
 
   draw_post(painter, today, scene)
+  painted
 }
 
 fn draw_ground_marks(painter: Brush, today: Day, scene: Scene) {

@@ -45,18 +45,14 @@ fn sign_place(lens: Lens, village: Village) -> Pixel {
   }
 }
 
-// The village that a tap is on, counting its sign and its walking range.
-pub fn village_at(lens: Lens, tap: Pixel) -> Village? {
-  nearest = try Village.all.min_by(village => pixels_from(lens, village, tap).to_int_clamped())
-  if pixels_from(lens, nearest, tap) > max(F64(walking_meters) * lens.scale, 24.0) { return none }
-  nearest
+// A sign's board, as it's painted.
+pub data Sign { village: Village, place: Pixel, width: F64, height: F64 }
+
+fn Sign.covers(self, pixel: Pixel) -> Bool {
+  (pixel.x - @place.x).abs() <= @width / 2.0 and (pixel.y - @place.y).abs() <= @height / 2.0
 }
 
-fn pixels_from(lens: Lens, village: Village, tap: Pixel) -> F64 {
-  min(tap.distance(lens.pixel(point_at(village.spot))), tap.distance(sign_place(lens, village)))
-}
-
-pub fn draw_sign(brush: Brush, village: Village, standing: Standing) {
+pub fn draw_sign(brush: Brush, village: Village, standing: Standing) -> Sign {
   place = sign_place(brush.lens, village)
   title = standing.mark + village.title
   size = if brush.lens.width < 520.0 or standing == :no_mail { 10.0 } else { 12.0 }
@@ -67,4 +63,21 @@ pub fn draw_sign(brush: Brush, village: Village, standing: Standing) {
   brush.pen.round_rect(place.x - width / 2.0, place.y - height / 2.0, width, height, 4.0)
   brush.fill(standing.background)
   brush.write(title, Pixel { x: place.x, y: place.y + 0.5 }, font, standing.text)
+  Sign { village, place, width, height }
+}
+
+// The village whose sign a tap is on, or else the one that would get a parcel that landed there.
+// `painted` runs from the back to the front.
+pub fn village_at(lens: Lens, painted: [Sign], tap: Pixel) -> Village? {
+  if painted.last_where(sign => sign.covers(tap)) is some(sign) { return sign.village }
+  if villages.finder_of(lens.spot_under(tap)) is some(finder) { return finder }
+
+  // Houses stand up out of their circle and a finger is blunt, so a near miss counts too.
+  nearest = try Village.all.min_by(village => pixels_from(lens, village, tap).to_int_clamped())
+  if pixels_from(lens, nearest, tap) > max(F64(walking_meters) * lens.scale, 24.0) { return none }
+  nearest
+}
+
+fn pixels_from(lens: Lens, village: Village, tap: Pixel) -> F64 {
+  min(tap.distance(lens.pixel(point_at(village.spot))), tap.distance(sign_place(lens, village)))
 }

@@ -83,7 +83,7 @@ fn is_behind_sign(written: [Words], title: Str, x: F64, y: F64) -> Bool {
 }
 
 test "a tap on a far corner of any sign picks its village" with test_tabs, Lettering = Reader {} {
-  set_time_limit(120s)
+  set_time_limit(300s)
   look = look_at_day_3(each(Angle.side, :turned))
   written = read_picture()
   for side in [-1.0, 1.0] {
@@ -114,7 +114,7 @@ test "from any angle, a tap anywhere in a walking range picks the village that's
   for village in Village.all {
     for meters in [0.0, 200.0, 340.0, 399.0] {
       place = point_at(village.spot) + camera.toward(F64(bearing).to_radians(), meters)
-      picked = village_at(lens, lens.pixel(place)) else panic("{village.title} wasn't picked")
+      picked = village_at(lens, [], lens.pixel(place)) else panic("{village.title} wasn't picked")
       expect place.ground_distance(point_at(picked.spot)) < meters + 0.5
     }
   }

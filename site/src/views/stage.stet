@@ -5,18 +5,19 @@ import extra/gestures
 import ../game
 import ../picture/camera { Pixel }
 import ../picture/scene { Easel, Scene }
-import ../picture/signs
+import ../picture/signs { Sign }
 import ../preferences
 import ../viewpoint
 import ../words
 
 var pointers = gestures.Pointers.new()
+var painted_signs: List<Sign> = []
 
 fn animate(canvas: HTMLCanvasElement) {
   var easel = Easel(canvas), evening = game.evening
   var last_frame = await Window.next_frame()
   loop {
-    easel.paint(game.today, Scene {
+    @painted_signs = easel.paint(game.today, Scene {
       camera: viewpoint.camera,
       evening,
       now: game.now,
@@ -40,7 +41,7 @@ fn animate(canvas: HTMLCanvasElement) {
 
 fn pick_village(tap: PointerEvent) {
   lens = viewpoint.camera.lens(tap.width, tap.height)
-  game.pick(signs.village_at(lens, Pixel { x: tap.x, y: tap.y }) else return)
+  game.pick(signs.village_at(lens, @painted_signs, Pixel { x: tap.x, y: tap.y }) else return)
 }
 
 pub view Stage() {
