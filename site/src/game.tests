@@ -164,6 +164,23 @@ test "the pencil, the speed and the sound stay as they were left" {
   }
 }
 
+test "a tab that slept through another's choices changes only the one that's pressed" {
+  (control, pencil, hurry, sound) = each(
+    ("Pencil in the route", true, true, false),
+    ("Fast flights", false, false, false),
+    ("Mute", false, true, true),
+  )
+
+  // This tab has the pressed choice as the other leaves it, and is behind on the other two.
+  tab = open_game()
+  tab.click(control)
+  chosen = `{"uses_pencil":false,"is_hurrying":true,"has_sound":false}`
+  tab.store(:local, "preferences", chosen, is_heard: false)
+  tab.click(control)
+  expect tab.stored(:local, "preferences")
+    == "\{\"uses_pencil\":{pencil},\"is_hurrying\":{hurry},\"has_sound\":{sound}}"
+}
+
 test "clicking about at random breaks nothing" {
   set_time_limit(120s)
   open_game().run_random_steps(40)
