@@ -181,6 +181,15 @@ test "a tab that slept through another's choices changes only the one that's pre
     == "\{\"uses_pencil\":{pencil},\"is_hurrying\":{hurry},\"has_sound\":{sound}}"
 }
 
+test "choices still add up when the browser can't save" {
+  tab = open_game()
+  tab.set_storage_full(true)
+  for control in ["Fast flights", "Mute"] { tab.click(control) }
+  for control in ["Fast flights", "Mute"] {
+    expect tab.attribute(control, "aria-pressed") == "true"
+  }
+}
+
 test "clicking about at random breaks nothing" {
   set_time_limit(120s)
   open_game().run_random_steps(40)

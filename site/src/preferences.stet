@@ -11,14 +11,15 @@ pub live uses_pencil = @saved.value.uses_pencil
 pub live is_hurrying = @saved.value.is_hurrying
 pub live has_sound = @saved.value.has_sound
 
-pub fn set_pencil(is_on: Bool) {
-  @saved.set(Preferences { ..@saved.value, uses_pencil: is_on })
-}
+pub fn set_pencil(is_on: Bool) { @saved.change(it => it.uses_pencil = is_on) }
 
+// A press asks for the opposite of what this tab shows, even if it has missed another's change.
 pub fn toggle_hurry() {
-  @saved.set(Preferences { ..@saved.value, is_hurrying: not @is_hurrying })
+  is_on = not @is_hurrying
+  @saved.change(it => it.is_hurrying = is_on)
 }
 
 pub fn toggle_sound() {
-  @saved.set(Preferences { ..@saved.value, has_sound: not @has_sound })
+  is_on = not @has_sound
+  @saved.change(it => it.has_sound = is_on)
 }
