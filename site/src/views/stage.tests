@@ -1,6 +1,6 @@
 // These tests read the canvas. From above, at the default size, the crater is at its middle and a
 // pixel is a little over 10 m.
-import test_tabs { BrowserTab, TestColor, css, wait }
+import test_tabs { BrowserTab, TestColor, css, role, wait }
 import ../looking { is_ink, is_red }
 import ../playing { open_game, set_balloon, wait_for_landing }
 
@@ -135,4 +135,21 @@ test "a balloon's trail follows the real wind, as far as the balloon has gone" {
   expect color_on_map(tab, -1_063.0, -769.0) != fourth_layer
   wait(2s)
   expect color_on_map(tab, -1_063.0, -769.0) == fourth_layer
+}
+
+test "the arrow keys turn the island, as a drag does" {
+  tab = open_game()
+  tab.press_in(css("canvas"), "left")
+  expect tab.attribute(css(".compass g"), "transform") == "rotate(-14)"
+  expect arrow(tab) == "rotate(301)"
+  for key in ["right", "up", "right"] { tab.press(key) }
+  expect tab.attribute(css(".compass g"), "transform") == "rotate(14)"
+}
+
+test "in a narrow window, the keyboard can find out what a button's icon means" {
+  tab = open_game()
+  tab.resize(800, 600)
+  tab.press_in("Map", "tab")
+  wait(1s)
+  expect tab.texts(role(:tooltip)) == ["Fast flights"]
 }
