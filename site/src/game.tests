@@ -190,6 +190,23 @@ test "choices still add up when the browser can't save" {
   }
 }
 
+test "Tab reaches all that the pointer can work, and nothing is told only to a mouse" {
+  set_time_limit(120s)
+  tab = open_saved(Logbook { launches: List.filled(each(0, 8), short_hop), earlier_stars: 2 })
+  controls = "canvas, button:enabled, input:enabled"
+  count = tab.count(css(controls))
+
+  // The ledger and the browser's own bar may each take a press.
+  var reached = Set<Text>()
+  for _ in 0..count + 2 {
+    tab.press("tab")
+    if tab.count(css(":is({controls}):focus")) == 1 { reached.add(tab.name_of(css(":focus"))) }
+  }
+
+  expect reached.size == count
+  expect tab.count(css("[title]")) == 0
+}
+
 test "clicking about at random breaks nothing" {
   set_time_limit(120s)
   open_game().run_random_steps(40)
