@@ -1,3 +1,4 @@
+import widgets/tooltips
 import ./game
 import ./picture/lettering { CanvasLettering, Lettering }
 import ./views/day_report { DayReport }
@@ -19,5 +20,6 @@ view Page() {
       <Help/>
     </div>
     <div class="panel records"><WindChart/><Ledger/></div>
+    <tooltips.Tooltips/>
   </main>
 }

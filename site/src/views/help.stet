@@ -38,7 +38,9 @@ pub view Help() {
       <p>
         "Each flight measures the layers that it climbs through, and three flights make a layer exact. So a quick, high flight early on can be worth a lost parcel."
       </p>
-      <p>"Drag the island to turn it, and tap a village to address the parcel."</p>
+      <p>
+        "Drag the island to turn it, or Tab to it and press ← or →. Tap a village to address the parcel. The ★ beside the day counts the stars that you've earned so far."
+      </p>
       <footer>
         <button class="primary" on.click={@is_open = false}>"Back to the post"</button>
       </footer>

@@ -29,7 +29,7 @@ pub view Mailbag() {
     <header>
       <h2>"Day {game.day_number}"</h2>
       if game.stars > 0 {
-        <p class="hint total-stars" title="Stars earned so far">"★ {game.stars}"</p>
+        <p class="hint total-stars" data-tip="Stars earned so far">"★ {game.stars}"</p>
       }
       <p class="hint tally">"{game.today.served_count()} of {orders_a_day} delivered"</p>
     </header>

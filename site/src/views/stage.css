@@ -1,5 +1,6 @@
 .stage { container-type: size; position: relative; grid-area: stage; min-width: 0; min-height: 0; background: #2587b0 }
 canvas { position: absolute; inset: 0; width: 100%; height: 100%; cursor: grab; touch-action: pan-y }
+canvas:focus-visible { outline: 3px solid var(--post-red); outline-offset: -3px }
 canvas:active { cursor: grabbing }
 
 h1 {

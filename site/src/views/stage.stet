@@ -10,6 +10,9 @@ import ../preferences
 import ../viewpoint
 import ../words
 
+// An arrow key turns the island as far as a drag across a tenth of this many pixels.
+const key_frame = 400.0
+
 var pointers = gestures.Pointers.new()
 var painted_signs: List<Sign> = []
 
@@ -44,16 +47,25 @@ fn pick_village(tap: PointerEvent) {
   game.pick(signs.village_at(lens, @painted_signs, Pixel { x: tap.x, y: tap.y }) else return)
 }
 
+fn turn_by_key(key: KeyEvent) {
+  motion = gestures.key(key, key_frame, key_frame) else return
+  if motion.dx == 0.0 { return }
+  key.prevent_default()
+  viewpoint.drag(motion.dx)
+}
+
 pub view Stage() {
   <div class="stage">
     <canvas
       role="img"
       aria-label="The island, with steam rings drifting up from its volcano"
+      tabindex="0"
       on.mount={await animate(element)}
       on.pointerdown={if event.button == 0 { @pointers.press(event) }}
       on.pointermove={if @pointers.move(event) is some(motion) { viewpoint.drag(motion.dx) }}
       on.pointerup={if @pointers.lift(event) { pick_village(event) }}
       on.pointercancel={@pointers.cancel(event)}
+      on.keydown={turn_by_key(event)}
     ></canvas>
     <h1>"Balloon Post " <small>"by Steam Ring"</small></h1>
     <Tools/>
@@ -65,21 +77,21 @@ pub view Stage() {
 view Tools() {
   <div class="tools">
     <button
-      title="Look from above"
+      data-tip="Look from above"
       aria-pressed={viewpoint.is_overhead}
       on.click={viewpoint.toggle_overhead()}
     >
       <Icon name={icons.map}/><span>"Map"</span>
     </button>
     <button
-      title="Fast flights"
+      data-tip="Fast flights"
       aria-pressed={preferences.is_hurrying}
       on.click={preferences.toggle_hurry()}
     >
       <Icon name={icons.fast_forward}/><span>"Fast flights"</span>
     </button>
     <button
-      title="Mute"
+      data-tip="Mute"
       aria-label="Mute"
       aria-pressed={not preferences.has_sound}
       on.click={preferences.toggle_sound()}
@@ -93,8 +105,10 @@ view Compass() {
   <button
     class="compass plain"
     aria-label="Face north"
-    title="Drag the island to turn it. Press here to face north."
+    data-tip="Turn the island with a drag or the arrow keys. Press here to face north."
+    data-tip-side="left"
     on.click={viewpoint.face_north()}
+    on.keydown={turn_by_key(event)}
   >
     <svg viewBox="-22 -22 44 44" aria-hidden="true">
       <g transform="rotate({0.0 - viewpoint.turn_degrees})">

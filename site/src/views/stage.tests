@@ -139,7 +139,7 @@ test "a balloon's trail follows the real wind, as far as the balloon has gone" {
 
 test "the arrow keys turn the island, as a drag does" {
   tab = open_game()
-  tab.press_in(css("canvas"), "left")
+  tab.press_in(each(css("canvas"), "Face north"), "left")
   expect tab.attribute(css(".compass g"), "transform") == "rotate(-14)"
   expect arrow(tab) == "rotate(301)"
   for key in ["right", "up", "right"] { tab.press(key) }
