@@ -126,6 +126,13 @@ test "once three flights have been through its layers, a forecast is exact" {
   expect text_of(tab, ".news") == "Lost in the wilds, 1,250 m NE of Pumice Green."
 }
 
+test "the help doesn't take a sure forecast, which has no square, for one that could land anywhere" {
+  tab = open_game()
+  tab.click("How to play")
+  expect not tab.has_text(css("dialog"), "If there's no square, it could land anywhere.")
+  expect tab.has_text(css("dialog"), "The square shrinks to nothing as the chart gets surer.")
+}
+
 test "aiming at another waiting village offers to send its mail instead" {
   tab = open_game()
   expect tab.count(css(".readdress")) == 0
