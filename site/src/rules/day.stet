@@ -272,5 +272,10 @@ pub fn Day.forecast(self, settings: Settings) -> Forecast {
   claim track.rides_the_wind(result.track, @chart().guess(), balloon.post_office)
   claim balloon.goes_up_and_down(result.track, settings.release)
 
+  // The square is just as wide as the errors on today's chart add up to.
+  spec known = @chart()
+  claim result.margin
+    == result.track.stretches.sum(it => known.error(it.leg.layer) * it.leg.seconds)
+
   forecast.forecast(@chart(), settings)
 }
