@@ -1,16 +1,18 @@
 import ./balloon { Settings }
 
 test "a day that's replayed from its logbook has the same flights and the same chart" (
+  day_number: DayNumber,
   attempts: List<(Settings, u8)>,
 ) {
-  var played = Logbook { day_number: 3 }.replay()
+  set_time_limit(120s)
+  var played = Logbook { day_number }.replay()
   played.advance(10_000)
   for (settings, choice) in attempts {
     _ = played.release(Launch { address: played.round.orders[choice % 5].village, settings })
     played.advance(10_000)
   }
 
-  saved = json.encode(Logbook { day_number: 3, launches: played.launches() })
+  saved = json.encode(Logbook { day_number, launches: played.launches() })
   var replayed = json.decode<Logbook>(saved).replay()
   expect replayed.landed().map(it => it.track) == played.landed().map(it => it.track)
   replayed.advance(10_000)
