@@ -11,6 +11,22 @@ It's written in Stet, whose pages are experimental. It has only been tried in Ch
     stet test           # runs the tests, most of the page's in Chromium
     stet release        # writes the site to site/dist
 
+## Questions for the owner
+
+The brief doesn't settle these. Each says what the game does today.
+
+1. **Should trying a day again keep its best stars?** One press of "Try this day again" gives up that
+   day's stars, even all three, without asking. A day that has been left can't be gone back to.
+2. **Should the player be told when a saved game can't be read?** One bad entry starts Day 1 with no
+   stars and no message. The old text is kept under "logbook.unread", but nothing brings it back.
+3. **Should the pencil warn when another village would get the parcel?** The Kettles' circles
+   overlap, so a sure ✕ in Great Kettle's red circle can go to Little Kettle. The pencil says so only
+   if Little Kettle is waiting for mail too.
+4. **Should a parcel count at any village that's waiting?** It counts only at the one on its label.
+5. **Should saving be sturdier?** A browser that's killed can lose its last minute of play, and two
+   tabs that save within a few milliseconds can lose one move. Mending either means moving everyone's
+   saved game to another kind of storage.
+
 ## How to play
 
 1. Watch the rings. They give the wind chart a rough reading of each layer that they rise through.
@@ -19,8 +35,9 @@ It's written in Stet, whose pages are experimental. It has only been tried in Ch
    off to fly by eye.
 4. Release. Each flight sharpens the chart, and three flights through a layer make it exact.
 
-Drag the island to turn it, or press Map to look from above. All five deliveries earn two stars, or
-three if you missed no more than once. Three or four deliveries earn one.
+Turn the island with a drag, or Tab to it and press ← or →. Press Map to look from above. All five
+deliveries earn two stars, or three if you missed no more than once. Three or four deliveries earn
+one.
 
 ## What the brief left open
 
@@ -31,8 +48,11 @@ three if you missed no more than once. Three or four deliveries earn one.
 - The land doesn't affect a flight. The lowest layer takes as long to cross over the volcano as
   anywhere else, and is drawn deeper than the others.
 - A day depends only on its number, so everyone gets the same Day 3.
-- Progress is kept in the browser. After a reload, a balloon that was in the air has landed, and the
-  rings may take a few seconds to chart the upper layers again.
+- Progress is kept in the browser. After a reload or another tab's move, a balloon that was in the
+  air has landed, the address is the first village that's waiting, and the rings may take a few
+  seconds to chart the upper layers again. A reload also resets the three settings.
+- A tap picks the village whose sign it's on, or else the one that would get a parcel there, or else
+  one that it only just missed.
 
 ## The rules that it keeps
 
@@ -84,13 +104,15 @@ time don't run out.
 No view or picture can read the real wind, a solution or the rest of a journey that's under way,
 since those fields are private to the rules. Nor can one try a launch on a copy of the day, since
 package.stet lets only game.stet and the rules play one. In game.stet itself, nothing but the page
-tests would notice that.
+tests would notice that. A view could still work out a layer's exact wind from a ring or a balloon
+that it has been shown there.
 
 ### Checked as it runs
 
 A saved logbook is checked as it's read. One that's out of range starts Day 1, and a launch that the
 rules would refuse is left out. A few indexes and sums, such as the day's clock, keep guards that
-panic if they fail. `stet check -v` lists them.
+panic if they fail. `stet check -v` lists them. A logbook that's edited by hand to hold the largest
+possible day or star count fails one when that day ends or is left.
 
 ### Only tested
 
@@ -100,8 +122,11 @@ panic if they fail. `stet check -v` lists them.
   places and the balloons' speeds are pinned for the same reason.
 - A careful player can finish each of the first ten days by the chart alone.
 - A saved day comes back the same, and two tabs share one. A tab that has missed the other's moves
-  catches up at its next release or new day, and drops that click. Two saves within a few
-  milliseconds can still lose one, since a browser has no lock.
+  catches up at its next release or new day, and drops that click. Changing one preference there
+  leaves the others as they were saved.
+- The signs can be read in windows of twelve shapes, from 320 by 480 up, and a tap picks the right
+  village from any angle.
+- Tab reaches every control, and the arrow keys turn the island.
 - All that the page shows. Page tests read back the chart, the forecast, the ledger and the day's
   report.
 - The canvas, on Day 1, against places that the tests work out for themselves:
@@ -123,7 +148,8 @@ The sound and the scenery have next to no tests.
 | views/, words.stet, sound.stet | The panels, their sentences and the tunes |
 | playing.tests, looking.tests | Helpers that play the page and read its canvas |
 
-The ledger is Stet's extra/data_table, dragging is extra/gestures and the help is widgets/dialog.
-The wind chart is a plain list and not a data table, since it's a picture of the sky whose rows must
-never move. A landing is reported in a line over the picture and not in a toast, because it has to
-stay until the next flight. extra/zoomable isn't used, since the island is turned and not panned.
+The ledger is Stet's extra/data_table, turning is extra/gestures, the help is widgets/dialog and the
+tips are widgets/tooltips. The wind chart is a plain list and not a data table, since it's a picture
+of the sky whose rows must never move. A landing is reported in a line over the picture and not in a
+toast, because it has to stay until the next flight. extra/zoomable isn't used, since the island is
+turned and not panned.
