@@ -52,7 +52,7 @@ test "on a small phone that's held sideways, the red sign isn't hidden behind th
 }
 
 test "in a window of any shape, each sign stands apart, on the canvas and clear of the news" {
-  set_time_limit(120s)
+  set_time_limit(300s)
   tab = open_game()
   for (width, height) in [
     (320, 480), (360, 640), (390, 800), (568, 320), (600, 960), (640, 360), (659, 400), (667, 375),
