@@ -1,13 +1,9 @@
 // Whole days, and what's kept between visits.
 import json
-import test_tabs { BrowserTab, css, role, wait }
-import ./playing { chart_column, open_game, send, set_balloon, text_of }
+import test_tabs { css, role, wait }
+import ./playing { chart_column, launch, open_game, open_saved, send, set_balloon, text_of }
 
 with test_tabs
-
-fn launch(address: Village, meters: Int, lift: Int, parachute: Int) -> Launch {
-  Launch { address, settings: Settings { release: meters / 300, lift, parachute } }
-}
 
 const four_deliveries: List<Launch> = [
   launch(:pumice_green, 1_500, 5, 6),
@@ -17,13 +13,6 @@ const four_deliveries: List<Launch> = [
 ]
 
 const short_hop = launch(:saltmarsh, 600, 9, 1)
-
-fn open_saved(book: Logbook) -> BrowserTab {
-  tab = open_game()
-  tab.store(:local, "logbook", json.encode(book))
-  tab.reload()
-  tab
-}
 
 test "the last delivery ends the day, and the next has new wind, new mail and a fresh chart" {
   set_time_limit(120s)

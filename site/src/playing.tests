@@ -2,12 +2,28 @@
 // of a meter a second east and north, are:
 //
 //     (-11, -14) (-48, 52) (-69, 16) (3, -91) (76, -17) (52, -71) (36, 64) (81, 32) (0, 111) (-78, -28)
+import json
 import test_tabs { BrowserTab, css, open_tab, wait }
+import ./rules/balloon { Settings }
+import ./rules/flight { Launch }
+import ./rules/logbook { Logbook }
+import ./rules/villages { Village }
 
 pub fn open_game() -> BrowserTab {
   tab = open_tab("/")
   tab.set_frame_rate(2)
   tab
+}
+
+pub fn open_saved(book: Logbook) -> BrowserTab {
+  tab = open_game()
+  tab.store(:local, "logbook", json.encode(book))
+  tab.reload()
+  tab
+}
+
+pub fn launch(address: Village, meters: Int, lift: Int, parachute: Int) -> Launch {
+  Launch { address, settings: Settings { release: meters / 300, lift, parachute } }
 }
 
 pub fn chart_column(tab: BrowserTab, selector: Str) -> List<Text> {
