@@ -1,3 +1,5 @@
+import ./rules/logbook { Logbook }
+import ./rules/round { DayNumber }
 import ./rules/wind { Wind }
 
 test "a direction is named by the nearest of sixteen points" {
@@ -11,4 +13,52 @@ test "a ring's reading is rough, and a flight's is to a tenth" {
   expect wind_speed(Reading { wind: breeze, error: 2, flights: 1 }) == "7.5 m/s"
   expect wind_speed(Reading { wind: Wind { east: 30, north: 30 }, error: 7, flights: 0 })
     == "~4 m/s"
+}
+
+test "by a sure chart, the note warns just when the parcel goes astray, and names who gets it" (
+  day_number: DayNumber,
+  choice: u8,
+) {
+  set_time_limit(120s)
+
+  // Three flights to the top make the whole chart exact.
+  var today = Logbook { day_number }.replay()
+  for _ in 0..3 {
+    survey = Settings { lift: 5, release: 10, parachute: 4 }
+    expect today.release(Launch { address: today.waiting()[0], settings: survey })
+    today.advance(10_000)
+  }
+
+  address = today.waiting()[choice % today.waiting().size]
+  for chosen in round.every_setting() {
+    var flown = copy today
+    expect flown.release(Launch { address, settings: chosen })
+    flown.advance(10_000)
+    flight = flown.landed()[3]
+    warning = match flight.outcome() {
+      :astray(finder) => " {finder.title} would get it there."
+      :delivered | :lost => ""
+    }
+
+    expect outlook(today.forecast(chosen), address)
+      == "The chart is sure that it will land {whereabouts(flight.track.end, address)}.{warning}"
+  }
+}
+
+test "by a rough chart, the note names whoever is at the cross, unless it could land anywhere" (
+  day_number: DayNumber,
+  address: Village,
+) {
+  set_time_limit(120s)
+  today = Logbook { day_number }.replay()
+  for chosen in round.every_setting() {
+    expected = today.forecast(chosen)
+    note = outlook(expected, address)
+    for village in Village.all {
+      expect note.ends_with(" {village.title} would get it there.")
+        == (not note.starts_with("It could land anywhere.")
+          and village != address
+          and villages.finder_of(expected.track.end) == village)
+    }
+  }
 }
