@@ -19,13 +19,17 @@ The brief doesn't settle these. Each says what the game does today.
    day's stars, even all three, without asking. A day that has been left can't be gone back to.
 2. **Should the player be told when a saved game can't be read?** One bad entry starts Day 1 with no
    stars and no message. The old text is kept under "logbook.unread", but nothing brings it back.
-3. **Should the pencil warn when another village would get the parcel?** The Kettles' circles
-   overlap, so a sure ✕ in Great Kettle's red circle can go to Little Kettle. The pencil says so only
-   if Little Kettle is waiting for mail too.
-4. **Should a parcel count at any village that's waiting?** It counts only at the one on its label.
-5. **Should saving be sturdier?** A browser that's killed can lose its last minute of play, and two
+3. **Should a parcel count at any village that's waiting?** It counts only at the one on its label.
+4. **Should saving be sturdier?** A browser that's killed can lose its last minute of play, and two
    tabs that save within a few milliseconds can lose one move. Mending either means moving everyone's
    saved game to another kind of storage.
+
+## The owner's rules
+
+- **The pencil warns when the wrong village would get a parcel at the ✕,** whether that village is
+  waiting, served or has no mail. If it's waiting, the pad offers to send its mail instead. The pencil
+  goes by the chart alone, and gives neither the warning nor the offer if the parcel could land
+  anywhere.
 
 ## How to play
 
@@ -83,6 +87,10 @@ its proof stops.
 - **A parcel lands inside the square that was forecast for it.** The forecast's route rides the
   chart's wind, and its square is just as wide as the chart's errors add up to.
   - That the page draws this forecast, and holds it still during the flight, is only tested.
+- **When the chart is sure, the pencil warns exactly when the parcel goes astray,** and names the
+  village that gets it. By any chart, it names whichever other village would get a parcel at the ✕,
+  unless the parcel could land anywhere.
+  - The note's words and the offer are only tested.
 - **The page is told nothing early.** It gets a journey only as far as the layer that it's in, a
   landing once it has happened, and a solution once the day is over.
   - The present layer is given whole, so that things can glide. That the picture and the camera

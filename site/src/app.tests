@@ -113,7 +113,8 @@ test "the forecast follows the settings and the address, and holds still during 
 
   // The same settings are now known to within 0.2 m/s, for all of their 824 seconds.
   wait_for_landing(tab)
-  expect text_of(tab, ".outlook p").ends_with("give or take 170 m each way.")
+  expect text_of(tab, ".outlook p")
+    == "The chart says 1,620 m WNW of Gull Quay, give or take 170 m each way. Pumice Green would get it there."
 }
 
 test "once three flights have been through its layers, a forecast is exact" {

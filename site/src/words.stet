@@ -56,8 +56,14 @@ pub fn outlook(expected: Forecast, village: Village) -> Text {
   }
 
   place = whereabouts(expected.track.end, village)
-  if expected.margin == 0 { return "The chart is sure that it will land {place}." }
-  "The chart says {place}, give or take {length(F64(expected.margin))} each way."
+  note = if expected.margin == 0 {
+    "The chart is sure that it will land {place}."
+  } else {
+    "The chart says {place}, give or take {length(F64(expected.margin))} each way."
+  }
+
+  finder = expected.wrong_village(village) else return note
+  "{note} {finder.title} would get it there."
 }
 
 pub fn report(flight: Flight) -> Text {

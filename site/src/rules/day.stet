@@ -85,6 +85,14 @@ pub fn Day.release(edit self, launch: Launch) -> Bool {
     (old self).forecast(launch.settings).covers(@flights[@flights.size - 1].track.end)
   }
 
+  // A chart that's sure warns just when the parcel goes astray, and names the village that gets it.
+  claim if result and (old self).forecast(launch.settings).margin == 0 {
+    every village: Village {
+      ((old self).forecast(launch.settings).wrong_village(launch.address) == village)
+        == (@flights[@flights.size - 1].outcome() == :astray(village))
+    }
+  }
+
   if not @can_release(launch.address) { return false }
   proof forecast.forecast_holds(@chart(), @round.sky, launch.settings)
   flown = balloon.fly(@round.sky, launch.settings)

@@ -2,6 +2,7 @@
 import ./balloon { Settings }
 import ./chart { Chart }
 import ./track { Leg, Track }
+import ./villages { Village }
 import ./wind { Sky, Spot }
 
 // The parcel will land in a square that reaches `margin` each way from the end of the track.
@@ -20,6 +21,18 @@ pub fn forecast(known: Chart, settings: Settings) -> Forecast {
 
 // A square that's wider than the island says nothing. Only uncharted layers can make one.
 pub fn Forecast.is_hopeless(self) -> Bool { @margin > 30_000 }
+
+// The village that would get a parcel at the cross, if that isn't the one on its label.
+pub fn Forecast.wrong_village(self, address: Village) -> Village? {
+  claim every village: Village {
+    (result == village)
+      == (not @is_hopeless() and village != address and villages.finder_of(@track.end) == village)
+  }
+
+  if @is_hopeless() { return none }
+  finder = try villages.finder_of(@track.end)
+  if finder == address { none } else { finder }
+}
 
 pub spec fn Forecast.covers(self, landing: Spot) -> Bool {
   -@margin <= landing.east - @track.end.east <= @margin

@@ -28,7 +28,7 @@ pub view Help() {
         </li>
         <li>
           <b>"Check the pencil. "</b>
-          "The ✕ is the chart's best guess, and the parcel always lands inside the dashed square. The square shrinks to nothing as the chart gets surer. It's also left out when the parcel could land anywhere, and the note above Release then says so. Turn the pencil off for a harder game."
+          "The ✕ is the chart's best guess, and the parcel always lands inside the dashed square. The square shrinks to nothing as the chart gets surer. It's also left out when the parcel could land anywhere, and the note above Release then says so. Otherwise the note warns you if the wrong village would get a parcel at the ✕. Turn the pencil off for a harder game."
         </li>
         <li>
           <b>"Release. "</b>

@@ -3,7 +3,8 @@ import ../game
 import ../preferences
 import ../rules/balloon { Lift, Parachute, Release, Settings, largest_size, lowest_release }
 import ../rules/day { balloons_a_day }
-import ../rules/wind { Spot, layer_count }
+import ../rules/forecast { Forecast }
+import ../rules/wind { layer_count }
 import ../rules/villages { Village }
 import ../sound
 import ../words
@@ -65,7 +66,7 @@ pub view LaunchPad() {
       <button class="primary release" disabled={game.is_flying} on.click={release()}>
         if game.is_flying { "In the air…" } else { "Release for {village.title}" }
       </button>
-      if game.penciled is some(expected) { <Readdress landing={expected.track.end}/> }
+      if game.penciled is some(expected) { <Readdress expected={expected} village={village}/> }
     }
   </section>
 }
@@ -107,10 +108,10 @@ view Outlook(village: Village) {
 }
 
 // It's easy to aim at one village while the parcel is addressed to another.
-view Readdress(landing: Spot) {
-  finder = villages.finder_of(landing) else return
+view Readdress(expected: Forecast, village: Village) {
+  finder = expected.wrong_village(village) else return
 
-  if finder != game.address and game.today.can_release(finder) {
+  if game.today.can_release(finder) {
     <button class="link readdress" on.click={game.pick(finder)}>
       "That's {finder.title}. Send their mail instead?"
     </button>
