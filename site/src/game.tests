@@ -1,7 +1,9 @@
 // Whole days, and what's kept between visits.
 import json
-import test_tabs { css, role, wait }
-import ./playing { chart_column, launch, open_game, open_saved, send, set_balloon, text_of }
+import test_tabs { BrowserTab, css, role, wait }
+import ./playing {
+  chart_column, launch, open_game, open_saved, send, set_balloon, text_of, wait_for_landing,
+}
 
 with test_tabs
 
@@ -12,6 +14,7 @@ const four_deliveries: List<Launch> = [
   launch(:windlass, 2_700, 3, 5),
 ]
 
+const five_deliveries: List<Launch> = four_deliveries + [launch(:saltmarsh, 900, 5, 6)]
 const short_hop = launch(:saltmarsh, 600, 9, 1)
 
 test "the last delivery ends the day, and the next has new wind, new mail and a fresh chart" {
@@ -53,6 +56,48 @@ test "a day that runs out of balloons gives a hint that works, and can be tried 
   tab.click("Fast flights")
   send(tab, "Saltmarsh", 900, 5, 6)
   expect text_of(tab, ".tally") == "1 of 5 delivered"
+}
+
+fn deliver_all(tab: BrowserTab) {
+  send(tab, "Pumice Green", 1_500, 5, 6)
+  send(tab, "Gull Quay", 2_100, 3, 9)
+  send(tab, "Great Kettle", 2_400, 6, 5)
+  send(tab, "Saltmarsh", 900, 5, 6)
+  send(tab, "Windlass", 2_700, 3, 5)
+}
+
+test "three stars outlast another try, a reload and a try that earns none" {
+  set_time_limit(300s)
+  tab = open_saved(Logbook { launches: five_deliveries })
+  tab.click("Fast flights")
+  tab.click("Try this day again")
+  expect text_of(tab, ".supply") == "8 left" and text_of(tab, ".total-stars") == "★ 3"
+  tab.reload()
+  expect text_of(tab, ".supply") == "8 left" and text_of(tab, ".total-stars") == "★ 3"
+  for _ in 0..8 {
+    tab.click("Release for Pumice Green")
+    wait_for_landing(tab)
+  }
+
+  expect tab.is_visible(role(:img, "0 of 3 stars")) and tab.count(css(".earned")) == 0
+  expect tab.is_visible("Your best today: ★ 3")
+  tab.click("Start Day 2")
+  expect text_of(tab, ".mailbag h2") == "Day 2" and text_of(tab, ".total-stars") == "★ 3"
+}
+
+test "a day that earns three stars twice counts once" {
+  set_time_limit(300s)
+  tab = open_saved(Logbook { launches: List.filled(8, short_hop) })
+  tab.click("Fast flights")
+  for _ in 0..2 {
+    tab.click("Try this day again")
+    deliver_all(tab)
+    expect text_of(tab, ".total-stars") == "★ 3"
+    expect not tab.has_text(css(".day-report"), "Your best")
+  }
+
+  tab.click("Start Day 2")
+  expect text_of(tab, ".total-stars") == "★ 3"
 }
 
 test "a day starts over with its first village, whichever was picked last" {
