@@ -100,6 +100,47 @@ test "a day that earns three stars twice counts once" {
   expect text_of(tab, ".total-stars") == "★ 3"
 }
 
+type Earned = Int where 0 <= it <= 3
+type Tries = List<Earned> where 1 <= it.size <= 4
+
+// Whole tries of Day 1, by the stars that they earn.
+const tries_by_stars: List<List<Launch>> = [
+  List.filled(8, short_hop),
+  four_deliveries + List.filled(4, short_hop),
+  List.filled(2, short_hop) + five_deliveries,
+  five_deliveries,
+]
+
+// Adds flights to whatever the page has saved, which is far quicker than flying them.
+fn fly_elsewhere(tab: BrowserTab, launches: List<Launch>) {
+  book = json.decode<Logbook>(tab.stored(:local, "logbook") else panic("the game has been saved"))
+  tab.store(:local, "logbook", json.encode(Logbook { ..book, launches }))
+}
+
+test "whatever its tries earn, a day adds the best of them to the total, and no press lowers it" (
+  tries: Tries,
+) {
+  set_time_limit(300s)
+  tab = open_saved(Logbook { earlier_stars: 10 })
+  var best = 0
+  for i, stars in tries {
+    if i > 0 { tab.click("Try this day again") }
+    expect text_of(tab, ".total-stars") == "★ {10 + best}"
+    fly_elsewhere(tab, tries_by_stars[stars])
+    expect tab.is_visible(role(:img, "{stars} of 3 stars"))
+    expect text_of(tab, ".best") == (if best > stars { "Your best today: ★ {best}" } else { "" })
+    best = max(best, stars)
+    expect text_of(tab, ".total-stars") == "★ {10 + best}"
+  }
+
+  // The next day starts with no best of its own.
+  tab.click("Start Day 2")
+  expect text_of(tab, ".total-stars") == "★ {10 + best}"
+  fly_elsewhere(tab, List.filled(8, short_hop))
+  expect tab.is_visible(role(:img, "0 of 3 stars")) and text_of(tab, ".best") == ""
+  expect text_of(tab, ".total-stars") == "★ {10 + best}"
+}
+
 test "a day starts over with its first village, whichever was picked last" {
   tab = open_saved(Logbook { launches: List.filled(7, short_hop) })
   send(tab, "Windlass", 600, 9, 1)
