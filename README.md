@@ -15,12 +15,10 @@ It's written in Stet, whose pages are experimental. It has only been tried in Ch
 
 The brief doesn't settle these. Each says what the game does today.
 
-1. **Should trying a day again keep its best stars?** One press of "Try this day again" gives up that
-   day's stars, even all three, without asking. A day that has been left can't be gone back to.
-2. **Should the player be told when a saved game can't be read?** One bad entry starts Day 1 with no
+1. **Should the player be told when a saved game can't be read?** One bad entry starts Day 1 with no
    stars and no message. The old text is kept under "logbook.unread", but nothing brings it back.
-3. **Should a parcel count at any village that's waiting?** It counts only at the one on its label.
-4. **Should saving be sturdier?** A browser that's killed can lose its last minute of play, and two
+2. **Should a parcel count at any village that's waiting?** It counts only at the one on its label.
+3. **Should saving be sturdier?** A browser that's killed can lose its last minute of play, and two
    tabs that save within a few milliseconds can lose one move. Mending either means moving everyone's
    saved game to another kind of storage.
 
@@ -30,6 +28,8 @@ The brief doesn't settle these. Each says what the game does today.
   waiting, served or has no mail. If it's waiting, the pad offers to send its mail instead. The pencil
   goes by the chart alone, and gives neither the warning nor the offer if the parcel could land
   anywhere.
+- **A day counts once, for the best of its finished tries.** The report shows this try's stars, and
+  the day's best if an earlier try earned more. A day that has been left can't be gone back to.
 
 ## How to play
 
@@ -102,7 +102,9 @@ its proof stops.
 - **A balloon can go exactly when** none is up, fewer than eight have flown and its village is
   waiting. A village is served exactly when it has picked up a parcel with its own address. The day
   ends when the mail or the balloons run out, and earns the stars that How to play gives.
-  - Adding up the stars of several days is only tested.
+- **No move lowers the total of stars, and no day adds more than three.** A day adds the best of its
+  finished tries. A try that's over keeps its stars, and so do another try and the next day.
+  - That the page saves these logbooks, and that the total comes back after a reload, are only tested.
 
 `stet prove -v` lists what the proofs assume: the claims of Stet's own libraries, and that memory and
 time don't run out.

@@ -39,7 +39,8 @@ pub live waiting = @today.waiting()
 pub live landed = @today.landed()
 pub live is_flying = @today.is_flying()
 pub live is_over = @today.is_over()
-pub live stars = @saved.value.earlier_stars + (if @is_over { @today.stars() } else { 0 })
+pub live stars = @saved.value.total_stars(@today)
+pub live best_stars = @saved.value.best_stars
 
 // The sun crosses the sky as the balloons are used, from 0 at the start to 1 when the day is over.
 pub live evening = if @is_over {
@@ -79,11 +80,9 @@ pub fn release() {
   @saved.set(Logbook { ..@saved.value, launches: @today.launches() })
 }
 
-pub fn start_next_day() {
-  start(Logbook { day_number: @day_number + 1, earlier_stars: Size(@stars) })
-}
+pub fn start_next_day() { start(@saved.value.for_next_day(@today)) }
 
-pub fn repeat_day() { start(Logbook { ..@saved.value, launches: [] }) }
+pub fn repeat_day() { start(@saved.value.for_another_try(@today)) }
 
 fn start(fresh: Logbook) {
   if catch_up() or not @is_over { return }

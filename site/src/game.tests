@@ -50,9 +50,8 @@ test "a day that runs out of balloons gives a hint that works, and can be tried 
   expect text_of(tab, ".day-report li") == "Saltmarsh 900 m · 5 kg · 6 m²"
   expect tab.is_disabled("Mail for Saltmarsh") and tab.count(css(".earned")) == 1
 
-  // The stars of a day that's tried again are given back, so they can't be earned twice.
   tab.click("Try this day again")
-  expect text_of(tab, ".mailbag h2") == "Day 1" and text_of(tab, ".total-stars") == ""
+  expect text_of(tab, ".mailbag h2") == "Day 1" and text_of(tab, ".total-stars") == "★ 1"
   tab.click("Fast flights")
   send(tab, "Saltmarsh", 900, 5, 6)
   expect text_of(tab, ".tally") == "1 of 5 delivered"
@@ -100,9 +99,6 @@ test "a day that earns three stars twice counts once" {
   expect text_of(tab, ".total-stars") == "★ 3"
 }
 
-type Earned = Int where 0 <= it <= 3
-type Tries = List<Earned> where 1 <= it.size <= 4
-
 // Whole tries of Day 1, by the stars that they earn.
 const tries_by_stars: List<List<Launch>> = [
   List.filled(8, short_hop),
@@ -117,10 +113,9 @@ fn fly_elsewhere(tab: BrowserTab, launches: List<Launch>) {
   tab.store(:local, "logbook", json.encode(Logbook { ..book, launches }))
 }
 
-test "whatever its tries earn, a day adds the best of them to the total, and no press lowers it" (
-  tries: Tries,
-) {
+test "whatever its tries earn, a day adds the best of them to the total, and no press lowers it" {
   set_time_limit(300s)
+  tries = [each(0..=3), each(0..=3), 1]
   tab = open_saved(Logbook { earlier_stars: 10 })
   var best = 0
   for i, stars in tries {
@@ -178,6 +173,19 @@ test "a Day 13 that the first release saved comes back as it was played" {
 
   // It lands 130.1 m east and 313.9 m north of the village.
   expect text_of(tab, ".news") == "Delivered! It came down 340 m NNE of Lantern Head."
+}
+
+test "a save that has no best try opens with the same day, flights and stars" {
+  (text, title, supply, total) = each(
+    (Text(`{"day_number": 12, "launches": [], "earlier_stars": 30}`), "Day 12", "8 left", "★ 30"),
+    ("\{\"launches\":{json.encode(five_deliveries)},\"earlier_stars\":4}", "Day 1", "", "★ 7"),
+  )
+
+  tab = open_game()
+  tab.store(:local, "logbook", text)
+  tab.reload()
+  expect text_of(tab, ".mailbag h2") == title and text_of(tab, ".total-stars") == total
+  expect text_of(tab, ".supply") == supply
 }
 
 test "two tabs share one day, even when both have balloons in the air" {

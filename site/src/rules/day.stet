@@ -28,6 +28,11 @@ pub type Day {
     every i, flight in old @flights { @flights.get(i) == flight }
   }
 
+  // A try that's over stays over, and keeps its stars.
+  claim every method {
+    if old @is_over() { @is_over() and @stars() == old @stars() }
+  }
+
   // Steam rings and balloons feel the same wind.
   claim track.rides_the_wind(@ring, @round.sky, rings.crater)
   claim rings.rises_from_crater(@ring, @round.air.ring_top)

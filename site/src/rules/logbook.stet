@@ -11,7 +11,17 @@ const opening_time = 420
 // The pause after each flight that's replayed, so that none seems to have only just landed.
 const pause = 300
 
-pub data Logbook { day_number: DayNumber = 1, launches: List<Launch> = [], earlier_stars: Size = 0 }
+pub type Stars = Int where 0 <= it <= 3
+
+// `launches` are those of this try. `earlier_stars` are from the days before this one, and
+// `best_stars` is the most that an earlier try of this day earned.
+pub data Logbook {
+  day_number: DayNumber = 1,
+  launches: List<Launch> = [],
+  earlier_stars: Size = 0,
+  best_stars: Stars = 0,
+}
+
 pub Logbook is Json
 
 // A balloon that was in the air has landed by the time that this returns.
@@ -28,4 +38,41 @@ pub fn Logbook.replay(self) -> Day {
   }
 
   today
+}
+
+// A day counts once, for the best of its finished tries. `today` is the try that's being played.
+fn Logbook.stars_today(self, today: Day) -> Stars {
+  if today.is_over() { max(@best_stars, today.stars()) } else { @best_stars }
+}
+
+pub fn Logbook.total_stars(self, today: Day) -> Int {
+  spec added = result - @earlier_stars
+  claim added >= @best_stars and (if today.is_over() { added >= today.stars() })
+  claim added == @best_stars or (today.is_over() and added == today.stars())
+
+  // No day adds more than three.
+  claim 0 <= added <= 3
+
+  @earlier_stars + @stars_today(today)
+}
+
+pub fn Logbook.for_another_try(self, today: Day) -> Logbook {
+  claim result.day_number == @day_number and result.launches.is_empty()
+  claim result.earlier_stars == @earlier_stars
+  claim result.earlier_stars + result.best_stars == @total_stars(today)
+
+  // However the new try goes, no star is lost.
+  claim every later: Day { result.total_stars(later) >= @total_stars(today) }
+
+  Logbook { ..self, launches: [], best_stars: @stars_today(today) }
+}
+
+pub fn Logbook.for_next_day(self, today: Day) -> Logbook {
+  claim result.day_number == @day_number + 1 and result.launches.is_empty()
+  claim result.earlier_stars == @total_stars(today) and result.best_stars == 0
+
+  // However the new day goes, no star is lost.
+  claim every later: Day { result.total_stars(later) >= @total_stars(today) }
+
+  Logbook { day_number: @day_number + 1, earlier_stars: Size(@total_stars(today)) }
 }

@@ -21,6 +21,7 @@ pub view DayReport() {
       }
     </div>
     <h2>{verdict(@stars)}</h2>
+    if game.best_stars > @stars { <p class="best">"Your best today: ★ {game.best_stars}"</p> }
     <p class="summary">{words.summary(game.today)}</p>
     if not @missed.is_empty() {
       <p class="hint">"The old postmistress would have tried:"</p>

@@ -39,7 +39,7 @@ pub view Help() {
         "Each flight measures the layers that it climbs through, and three flights make a layer exact. So a quick, high flight early on can be worth a lost parcel."
       </p>
       <p>
-        "Drag the island to turn it, or Tab to it and press ← or →. Tap a village to address the parcel. The ★ beside the day counts the stars that you've earned so far."
+        "Drag the island to turn it, or Tab to it and press ← or →. Tap a village to address the parcel. The ★ beside the day counts the stars that you've earned so far, and each day counts once, for its best try."
       </p>
       <footer>
         <button class="primary" on.click={@is_open = false}>"Back to the post"</button>
