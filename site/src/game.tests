@@ -185,7 +185,7 @@ test "a save that has no best try opens with the same day, flights and stars" {
   tab.store(:local, "logbook", text)
   tab.reload()
   expect text_of(tab, ".mailbag h2") == title and text_of(tab, ".total-stars") == total
-  expect text_of(tab, ".supply") == supply
+  expect text_of(tab, ".supply") == supply and alerts(tab) == ""
 }
 
 test "two tabs share one day, even when both have balloons in the air" {
@@ -233,6 +233,31 @@ test "play goes on when the browser can't save" {
   expect text_of(tab, ".mailbag h2") == "Day 2" and text_of(tab, ".supply") == "8 left"
   for _ in 0..2 { send(tab, "Pumice Green", 600, 9, 1) }
   expect text_of(tab, ".mailbag h2") == "Day 2" and text_of(tab, ".supply") == "6 left"
+}
+
+const unreadable = "Your saved game couldn't be read, so this is Day 1."
+const unsaved = "This game isn't being saved."
+
+fn alerts(tab: BrowserTab) -> Text { tab.texts(role(:alert)).join(" | ") }
+
+test "the player is told of a save that's cut short, and then of a storage that's full" {
+  set_time_limit(120s)
+  tab = open_game()
+  tab.click("Fast flights")
+  expect alerts(tab) == ""
+  tab.store(:local, "logbook", `{"day_number": 12, "earlier_stars": 30, "launch`)
+  tab.reload()
+  expect text_of(tab, ".mailbag h2") == "Day 1" and alerts(tab) == unreadable
+  for (is_full, alert) in [(false, ""), (true, unsaved), (false, "")] {
+    tab.set_storage_full(is_full)
+    tab.click("Release for Pumice Green")
+    expect alerts(tab) == alert
+    wait_for_landing(tab)
+    expect alerts(tab) == alert
+  }
+
+  tab.reload()
+  expect text_of(tab, ".ledger .pin") == "1 | 2 | 3" and alerts(tab) == ""
 }
 
 test "the pencil, the speed and the sound stay as they were left" {
