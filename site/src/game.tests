@@ -260,6 +260,56 @@ test "the player is told of a save that's cut short, and then of a storage that'
   expect text_of(tab, ".ledger .pin") == "1 | 2 | 3" and alerts(tab) == ""
 }
 
+test "any save that can't be read is reported, until a release and never after it" {
+  set_time_limit(120s)
+  tab = open_game()
+  for damaged in [
+    "",
+    "null",
+    "[]",
+    "Day 12",
+    `{"day_number": 0}`,
+    `{"day_number": "12"}`,
+    `{"earlier_stars": -1}`,
+    `{"best_stars": 4}`,
+    `{"launches": [{"address": "atlantis"}]}`,
+  ] {
+    tab.store(:local, "logbook", damaged)
+    tab.reload()
+    expect text_of(tab, ".mailbag h2") == "Day 1" and alerts(tab) == unreadable
+  }
+
+  tab.click("Fast flights")
+  tab.click("Mail for Gull Quay")
+  expect alerts(tab) == unreadable
+
+  // The damaged text stays where it is, since nothing can be saved over it.
+  tab.set_storage_full(true)
+  for _ in 0..8 {
+    send(tab, "Saltmarsh", 600, 9, 1)
+    expect alerts(tab) == unsaved
+  }
+
+  tab.click("Try this day again")
+  expect alerts(tab) == unsaved
+}
+
+test "after any move, the player is warned just when that move wasn't saved" {
+  set_time_limit(120s)
+  refusals = each([true, false, true], [false, true, false], [true, true, false])
+  release_button = css(".release")
+  tab = open_saved(Logbook { launches: List.filled(7, short_hop) })
+  tab.click("Fast flights")
+  for i, button in [release_button, each("Try this day again", "Start Day 2"), release_button] {
+    earlier = tab.stored(:local, "logbook")
+    tab.set_storage_full(refusals[i])
+    tab.click(button)
+    wait_for_landing(tab)
+    expect (tab.stored(:local, "logbook") == earlier) == refusals[i]
+    expect alerts(tab) == (if refusals[i] { unsaved } else { "" })
+  }
+}
+
 test "the pencil, the speed and the sound stay as they were left" {
   tab = open_game()
   for control in ["Pencil in the route", "Fast flights", "Mute"] { tab.click(control) }
