@@ -11,17 +11,6 @@ It's written in Stet, whose pages are experimental. It has only been tried in Ch
     stet test           # runs the tests, most of the page's in Chromium
     stet release        # writes the site to site/dist
 
-## Questions for the owner
-
-The brief doesn't settle these. Each says what the game does today.
-
-1. **Should the player be told when a saved game can't be read?** One bad entry starts Day 1 with no
-   stars and no message. The old text is kept under "logbook.unread", but nothing brings it back.
-2. **Should a parcel count at any village that's waiting?** It counts only at the one on its label.
-3. **Should saving be sturdier?** A browser that's killed can lose its last minute of play, and two
-   tabs that save within a few milliseconds can lose one move. Mending either means moving everyone's
-   saved game to another kind of storage.
-
 ## The owner's rules
 
 - **The pencil warns when the wrong village would get a parcel at the ✕,** whether that village is
@@ -30,6 +19,13 @@ The brief doesn't settle these. Each says what the game does today.
   anywhere.
 - **A day counts once, for the best of its finished tries.** The report shows this try's stars, and
   the day's best if an earlier try earned more. A day that has been left can't be gone back to.
+- **The player is told when a saved game can't be read,** until the first release. It starts Day 1
+  with no stars. The old text is kept under "logbook.unread", but nothing brings it back.
+- **The player is told when the game isn't being saved,** from a save that's refused until one works.
+  Play goes on meanwhile.
+- **A parcel counts only at the village on its label,** even if the one that gets it is waiting too.
+- **Saves stay in the browser's local storage.** So a browser that's killed can lose its last minute
+  of play, and two tabs that save within a few milliseconds can lose one move.
 
 ## How to play
 
@@ -47,8 +43,8 @@ one.
 
 - The sky has ten layers of 300 m. Rings start at the crater, so they never show the lowest one.
   They melt lower each day, from 2,700 m to 1,500 m, and then that starts over.
-- Walking range is 400 m. A parcel counts only if it reaches the village on its label. Otherwise the
-  sender packs another, and that village goes on waiting.
+- Walking range is 400 m. If a parcel doesn't reach the village on its label, the sender packs
+  another, and that village goes on waiting.
 - The land doesn't affect a flight. The lowest layer takes as long to cross over the volcano as
   anywhere else, and is drawn deeper than the others.
 - A day depends only on its number, so everyone gets the same Day 3.
@@ -119,8 +115,8 @@ that it has been shown there.
 
 ### Checked as it runs
 
-A saved logbook is checked as it's read. One that's out of range starts Day 1, and a launch that the
-rules would refuse is left out. A few indexes and sums, such as the day's clock, keep guards that
+A saved logbook is checked as it's read. One that's out of range counts as unreadable, and a launch
+that the rules would refuse is left out. A few indexes and sums, such as the day's clock, keep guards that
 panic if they fail. `stet check -v` lists them. A logbook that's edited by hand to hold the largest
 possible day or star count fails one when that day ends or is left.
 
@@ -134,6 +130,7 @@ possible day or star count fails one when that day ends or is left.
 - A saved day comes back the same, and two tabs share one. A tab that has missed the other's moves
   catches up at its next release or new day, and drops that click. Changing one preference there
   leaves the others as they were saved.
+- A damaged save is reported, and so is each kind of move that couldn't be saved.
 - The signs can be read in windows of twelve shapes, from 320 by 480 up, and a tap picks the right
   village from any angle.
 - Tab reaches every control, and the arrow keys turn the island.
@@ -161,5 +158,6 @@ The sound and the scenery have next to no tests.
 The ledger is Stet's extra/data_table, turning is extra/gestures, the help is widgets/dialog and the
 tips are widgets/tooltips. The wind chart is a plain list and not a data table, since it's a picture
 of the sky whose rows must never move. A landing is reported in a line over the picture and not in a
-toast, because it has to stay until the next flight. extra/zoomable isn't used, since the island is
+toast, because it has to stay until the next flight. Nor is trouble with a save a toast, since a toast
+can be dismissed and the game can't take one back. extra/zoomable isn't used, since the island is
 turned and not panned.

@@ -15,7 +15,7 @@ const hurried_time_scale = 400.0
 const first_settings = Settings { lift: 5, release: 4, parachute: 4 }
 
 // Each launch is saved as it's made, so a reload can't take back a bad one.
-live saved = storage.slot("logbook", Logbook {}, on.outside_change: resume())
+live saved = storage.slot("logbook", Logbook {}, shows_notice: false, on.outside_change: resume())
 
 pub var today = @saved.value.replay()
 pub var settings = first_settings
@@ -41,6 +41,18 @@ pub live is_flying = @today.is_flying()
 pub live is_over = @today.is_over()
 pub live stars = @saved.value.total_stars(@today)
 pub live best_stars = @saved.value.best_stars
+
+// What's amiss with the saved game. The first release ends `unreadable`, since it either saves over
+// the damaged text or is refused.
+pub type Trouble = unreadable | unsaved
+
+pub live trouble: Trouble? = if @saved.has_failed {
+  :unsaved
+} else if @saved.is_unreadable {
+  :unreadable
+} else {
+  none
+}
 
 // The sun crosses the sky as the balloons are used, from 0 at the start to 1 when the day is over.
 pub live evening = if @is_over {

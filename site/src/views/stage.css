@@ -50,6 +50,20 @@ h1 small { display: block; color: inherit; font-size: 0.95rem; font-style: itali
   pointer-events: none;
 }
 
+/* The warning has a strip of its own above the picture, so that it hides nothing. */
+.troubled { border-top: 1.6rem solid var(--post-red) }
+
+.trouble {
+  position: absolute;
+  inset: -1.6rem 0 100%;
+  display: grid;
+  place-content: center;
+  margin: 0;
+  color: white;
+  font: 700 min(0.95rem, 4cqw) / 1 var(--font-heading);
+  text-align: center;
+}
+
 @media (width < 1100px) {
   .stage { position: sticky; top: 0; z-index: 5; align-self: start; height: 100dvh }
 }

@@ -2,7 +2,7 @@
 import browser
 import icons { Icon }
 import extra/gestures
-import ../game
+import ../game { Trouble }
 import ../picture/camera { Pixel }
 import ../picture/scene { Easel, Scene }
 import ../picture/signs { Sign }
@@ -12,6 +12,11 @@ import ../words
 
 // An arrow key turns the island as far as a drag across a tenth of this many pixels.
 const key_frame = 400.0
+
+table warning(trouble: Trouble) -> Str {
+  :unreadable => "Your saved game couldn't be read, so this is Day 1."
+  :unsaved    => "This game isn't being saved."
+}
 
 var pointers = gestures.Pointers.new()
 var painted_signs: List<Sign> = []
@@ -55,7 +60,8 @@ fn turn_by_key(key: KeyEvent) {
 }
 
 pub view Stage() {
-  <div class="stage">
+  <div class="stage" class.troubled={game.trouble is not none}>
+    if game.trouble is some(trouble) { <p class="trouble" role="alert">{warning(trouble)}</p> }
     <canvas
       role="img"
       aria-label="The island, with steam rings drifting up from its volcano"
