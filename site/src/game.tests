@@ -310,6 +310,40 @@ test "after any move, the player is warned just when that move wasn't saved" {
   }
 }
 
+test "a tab that couldn't save doesn't later save over the stars that another has earned" {
+  set_time_limit(120s)
+  (flown, button) =
+    each((0, "Release for Saltmarsh"), (7, "Start Day 2"), (7, "Try this day again"))
+
+  tab = open_saved(Logbook { launches: List.filled(flown, short_hop) })
+  tab.set_storage_full(true)
+  send(tab, "Saltmarsh", 600, 9, 1)
+  tab.set_storage_full(false)
+  tab.store(:local, "logbook", json.encode(Logbook { day_number: 5, earlier_stars: 9 }))
+  tab.click(button)
+  warning = alerts(tab)
+  tab.reload()
+  expect text_of(tab, ".mailbag h2") == "Day 5" and text_of(tab, ".total-stars") == "★ 9"
+  expect warning == unsaved
+}
+
+test "saving works again once there's room, whatever was left in the storage" {
+  set_time_limit(120s)
+  tab = open_game()
+  tab.store(:local, "logbook", each(`{"day_number": 1}`, "damaged"))
+  tab.reload()
+  tab.set_storage_full(true)
+  send(tab, "Saltmarsh", 600, 9, 1)
+  tab.set_storage_full(false)
+
+  // Room may have been made by clearing the site's data.
+  if each(false, true) { tab.store(:local, "logbook", none) }
+  send(tab, "Saltmarsh", 600, 9, 1)
+  expect alerts(tab) == ""
+  tab.reload()
+  expect text_of(tab, ".supply") == "6 left"
+}
+
 test "the pencil, the speed and the sound stay as they were left" {
   tab = open_game()
   for control in ["Pencil in the route", "Fast flights", "Mute"] { tab.click(control) }
