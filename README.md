@@ -22,7 +22,8 @@ It's written in Stet, whose pages are experimental. It has only been tried in Ch
 - **The player is told when a saved game can't be read,** until the first release. It starts Day 1
   with no stars. The old text is kept under "logbook.unread", but nothing brings it back.
 - **The player is told when the game isn't being saved,** from a save that's refused until one works.
-  Play goes on meanwhile.
+  Play goes on meanwhile. If another tab saves in that time, this one stays unsaved until it's
+  reloaded, and doesn't erase the other's play.
 - **A parcel counts only at the village on its label,** even if the one that gets it is waiting too.
 - **Saves stay in the browser's local storage.** So a browser that's killed can lose its last minute
   of play, and two tabs that save within a few milliseconds can lose one move.

@@ -13,9 +13,10 @@ const time_scale = 80.0
 const hurried_time_scale = 400.0
 
 const first_settings = Settings { lift: 5, release: 4, parachute: 4 }
+const logbook_key = "logbook"
 
 // Each launch is saved as it's made, so a reload can't take back a bad one.
-live saved = storage.slot("logbook", Logbook {}, shows_notice: false, on.outside_change: resume())
+live saved = storage.slot(logbook_key, Logbook {}, shows_notice: false, on.outside_change: resume())
 
 pub var today = @saved.value.replay()
 pub var settings = first_settings
@@ -89,7 +90,7 @@ pub fn release() {
   expected = @today.forecast(@settings)
   if not @today.release(Launch { address: village, settings: @settings }) { return }
   @promised = expected
-  @saved.set(Logbook { ..@saved.value, launches: @today.launches() })
+  save(Logbook { ..@saved.value, launches: @today.launches() })
 }
 
 pub fn start_next_day() { start(@saved.value.for_next_day(@today)) }
@@ -98,9 +99,20 @@ pub fn repeat_day() { start(@saved.value.for_another_try(@today)) }
 
 fn start(fresh: Logbook) {
   if catch_up() or not @is_over { return }
-  @saved.set(fresh)
+  save(fresh)
   @settings = first_settings
   resume()
+}
+
+// A tab whose last save was refused doesn't hear what the others save either, and can't catch up.
+// `change` then goes on refusing, where `set` would erase their play. It would also refuse after
+// the storage has been cleared, when there's nothing to erase.
+fn save(book: Logbook) {
+  if Storage.get(:local, logbook_key) is none {
+    @saved.set(book)
+  } else {
+    @saved.change(it => it = copy book)
+  }
 }
 
 // A frozen tab doesn't hear what the others save. Returns true if this one was behind, since what
