@@ -2,20 +2,11 @@
 import json
 import test_tabs { BrowserTab, css, role, wait }
 import ./playing {
-  chart_column, launch, open_game, open_saved, send, set_balloon, text_of, wait_for_landing,
+  chart_column, five_deliveries, four_deliveries, launch, open_game, open_saved, send, set_balloon,
+  short_hop, text_of, wait_for_landing,
 }
 
 with test_tabs
-
-const four_deliveries: List<Launch> = [
-  launch(:pumice_green, 1_500, 5, 6),
-  launch(:gull_quay, 2_100, 3, 9),
-  launch(:great_kettle, 2_400, 6, 5),
-  launch(:windlass, 2_700, 3, 5),
-]
-
-const five_deliveries: List<Launch> = four_deliveries + [launch(:saltmarsh, 900, 5, 6)]
-const short_hop = launch(:saltmarsh, 600, 9, 1)
 
 test "the last delivery ends the day, and the next has new wind, new mail and a fresh chart" {
   set_time_limit(120s)

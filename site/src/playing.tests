@@ -26,6 +26,16 @@ pub fn launch(address: Village, meters: Int, lift: Int, parachute: Int) -> Launc
   Launch { address, settings: Settings { release: meters / 300, lift, parachute } }
 }
 
+pub const four_deliveries: List<Launch> = [
+  launch(:pumice_green, 1_500, 5, 6),
+  launch(:gull_quay, 2_100, 3, 9),
+  launch(:great_kettle, 2_400, 6, 5),
+  launch(:windlass, 2_700, 3, 5),
+]
+
+pub const five_deliveries: List<Launch> = four_deliveries + [launch(:saltmarsh, 900, 5, 6)]
+pub const short_hop = launch(:saltmarsh, 600, 9, 1)
+
 pub fn chart_column(tab: BrowserTab, selector: Str) -> List<Text> {
   tab.texts(css(".wind-chart li {selector}"))
 }
