@@ -134,6 +134,7 @@ possible day or star count fails one when that day ends or is left.
 - A damaged save is reported, and so is each kind of move that couldn't be saved.
 - The signs can be read in windows of twelve shapes, from 320 by 480 up, and a tap picks the right
   village from any angle.
+- A double click or tap on either of the report's buttons acts as one.
 - Tab reaches every control, and the arrow keys turn the island.
 - All that the page shows. Page tests read back the chart, the forecast, the ledger and the day's
   report.

@@ -2,6 +2,7 @@
 import icons { Icon }
 import ../game
 import ../words
+import ./double_press
 
 table verdict(stars: Int) -> Str {
   3    => "First-class post!"
@@ -14,7 +15,7 @@ pub view DayReport() {
   live stars = game.today.stars()
   live missed = game.today.hints()
 
-  <section class="day-report">
+  <section class="day-report" on.pointerup={double_press.begin(event)}>
     <div class="stars" role="img" aria-label="{@stars} of 3 stars">
       for i in 0..3 {
         <span class.earned={i < @stars}><Icon name={icons.star}/></span>

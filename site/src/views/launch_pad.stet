@@ -8,6 +8,7 @@ import ../rules/wind { layer_count }
 import ../rules/villages { Village }
 import ../sound
 import ../words
+import ./double_press
 
 fn set_release(level: Int) {
   game.adjust(Settings { ..game.settings, release: Release.of(level) else return })
@@ -28,8 +29,15 @@ fn release() {
 
 pub view LaunchPad() {
   live settings = game.settings
+  var is_stray_press = false
 
-  <section class="launch-pad">
+  // Preventing a pointerdown doesn't stop a slider, so the event that follows it is prevented.
+  <section
+    class="launch-pad"
+    on.pointerdown={@is_stray_press = double_press.is_second_half(event)}
+    on.mousedown={if @is_stray_press { event.prevent_default() }}
+    on.touchstart={if @is_stray_press { event.prevent_default() }}
+  >
     <header><h2>"Balloon"</h2><Supply/></header>
     <Dial
       name="Let go at"
