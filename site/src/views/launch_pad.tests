@@ -1,5 +1,5 @@
-import test_tabs { css, wait }
-import ../playing { launch, open_game, open_saved, send, set_balloon, text_of }
+import test_tabs { BrowserTab, css, wait }
+import ../playing { launch, open_game, open_saved, send, set_balloon, text_of, wait_for_landing }
 import ../rules/logbook { Logbook }
 
 with test_tabs
@@ -55,4 +55,30 @@ test "the pencil goes by the chart, and doesn't give away where a parcel will re
   expect text_of(tab, ".outlook p").ends_with("each way.") and tab.count(css(".readdress")) == 0
   send(tab, "Pumice Green", 900, 5, 6)
   expect text_of(tab, ".ledger .fate") == "Went to Saltmarsh"
+}
+
+// Holds a key down for long enough that a fast flight lands, and another could.
+fn hold(tab: BrowserTab, key: Str) {
+  tab.key_down(key)
+  for _ in 0..10 {
+    wait(500ms)
+    tab.key_repeat(key)
+  }
+
+  tab.key_up(key)
+}
+
+test "Enter releases the next balloon once a parcel has landed, and only one if it's held down" {
+  set_time_limit(120s)
+  tab = open_game()
+  tab.click("Fast flights")
+  tab.press_in("Pencil in the route", "tab")
+  for left in ["7 left", "6 left"] {
+    tab.press("enter")
+    wait_for_landing(tab)
+    expect text_of(tab, ".supply") == left and tab.is_focused("Release for Pumice Green")
+  }
+
+  hold(tab, "enter")
+  expect text_of(tab, ".supply") == "5 left" and tab.is_enabled("Release for Pumice Green")
 }
