@@ -1,5 +1,7 @@
 import test_tabs { BrowserTab, css, wait }
-import ../playing { launch, open_game, open_saved, send, set_balloon, text_of, wait_for_landing }
+import ../playing {
+  launch, open_game, open_saved, send, set_balloon, short_hop, text_of, wait_for_landing,
+}
 import ../rules/logbook { Logbook }
 
 with test_tabs
@@ -81,4 +83,48 @@ test "Enter releases the next balloon once a parcel has landed, and only one if 
 
   hold(tab, "enter")
   expect text_of(tab, ".supply") == "5 left" and tab.is_enabled("Release for Pumice Green")
+}
+
+test "whatever becomes of a parcel, the focus is where the player left it" {
+  set_time_limit(120s)
+  key = each("enter", "space")
+  tab = open_game()
+  tab.click("Fast flights")
+
+  // One is lost, one goes astray, and one is delivered, which changes the button's words.
+  for (meters, lift, parachute, button) in [
+    (1_200, 5, 4, "Release for Pumice Green"),
+    (900, 5, 6, "Release for Pumice Green"),
+    (1_500, 5, 6, "Release for Gull Quay"),
+  ] {
+    set_balloon(tab, meters, lift, parachute)
+    tab.press_in(css(".release"), key)
+
+    // A press during the flight does nothing.
+    tab.press(key)
+    wait_for_landing(tab)
+    expect tab.is_focused(button)
+  }
+
+  expect text_of(tab, ".supply") == "5 left"
+  for elsewhere in ["Map", "Pencil in the route", "How to play"] {
+    tab.press_in(css(".release"), key)
+    tab.focus(elsewhere)
+    wait_for_landing(tab)
+    expect tab.is_focused(elsewhere)
+  }
+
+  // A click on a heading takes the focus away too.
+  tab.press_in(css(".release"), key)
+  tab.click(css(".mailbag h2"))
+  wait_for_landing(tab)
+  expect not tab.is_focused(css(".release"))
+}
+
+test "Enter that's held through the day's last flight doesn't skip the report" {
+  tab = open_saved(Logbook { launches: List.filled(7, short_hop) })
+  tab.click("Fast flights")
+  tab.focus("Release for Pumice Green")
+  hold(tab, "enter")
+  expect tab.is_focused("Start Day 2")
 }
