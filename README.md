@@ -135,7 +135,8 @@ possible day or star count fails one when that day ends or is left.
 - The signs can be read in windows of twelve shapes, from 320 by 480 up, and a tap picks the right
   village from any angle.
 - A double click or tap on either of the report's buttons acts as one.
-- Tab reaches every control, and the arrow keys turn the island.
+- Tab reaches every control, and the arrow keys turn the island. Release keeps the focus through a
+  flight, and Enter that's held down releases one balloon.
 - All that the page shows. Page tests read back the chart, the forecast, the ledger and the day's
   report.
 - The canvas, on Day 1, against places that the tests work out for themselves:

@@ -23,6 +23,7 @@ fn set_parachute(size: Int) {
 }
 
 fn release() {
+  if game.is_flying { return }
   game.release()
   sound.accompany_flight()
 }
@@ -71,7 +72,8 @@ pub view LaunchPad() {
     </Dial>
     if game.address is some(village) {
       <Outlook village={village}/>
-      <button class="primary release" disabled={game.is_flying} on.click={release()}>
+      // A button that's really disabled would lose the focus.
+      <button class="primary release" aria-disabled={game.is_flying} on.click={release()}>
         if game.is_flying { "In the air…" } else { "Release for {village.title}" }
       </button>
       if game.penciled is some(expected) { <Readdress expected={expected} village={village}/> }
