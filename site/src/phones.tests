@@ -2,7 +2,7 @@
 import test_tabs { BoundingBox, BrowserTab, css, wait }
 import ./looking { Reader, Words, read_picture }
 import ./picture/lettering { Lettering }
-import ./playing { open_game }
+import ./playing { open_game, set_balloon, text_of }
 import ./rules/villages { Village }
 
 with test_tabs, Lettering = Reader {}
@@ -72,4 +72,64 @@ test "on a phone, the Kettles' signs stand apart on Day 1" {
 
 test "on a phone that's held sideways, the sliders and Release need no scrolling" {
   expect controls_out_of_sight(open_phone(844, 390), 390.0) == []
+}
+
+// Each day has its own rings and its own mail, which makes a sign wider. The slow balloons go out
+// to sea, and the camera pulls back for them, which draws the signs together.
+fn look_at_many_days(tab: BrowserTab, look: fn()) {
+  for day_number in [1, 2, 3, 6, 11, 16] {
+    tab.store(:local, "logbook", "\{\"day_number\":{day_number}}")
+    wait(6s)
+    for (meters, lift, parachute) in [(1_200, 5, 4), (900, 1, 9), (3_000, 1, 9)] {
+      set_balloon(tab, meters, lift, parachute)
+      wait(1s)
+      look()
+    }
+  }
+}
+
+test "on any day, no height is under a button" {
+  set_time_limit(300s)
+  (width, height) = each(phones)
+  tab = open_phone(width, height)
+  look_at_many_days(tab, () => {
+    expect heights_under_buttons(tab) == [] and not heights().is_empty()
+  })
+
+  // Nor is one as the island turns.
+  tab.store(:local, "logbook", none)
+  set_balloon(tab, 1_200, 5, 4)
+  wait(8s)
+  for _ in 0..26 {
+    tab.press_in("Face north", "right")
+    expect heights_under_buttons(tab) == []
+  }
+}
+
+test "on any day, and however far the camera pulls back, no signs overlap" {
+  set_time_limit(300s)
+  (width, height) = each(phones)
+  tab = open_phone(width, height)
+  look_at_many_days(tab, () => {
+    expect overlapping_signs(tab) == []
+    canvas = tab.bounding_box(css("canvas"))
+    for words in read_picture().filter(it => not it.text[0].is_digit() and it.text != "?") {
+      expect 8.0 < words.y < canvas.height - 8.0
+    }
+  })
+}
+
+test "the sliders and Release fit with the longest of notes, and with a warning about the save" {
+  set_time_limit(120s)
+  (width, height) = each((844, 390), (932, 430), (390, 800))
+  tab = open_phone(width, height)
+  tab.store(:local, "logbook", "damaged")
+  wait(8s)
+  set_balloon(tab, 2_400, 5, 4)
+  expect text_of(tab, ".outlook p").ends_with("each way. Great Kettle would get it there.")
+  expect tab.count(css(".trouble")) == 1
+
+  // Typing may have scrolled the page.
+  tab.scroll_by(css("canvas"), 0.0, -2_000.0)
+  expect controls_out_of_sight(tab, F64(height)) == []
 }
