@@ -47,7 +47,7 @@
   .panel { overflow: visible }
 }
 
-@media (width < 660px) {
+@media (width < 660px), (height < 500px) {
   .panel { gap: 0.5rem; padding-top: 0.85rem }
 }
 

@@ -29,7 +29,7 @@ input[type="range"] { width: 100%; height: 1.4rem; min-height: 0; margin: 0 }
 .outlook p { min-height: 2.6em; margin: 0.3rem 0 0; font: italic 0.95rem / 1.3 var(--font-heading) }
 .readdress { justify-self: center; font-size: 0.78rem }
 
-@media (width < 660px) {
+@media (width < 660px), (height < 500px) {
   section { gap: 0.3rem }
   section > label { grid-template-columns: 8.6rem 1fr; align-items: center; column-gap: 0.7rem }
   .reading { grid-column: 1 }
@@ -42,4 +42,8 @@ input[type="range"] { width: 100%; height: 1.4rem; min-height: 0; margin: 0 }
 @media (height < 700px) {
   section { gap: 0.3rem }
   label small { display: none }
+}
+
+@media (height < 500px) {
+  input[type="range"] { height: 1.7rem }
 }

@@ -48,8 +48,8 @@ small { display: block; color: var(--faded-ink); font-size: 0.72rem }
 
 @keyframes thump { from { scale: 2.5; opacity: 0 } }
 
-/* On a phone the envelopes are one row, so that the sliders fit under the island. */
-@media (width < 660px) {
+/* On a phone the envelopes are one row, so that the sliders fit under the island or beside it. */
+@media (width < 660px), (height < 500px) {
   ul { grid-template-columns: repeat(5, 1fr); gap: 0.2rem }
   button { justify-content: center; height: 100%; min-height: 2.5rem; padding: 0.1rem; text-align: center }
   strong { font-size: 0.8rem }
