@@ -25,6 +25,15 @@ pub fn Point.ground_distance(self, other: Point) -> F64 {
 
 pub fn Pixel.distance(self, other: Pixel) -> F64 { (@x - other.x).hypot(@y - other.y) }
 
+// A rectangle on the canvas, in pixels.
+pub data Patch { middle: Pixel, width: F64 = 0.0, height: F64 = 0.0 }
+
+// Patches that only touch count too.
+pub fn Patch.overlaps(self, other: Patch) -> Bool {
+  (@middle.x - other.middle.x).abs() <= (@width + other.width) / 2.0
+    and (@middle.y - other.middle.y).abs() <= (@height + other.height) / 2.0
+}
+
 pub const side_pitch = 0.48
 pub const overhead_pitch = pi / 2.0
 

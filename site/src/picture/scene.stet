@@ -47,10 +47,7 @@ pub fn Easel.paint(edit self, today: Day, scene: Scene) -> List<Sign> {
   island.draw_moving(painter, scene.seconds)
   if scene.forecast is some(expected) { pencil.draw_square(painter, expected) }
   steam.draw(painter, today.first_ring(), scene.now)
-  painted = Village.all.map(village => {
-    signs.draw_sign(painter, village, signs.standing_of(village, today, scene.address))
-  })
-
+  painted = signs.draw_signs(painter, today, scene.address)
   draw_post(painter, today, scene)
   painted
 }

@@ -3,7 +3,7 @@ import browser
 import ../rules/day { Day }
 import ../rules/villages { Village, walking_meters }
 import ./brush { Brush }
-import ./camera { Lens, Pixel, point_at }
+import ./camera { Lens, Patch, Pixel, point_at }
 import ./color
 
 pub table Standing | background: Str        | text: Str | mark: Str {
@@ -46,38 +46,93 @@ fn sign_place(lens: Lens, village: Village) -> Pixel {
 }
 
 // A sign's board, as it's painted.
-pub data Sign { village: Village, place: Pixel, width: F64, height: F64 }
+pub data Sign { village: Village, board: Patch }
 
-fn Sign.covers(self, pixel: Pixel) -> Bool {
-  (pixel.x - @place.x).abs() <= @width / 2.0 and (pixel.y - @place.y).abs() <= @height / 2.0
+pub fn draw_signs(brush: Brush, today: Day, address: Village?) -> List<Sign> {
+  wanted = Village.all.map(it => measure_sign(brush, it, standing_of(it, today, address)))
+  painted = spread_out(wanted, brush.lens.height)
+  for sign in painted {
+    draw_sign(brush, sign, standing_of(sign.village, today, address))
+  }
+
+  painted
 }
 
-pub fn draw_sign(brush: Brush, village: Village, standing: Standing) -> Sign {
-  place = sign_place(brush.lens, village)
-  title = standing.mark + village.title
-  size = if brush.lens.width < 520.0 or standing == :no_mail { 10.0 } else { 12.0 }
-  font = "600 {size}px system-ui, sans-serif"
-  brush.pen.font = font
-  (width, height) = (brush.pen.measure_text(title).width + 12.0, size + 7.0)
+fn letter_size(lens: Lens, standing: Standing) -> F64 {
+  if lens.width < 520.0 or standing == :no_mail { 10.0 } else { 12.0 }
+}
+
+fn font(size: F64) -> Text { "600 {size}px system-ui, sans-serif" }
+
+fn measure_sign(brush: Brush, village: Village, standing: Standing) -> Sign {
+  size = letter_size(brush.lens, standing)
+  brush.pen.font = font(size)
+  width = brush.pen.measure_text(standing.mark + village.title).width + 12.0
+  Sign {
+    village,
+    board: Patch { middle: sign_place(brush.lens, village), width, height: size + 7.0 },
+  }
+}
+
+// A sign that would overlap one above it moves down. If that takes it off the canvas, it comes
+// back, and those above make way.
+fn spread_out(wanted: [Sign], canvas_height: F64) -> List<Sign> {
+  var signs = wanted.sorted_by(it => it.board.middle.y.to_int_clamped())
+  for i in 0..signs.size {
+    var top = 0.0
+    for above in signs[..i] {
+      if share_a_column(above, signs[i]) { top = max(top, above.board.middle.y + above.reach()) }
+    }
+
+    signs[i].board.middle.y = max(signs[i].board.middle.y, top + signs[i].reach())
+  }
+
+  for i in reverse 0..signs.size {
+    var bottom = canvas_height
+    for below in signs[i + 1..] {
+      if share_a_column(below, signs[i]) {
+        bottom = min(bottom, below.board.middle.y - below.reach())
+      }
+    }
+
+    signs[i].board.middle.y = min(signs[i].board.middle.y, bottom - signs[i].reach())
+  }
+
+  signs
+}
+
+// How far above and below its middle a sign needs to have clear.
+fn Sign.reach(self) -> F64 { @board.height / 2.0 + 1.0 }
+
+fn share_a_column(a: Sign, b: Sign) -> Bool {
+  (a.board.middle.x - b.board.middle.x).abs() <= (a.board.width + b.board.width) / 2.0
+}
+
+fn draw_sign(brush: Brush, sign: Sign, standing: Standing) {
+  Patch { middle, width, height } = sign.board
   brush.pen.begin_path()
-  brush.pen.round_rect(place.x - width / 2.0, place.y - height / 2.0, width, height, 4.0)
+  brush.pen.round_rect(middle.x - width / 2.0, middle.y - height / 2.0, width, height, 4.0)
   brush.fill(standing.background)
-  brush.write(title, Pixel { x: place.x, y: place.y + 0.5 }, font, standing.text)
-  Sign { village, place, width, height }
+  brush.write(
+    standing.mark + sign.village.title,
+    Pixel { x: middle.x, y: middle.y + 0.5 },
+    font(letter_size(brush.lens, standing)),
+    standing.text,
+  )
 }
 
 // The village whose sign a tap is on, or else the one that would get a parcel that landed there.
-// `painted` runs from the back to the front.
 pub fn village_at(lens: Lens, painted: [Sign], tap: Pixel) -> Village? {
-  if painted.last_where(sign => sign.covers(tap)) is some(sign) { return sign.village }
+  touched = Patch { middle: tap }
+  if painted.first_where(it => it.board.overlaps(touched)) is some(sign) { return sign.village }
   if villages.finder_of(lens.spot_under(tap)) is some(finder) { return finder }
 
   // Houses stand up out of their circle and a finger is blunt, so a near miss counts too.
-  nearest = try Village.all.min_by(village => pixels_from(lens, village, tap).to_int_clamped())
+  nearest = try painted.min_by(sign => pixels_from(lens, sign, tap).to_int_clamped())
   if pixels_from(lens, nearest, tap) > max(F64(walking_meters) * lens.scale, 24.0) { return none }
-  nearest
+  nearest.village
 }
 
-fn pixels_from(lens: Lens, village: Village, tap: Pixel) -> F64 {
-  min(tap.distance(lens.pixel(point_at(village.spot))), tap.distance(sign_place(lens, village)))
+fn pixels_from(lens: Lens, sign: Sign, tap: Pixel) -> F64 {
+  min(tap.distance(lens.pixel(point_at(sign.village.spot))), tap.distance(sign.board.middle))
 }

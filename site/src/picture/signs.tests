@@ -119,3 +119,53 @@ test "from any angle, a tap anywhere in a walking range picks the village that's
     }
   }
 }
+
+type Percent = Int where 10 <= it <= 100
+type BoardWidth = Int where 40 <= it <= 130
+
+test "from any angle and at any zoom, boards are apart and on the canvas, and move only for lack of room" (
+  width: Side,
+  height: Side,
+  turn: Degrees,
+  pitch: Pitch,
+  zoom: Percent,
+  widths: [BoardWidth; 8],
+) {
+  lens = Camera {
+    turn: F64(turn).to_radians(),
+    pitch: F64(pitch).to_radians(),
+    zoom: F64(zoom) / 100.0,
+  }.lens(F64(width), F64(height))
+
+  wanted = Village.all.map(village => Sign {
+    village,
+    board: Patch {
+      middle: sign_place(lens, village),
+      width: F64(widths[Int(village)]),
+      height: 19.0,
+    },
+  })
+
+  placed = spread_out(wanted, lens.height)
+  for sign in wanted {
+    [moved] = placed.filter(it => it.village == sign.village) else panic("it has one sign")
+    others = placed.filter(it => it.village != sign.village)
+    expect others.all(it => are_apart(it.board, moved.board, 0.0))
+    expect moved.board.middle.x == sign.board.middle.x
+    expect 9.5 <= moved.board.middle.y <= F64(height) - 9.5
+  }
+
+  has_room = wanted.all(sign => {
+    11.0 < sign.board.middle.y < F64(height) - 11.0
+      and wanted.all(it => it == sign or are_apart(it.board, sign.board, 3.0))
+  })
+
+  if has_room { expect placed.all(it => wanted.has(it)) }
+}
+
+fn are_apart(a: Patch, b: Patch, gap: F64) -> Bool {
+  (left, right) = if a.middle.x < b.middle.x { (a, b) } else { (b, a) }
+  (upper, lower) = if a.middle.y < b.middle.y { (a, b) } else { (b, a) }
+  left.middle.x + left.width / 2.0 + gap <= right.middle.x - right.width / 2.0
+    or upper.middle.y + upper.height / 2.0 + gap <= lower.middle.y - lower.height / 2.0
+}
