@@ -52,6 +52,8 @@ one.
 - Progress is kept in the browser. After a reload or another tab's move, a balloon that was in the
   air has landed, the address is the first village that's waiting, and the rings may take a few
   seconds to chart the upper layers again. A reload also resets the three settings.
+- Signs move up or down to keep apart. A height slides out from under the buttons, with a line back
+  to its dot.
 - A tap picks the village whose sign it's on, or else the one that would get a parcel there, or else
   one that it only just missed.
 
@@ -134,6 +136,8 @@ possible day or star count fails one when that day ends or is left.
 - A damaged save is reported, and so is each kind of move that couldn't be saved.
 - The signs can be read in windows of twelve shapes, from 320 by 480 up, and a tap picks the right
   village from any angle.
+- At 390 by 800, 320 by 568 and 844 by 390, on six days and at three settings, no height lies under
+  a button and no signs overlap. At 844 by 390, the sliders and Release need no scrolling.
 - A double click or tap on either of the report's buttons acts as one.
 - Tab reaches every control, and the arrow keys turn the island. Release keeps the focus through a
   flight, and Enter that's held down releases one balloon.

@@ -6,7 +6,7 @@ import ../rules/forecast { Forecast }
 import ../rules/villages { Village }
 import ./backdrop
 import ./brush { Brush }
-import ./camera { Camera }
+import ./camera { Camera, Patch }
 import ./island
 import ./landings
 import ./mail
@@ -16,7 +16,7 @@ import ./signs { Sign }
 import ./steam
 
 // `now` is the day's clock with its fraction of a second. `seconds` is real time, which moves only
-// the things that are for show.
+// the things that are for show. `buttons` are those that lie over the canvas.
 pub data Scene {
   camera: Camera,
   evening: F64,
@@ -25,6 +25,7 @@ pub data Scene {
   address: Village?,
   settings: Settings,
   forecast: Forecast?,
+  buttons: List<Patch>,
 }
 
 // The scenery is on two sheets, so that marks on the ground can go between them.
@@ -46,7 +47,7 @@ pub fn Easel.paint(edit self, today: Day, scene: Scene) -> List<Sign> {
   @standing.show(painter, own => island.draw_standing(own))
   island.draw_moving(painter, scene.seconds)
   if scene.forecast is some(expected) { pencil.draw_square(painter, expected) }
-  steam.draw(painter, today.first_ring(), scene.now)
+  steam.draw(painter, today.first_ring(), scene.now, scene.buttons)
   painted = signs.draw_signs(painter, today, scene.address)
   draw_post(painter, today, scene)
   painted

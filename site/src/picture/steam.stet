@@ -4,7 +4,7 @@ import math { tau }
 import ../rules/track { Sighting }
 import ../rules/wind { meters_per_layer }
 import ./brush { Brush }
-import ./camera { Pixel, Point, toward }
+import ./camera { Patch, Pixel, Point, toward }
 import ./color
 import ./route
 
@@ -24,7 +24,7 @@ pub fn draw_shadows(brush: Brush, ring: Sighting, now: F64) {
   }
 }
 
-pub fn draw(brush: Brush, ring: Sighting, now: F64) {
+pub fn draw(brush: Brush, ring: Sighting, now: F64, buttons: [Patch]) {
   thread = route.traveled(ring.stretches, now)
   for segment in thread {
     brush.line([segment.from, segment.to], color.layer_colors[segment.layer], 2.2, dashes: [
@@ -33,21 +33,41 @@ pub fn draw(brush: Brush, ring: Sighting, now: F64) {
   }
 
   for steam in rings_aloft(ring, now) { draw_ring(brush, steam, now) }
-  draw_heights(brush, thread[..ring.stretches.count(it => F64(it.ends_at) <= now)])
+  draw_heights(brush, thread[..ring.stretches.count(it => F64(it.ends_at) <= now)], buttons)
 }
 
 // Marks the top of each layer. A height that would run into an earlier one is left out.
-fn draw_heights(brush: Brush, climbed: [route.Segment]) {
+fn draw_heights(brush: Brush, climbed: [route.Segment], buttons: [Patch]) {
   var taken = List<Pixel>()
   for segment in climbed {
     corner = brush.lens.pixel(segment.to)
     brush.dot(corner, 3.0, color.layer_colors[segment.layer])
     side = if corner.x < brush.lens.center.x { -1.0 } else { 1.0 }
-    place = Pixel { x: corner.x + side * 22.0, y: corner.y - 7.0 }
+    beside = Pixel { x: corner.x + side * 22.0, y: corner.y - 7.0 }
+    place = clear_of(buttons, beside)
     if taken.any(it => (it.x - place.x).abs() < 38.0 and (it.y - place.y).abs() < 13.0) { continue }
+    if place != beside {
+      draw_leader(brush, corner, place, color.layer_colors[segment.layer])
+    }
+
     brush.label(((segment.layer + 1) * meters_per_layer).with_commas(), place)
     taken.push(place)
   }
+}
+
+// The buttons are in the top right corner, so a height slides left to get out from under them.
+fn clear_of(buttons: [Patch], place: Pixel) -> Pixel {
+  var writing = Patch { middle: place, width: 42.0, height: 16.0 }
+  while buttons.any(it => it.overlaps(writing)) { writing.middle.x -= 1.0 }
+  writing.middle
+}
+
+// Underlines a height that has been moved, and ties it to its dot.
+fn draw_leader(brush: Brush, corner: Pixel, place: Pixel, tint: Str) {
+  brush.pen.begin_path()
+  brush.pen.move_to(place.x - 16.0, corner.y)
+  brush.pen.line_to(corner.x, corner.y)
+  brush.stroke(tint, 1.0)
 }
 
 // `number` counts the day's rings, and gives each its own shape.

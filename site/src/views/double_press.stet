@@ -1,5 +1,6 @@
-// The launch pad takes the report's place at the first half of a double click or tap. Stet drops the
-// second click, but a slider moves as soon as it's pressed, so that press has to be dropped too.
+// The launch pad takes the report's place at the first half of a double click or tap. Stet drops
+// the second click, but a slider moves as soon as it's pressed, so that press has to be dropped
+// too.
 
 const longest_gap_ms = 500.0
 const widest_gap_pixels = 24.0

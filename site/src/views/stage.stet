@@ -3,7 +3,7 @@ import browser
 import icons { Icon }
 import extra/gestures
 import ../game { Trouble }
-import ../picture/camera { Pixel }
+import ../picture/camera { Patch, Pixel }
 import ../picture/scene { Easel, Scene }
 import ../picture/signs { Sign }
 import ../preferences
@@ -33,6 +33,7 @@ fn animate(canvas: HTMLCanvasElement) {
       address: game.address,
       settings: game.settings,
       forecast: game.penciled,
+      buttons: buttons_over(canvas),
     })
 
     frame = await Window.next_frame()
@@ -45,6 +46,18 @@ fn animate(canvas: HTMLCanvasElement) {
     )
     evening = camera.ease(evening, game.evening, seconds * 0.9)
   }
+}
+
+fn buttons_over(canvas: HTMLCanvasElement) -> List<Patch> {
+  corner = canvas.get_bounding_client_rect()
+  var buttons = List<Patch>()
+  for button in document.query_selector_all(".stage button") {
+    box = button.get_bounding_client_rect()
+    (x, y) = (box.x + box.width / 2.0 - corner.x, box.y + box.height / 2.0 - corner.y)
+    buttons.push(Patch { middle: Pixel { x, y }, width: box.width, height: box.height })
+  }
+
+  buttons
 }
 
 fn pick_village(tap: PointerEvent) {
