@@ -149,6 +149,7 @@ possible day or star count fails one when that day ends or is left.
   - From one angle: the rings' shadows, the walking range, the pins, the villager who fetches a
     parcel, and how far the camera pulls back.
   - What's written, and where: the heights, the signs, the pins' numbers and the question marks.
+- On Day 2, after Day 1 and with no reload: the rings, their shadows and their heights.
 
 The sound and the scenery have next to no tests.
 

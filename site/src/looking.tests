@@ -1,5 +1,5 @@
 // Helpers for the tests that read the canvas. They work out for themselves where things should be
-// on Day 1, and share no code with the rules or the picture.
+// on Days 1 and 2, and share no code with the rules or the picture.
 import browser
 import test_tabs { BrowserTab, TestColor, css, wait }
 import ./picture/lettering { Lettering }
@@ -14,6 +14,11 @@ pub const post_office = Place { east: -250.0, north: -800.0 }
 pub const real_winds: List<(F64, F64)> = [
   (-1.1, -1.4), (-4.8, 5.2), (-6.9, 1.6), (0.3, -9.1), (7.6, -1.7),
   (5.2, -7.1), (3.6, 6.4), (8.1, 3.2), (0.0, 11.1), (-7.8, -2.8),
+]
+
+pub const second_day_winds: List<(F64, F64)> = [
+  (-0.9, -1.2), (0.7, 6.3), (-7.9, 3.9), (-7.0, -2.3), (4.5, -9.1),
+  (-1.4, -10.1), (6.4, 7.9), (9.8, -4.4), (9.3, 1.6), (-5.6, 10.6),
 ]
 
 fn drawn_height(level: Int) -> F64 {
@@ -41,8 +46,8 @@ fn drift(
   place
 }
 
-pub fn ring_at(age: F64) -> Place {
-  drift(real_winds, Place { east: 0.0, north: 0.0 }, 1, List.filled_by(8, i => (i + 2, 120)), age)
+pub fn ring_at(age: F64, winds: [(F64, F64)] = real_winds) -> Place {
+  drift(winds, Place { east: 0.0, north: 0.0 }, 1, List.filled_by(8, i => (i + 2, 120)), age)
 }
 
 // The steps of the balloon that the launch pad starts with: 1,200 m, 5 kg and 4 m².

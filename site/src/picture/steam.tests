@@ -1,7 +1,12 @@
+import json
 import math { tau }
 import test_tabs { TestColor, wait }
-import ../looking { Angle, Look, Place, Reader, look_from, read_picture, ring_at }
+import ../looking {
+  Angle, Look, Place, Reader, look_from, read_picture, ring_at, real_winds, second_day_winds,
+}
+import ../playing { five_deliveries }
 import ../rules/helpers { sample_sky }
+import ../rules/logbook { Logbook }
 import ../rules/rings
 import ./lettering { Lettering }
 
@@ -15,8 +20,8 @@ test "each ring follows the one before it, and is gone once it reaches the top" 
 }
 
 // Eight points on a ring of this age, or on a wider circle around it.
-fn rim(age: F64, wider_by: F64 = 0.0) -> List<Place> {
-  (middle, radius) = (ring_at(age), 80.0 + 6.5 * age.sqrt() + wider_by)
+fn rim(age: F64, wider_by: F64 = 0.0, winds: [(F64, F64)] = real_winds) -> List<Place> {
+  (middle, radius) = (ring_at(age, winds: winds), 80.0 + 6.5 * age.sqrt() + wider_by)
   List.filled_by(8, i => Place {
     east: middle.east + radius * (F64(i) * tau / 8.0).sin(),
     north: middle.north + radius * (F64(i) * tau / 8.0).cos(),
@@ -46,6 +51,40 @@ test "each ring is painted where the wind has carried it, from any angle"
       expect steam_at(look, rim(age)) >= 6
       expect steam_at(look, rim(age, wider_by: 220.0)) <= 2
     }
+  }
+}
+
+test "when a new day starts with no reload, the rings ride its wind and melt at its height"
+    with test_tabs, Lettering = Reader {} {
+  set_time_limit(120s)
+  var look = look_from(each(Angle.side, :turned))
+  look.tab.click("Pencil in the route")
+  look.tab.store(:local, "logbook", json.encode(Logbook { launches: five_deliveries }))
+  look.watch(1s)
+  expect read_picture().any(it => it.text == "2,700")
+  look.tab.click("Start Day 2")
+  look.now = 420.0
+
+  // This is the fourth ring's shadow, which no house hides. In a second it has moved on.
+  look.watch(2_500ms)
+  below = rim(look.now - 405.0, winds: second_day_winds).map(it => Place { ..it, up: 0.0 })
+  shaded = below.map(it => look.color(it).g)
+  look.watch(1s)
+  expect List.filled_by(8, i => look.color(below[i]).g - shaded[i]).count(it => it > 5) >= 6
+
+  look.watch(4s)
+  youngest = 25.0 + (look.now - 25.0).floor_mod(135.0)
+  for older in 0..5 {
+    expect steam_at(look, rim(youngest + 135.0 * F64(older), winds: second_day_winds)) >= 6
+  }
+
+  // The first two heights show that the rings go N and then WNW.
+  marks = read_picture().filter(it => it.text[0].is_digit())
+  expect marks[..2].map(it => it.text) == ["600", "900"] and marks.last()?.text == "2,400"
+  for mark in marks {
+    meters = mark.text.replace(",", "").to_float() else panic("{mark.text} is a height")
+    expect look.pixels_between(mark, ring_at((meters - 300.0) * 0.4, winds: second_day_winds))
+      < 25.0
   }
 }
 
