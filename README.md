@@ -150,8 +150,9 @@ possible day or star count fails one when that day ends or is left.
     parcel, and how far the camera pulls back.
   - What's written, and where: the heights, the signs, the pins' numbers and the question marks.
 - On Day 2, after Day 1 and with no reload: the rings, their shadows and their heights.
+- The notes that each flight asks for, which tell its outcome, and that Mute asks for none.
 
-The sound and the scenery have next to no tests.
+The scenery has next to no tests, and nothing listens to what the browser makes of a note.
 
 ## The code
 
@@ -161,6 +162,7 @@ The sound and the scenery have next to no tests.
 | game.stet, viewpoint.stet, preferences.stet | The page's state |
 | picture/ | What's painted on the canvas. Its writing goes through a port, so that tests can read it |
 | views/, words.stet, sound.stet | The panels, their sentences and the tunes |
+| speaker.stet | The port that every note goes through, so that tests can hear it |
 | playing.tests, looking.tests | Helpers that play the page and read its canvas |
 
 The ledger is Stet's extra/data_table, turning is extra/gestures, the help is widgets/dialog and the

@@ -1,6 +1,7 @@
 import widgets/tooltips
 import ./game
 import ./picture/lettering { CanvasLettering, Lettering }
+import ./speaker { BrowserSpeaker, Speaker }
 import ./views/day_report { DayReport }
 import ./views/help { Help }
 import ./views/launch_pad { LaunchPad }
@@ -9,7 +10,7 @@ import ./views/mailbag { Mailbag }
 import ./views/stage { Stage }
 import ./views/wind_chart { WindChart }
 
-with Lettering = CanvasLettering {}
+with Lettering = CanvasLettering {}, Speaker = BrowserSpeaker {}
 
 view Page() {
   <main class="game light">
