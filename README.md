@@ -14,16 +14,16 @@ It's written in Stet, whose pages are experimental. It has only been tried in Ch
 ## The owner's rules
 
 - **The pencil warns when the wrong village would get a parcel at the ✕,** whether that village is
-  waiting, served or has no mail. If it's waiting, the pad offers to send its mail instead. The pencil
-  goes by the chart alone, and gives neither the warning nor the offer if the parcel could land
-  anywhere.
+  waiting, served or has no mail. If it's waiting, the pad offers to send its mail instead. The
+  pencil goes by the chart alone, and gives neither the warning nor the offer if the parcel could
+  land anywhere.
 - **A day counts once, for the best of its finished tries.** The report shows this try's stars, and
   the day's best if an earlier try earned more. A day that has been left can't be gone back to.
 - **The player is told when a saved game can't be read,** until the first release. It starts Day 1
   with no stars. The old text is kept under "logbook.unread", but nothing brings it back.
-- **The player is told when the game isn't being saved,** from a save that's refused until one works.
-  Play goes on meanwhile. If another tab saves in that time, this one stays unsaved until it's
-  reloaded, and doesn't erase the other's play.
+- **The player is told when the game isn't being saved,** from a save that's refused until one
+  works. Play goes on meanwhile. If another tab saves in that time, this one stays unsaved until
+  it's reloaded, and doesn't erase the other's play.
 - **A parcel counts only at the village on its label,** even if the one that gets it is waiting too.
 - **Saves stay in the browser's local storage.** So a browser that's killed can lose its last minute
   of play, and two tabs that save within a few milliseconds can lose one move.
@@ -89,7 +89,8 @@ its proof stops.
 - **When the chart is sure, the pencil warns exactly when the parcel goes astray,** and names the
   village that gets it. By any chart, it names whichever other village would get a parcel at the ✕,
   unless the parcel could land anywhere.
-  - The note's words and the offer are only tested.
+  - How wide a square has to be to count as anywhere is only tested, and so are the note's words and
+    the offer.
 - **The page is told nothing early.** It gets a journey only as far as the layer that it's in, a
   landing once it has happened, and a solution once the day is over.
   - The present layer is given whole, so that things can glide. That the picture and the camera
@@ -102,8 +103,10 @@ its proof stops.
   waiting. A village is served exactly when it has picked up a parcel with its own address. The day
   ends when the mail or the balloons run out, and earns the stars that How to play gives.
 - **No move lowers the total of stars, and no day adds more than three.** A day adds the best of its
-  finished tries. A try that's over keeps its stars, and so do another try and the next day.
-  - That the page saves these logbooks, and that the total comes back after a reload, are only tested.
+  finished tries. A try that's over keeps its stars, and trying again or starting the next day
+  carries the total over exactly.
+  - That the page's buttons make these moves, and that the total survives a reload or another tab,
+    are only tested.
 
 `stet prove -v` lists what the proofs assume: the claims of Stet's own libraries, and that memory and
 time don't run out.
@@ -119,9 +122,9 @@ that it has been shown there.
 ### Checked as it runs
 
 A saved logbook is checked as it's read. One that's out of range counts as unreadable, and a launch
-that the rules would refuse is left out. A few indexes and sums, such as the day's clock, keep guards that
-panic if they fail. `stet check -v` lists them. A logbook that's edited by hand to hold the largest
-possible day or star count fails one when that day ends or is left.
+that the rules would refuse is left out. A few indexes and sums, such as the day's clock, keep
+guards that panic if they fail. `stet check -v` lists them. A logbook that's edited by hand to hold
+the largest possible day or star count fails one when that day ends or is left.
 
 ### Only tested
 
@@ -168,6 +171,6 @@ The scenery has next to no tests, and nothing listens to what the browser makes 
 The ledger is Stet's extra/data_table, turning is extra/gestures, the help is widgets/dialog and the
 tips are widgets/tooltips. The wind chart is a plain list and not a data table, since it's a picture
 of the sky whose rows must never move. A landing is reported in a line over the picture and not in a
-toast, because it has to stay until the next flight. Nor is trouble with a save a toast, since a toast
-can be dismissed and the game can't take one back. extra/zoomable isn't used, since the island is
-turned and not panned.
+toast, because it has to stay until the next flight. Nor is trouble with a save a toast, since a
+toast can be dismissed and the game can't take one back. extra/zoomable isn't used, since the island
+is turned and not panned.
