@@ -2,7 +2,7 @@
 
 A game on a 2D canvas. On this island the wind blows a different way at every height, and the only
 forecast is the volcano's steam rings. Each day, five villages are waiting for mail, and you have
-eight balloons.
+eight balloons. From Day 2, the gas is rationed and some of the mail needs care.
 
 It's written in Stet, whose pages are experimental. It has only been tried in Chromium.
 
@@ -27,6 +27,22 @@ It's written in Stet, whose pages are experimental. It has only been tried in Ch
 - **A parcel counts only at the village on its label,** even if the one that gets it is waiting too.
 - **Saves stay in the browser's local storage.** So a browser that's killed can lose its last minute
   of play, and two tabs that save within a few milliseconds can lose one move.
+- **From Day 2, some mail is marked.** Spectacles, cake, cough syrup and plum jam are fragile, and
+  have a smallest parachute. Love letters, the library book, wedding invitations, tide tables and
+  the tax demand are urgent, and have a longest flight, in the island's minutes rounded up. Each
+  limit is the strictest whole number that's met by at least half of the settings that reach the
+  village.
+- **A parcel that reaches its own village without meeting its mark is spoiled,** which is a miss like
+  any other. The pad warns of it, with the pencil on or off, but doesn't stop the release.
+- **From Day 2, each try starts with a full tank.** It holds the least lift that delivers each parcel
+  unspoiled, plus a spare: 30 kg on Day 2, and 2 kg less each day, down to 8 kg from Day 13. So every
+  day can earn three stars. The postmistress's hints meet their marks with that least lift.
+- **A release uses its lift in gas at once,** and is refused if there's too little. No reload gives
+  any back. The day also ends when a parcel lands and the tank is empty.
+- **A try that had flights before there were marks and gas goes on without them.** They begin with
+  the next try or day. Every day's wind, villages and landings are as they were.
+- **The last flight's trail stays,** fainter, until the next release, try or day.
+- **A line never breaks between a number and its unit.**
 
 ## How to play
 
