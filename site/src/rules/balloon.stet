@@ -31,6 +31,15 @@ pub fn fall_seconds(parachute: Parachute, layer: Layer) -> Crossing {
 
 pub fn Settings.legs(self) -> List<Leg> { List.filled_by(2 * @release, i => @leg(i)) }
 
+// How long the flight takes from release to landing, whatever the wind.
+pub fn Settings.seconds(self) -> Int { @legs().sum(leg => leg.seconds) }
+
+pub fn Settings.minutes(self) -> Int {
+  claim 60 * (result - 1) < @seconds() <= 60 * result
+
+  @seconds().ceil_div(60)
+}
+
 fn Settings.leg(self, index: Int) -> Leg {
   require 0 <= index < 2 * @release
 
@@ -54,6 +63,7 @@ pub spec fn goes_up_and_down(flown: Track, release: Int) -> Bool {
 pub fn fly(sky: Sky, settings: Settings) -> Track {
   claim track.rides_the_wind(result, sky, post_office)
   claim goes_up_and_down(result, settings.release)
+  claim result.seconds == settings.seconds()
 
   track.carry(sky, post_office, settings.legs())
 }

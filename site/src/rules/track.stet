@@ -63,6 +63,7 @@ pub fn carry(sky: Sky, start: Spot, legs: [Leg]) -> Track {
   claim rides_the_wind(result, sky, start)
   claim result.stretches.size == legs.size
   claim every i in 0..legs.size { result.stretches[i].leg == legs[i] }
+  claim result.seconds == legs.sum(leg => leg.seconds)
   claim result.end.east == start.east + drift_east(sky, legs)
   claim result.end.north == start.north + drift_north(sky, legs)
 

@@ -1,28 +1,9 @@
 // The day's mail, from which the player picks the next address.
 import icons { Icon }
 import ../game
+import ../rules/goods
 import ../rules/round { orders_a_day }
 import ../rules/villages { Village }
-
-const goods = [
-  "A wheel of cheese",
-  "Love letters",
-  "Seed potatoes",
-  "Spare spectacles",
-  "A birthday cake",
-  "Fiddle strings",
-  "Cough syrup",
-  "The next chess move",
-  "Knitting wool",
-  "A very late library book",
-  "Lamp wicks",
-  "Plum jam",
-  "One left boot",
-  "Wedding invitations",
-  "Tide tables",
-  "Good coffee",
-  "A tax demand",
-]
 
 pub view Mailbag() {
   <section class="mailbag">
@@ -37,7 +18,7 @@ pub view Mailbag() {
       for i, village in game.today.round.villages() key i {
         <Envelope
           village={village}
-          contents={goods[((game.day_number - 1) % goods.size * orders_a_day + i) % goods.size]}
+          contents={goods.packed_on(game.day_number, i).title}
         />
       }
     </ul>

@@ -1,0 +1,44 @@
+// The marks on mail that needs care, and what comes of not meeting one.
+import ./balloon { Parachute, Settings }
+
+pub type Care = fragile | urgent
+
+pub type Mark = fragile(smallest: Parachute) | urgent(most_minutes: Int)
+
+pub type Harm = broken | late
+
+// The wind has no say in this, so the player can be told before the release.
+pub fn Mark.harm(self, settings: Settings) -> Harm? {
+  claim never panics
+  claim (result == :broken) == (self is :fragile(smallest) and settings.parachute < smallest)
+  claim (result == :late) == (self is :urgent(minutes) and settings.seconds() > 60 * minutes)
+
+  match self {
+    :fragile(smallest) if settings.parachute < smallest => :broken
+    :urgent(most_minutes) if settings.minutes() > most_minutes => :late
+    else => none
+  }
+}
+
+// At least half of the ways meet the mark, and fewer than half would meet one that's any stricter.
+pub spec fn Mark.is_strictest_for(self, care: Care, ways: [Settings]) -> Bool {
+  match self {
+    :fragile(smallest) => care == :fragile
+      and 2 * ways.count(way => way.parachute >= smallest) >= ways.size
+      and 2 * ways.count(way => way.parachute > smallest) < ways.size
+    :urgent(minutes) => care == :urgent
+      and 2 * ways.count(way => way.minutes() <= minutes) >= ways.size
+      and 2 * ways.count(way => way.minutes() < minutes) < ways.size
+  }
+}
+
+// `ways` are all the settings that take the parcel to its village.
+pub fn mark_for(care: Care, ways: [Settings]) -> Mark {
+  require not ways.is_empty()
+  claim result.is_strictest_for(care, ways)
+
+  match care {
+    :fragile => :fragile(ways.map(way => way.parachute).sorted()[ways.size / 2])
+    :urgent => :urgent(ways.map(way => way.minutes()).sorted()[(ways.size - 1) / 2])
+  }
+}
