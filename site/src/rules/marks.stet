@@ -8,12 +8,12 @@ pub type Mark = fragile(smallest: Parachute) | urgent(most_minutes: Int)
 pub type Harm = broken | late
 
 // The wind has no say in this, so the player can be told before the release.
-pub fn Mark.harm(self, settings: Settings) -> Harm? {
+pub fn harm(mark: Mark?, settings: Settings) -> Harm? {
   claim never panics
-  claim (result == :broken) == (self is :fragile(smallest) and settings.parachute < smallest)
-  claim (result == :late) == (self is :urgent(minutes) and settings.seconds() > 60 * minutes)
+  claim (result == :broken) == (mark is some(:fragile(least)) and settings.parachute < least)
+  claim (result == :late) == (mark is some(:urgent(most)) and settings.seconds() > 60 * most)
 
-  match self {
+  match try mark {
     :fragile(smallest) if settings.parachute < smallest => :broken
     :urgent(most_minutes) if settings.minutes() > most_minutes => :late
     else => none

@@ -14,10 +14,10 @@ test "a limit is the strictest that half of the ways meet, and just half is enou
 }
 
 test "a mark is met at its limit, and not a notch or a second beyond" {
-  expect hops([5, 6, 7]).map(it => Mark.fragile(6).harm(it)) == [some(:broken), none, none]
+  expect hops([5, 6, 7]).map(it => harm(:fragile(6), it)) == [some(:broken), none, none]
 
   on_the_dot = Settings { release: 3, lift: 3, parachute: 7 }
-  expect on_the_dot.seconds() == 600 and Mark.urgent(10).harm(on_the_dot) is none
+  expect on_the_dot.seconds() == 600 and harm(:urgent(10), on_the_dot) is none
   a_second_over = Settings { release: 4, lift: 5, parachute: 8 }
-  expect a_second_over.seconds() == 781 and Mark.urgent(13).harm(a_second_over) == :late
+  expect a_second_over.seconds() == 781 and harm(:urgent(13), a_second_over) == :late
 }

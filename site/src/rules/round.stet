@@ -2,6 +2,8 @@
 // number, so everyone gets the same Day 3.
 import random { Rng }
 import ./balloon { Settings, largest_size, lowest_release }
+import ./goods
+import ./marks { Care, Mark }
 import ./villages { Village }
 import ./weather { Air }
 import ./wind { Sky, layer_count }
@@ -20,14 +22,36 @@ const seed = 10
 pub type DayNumber = Int where it >= 1
 
 // `solution` is one way to make the delivery.
-pub data Order { village: Village, solution: Settings }
+pub data Order { village: Village, solution: Settings, mark: Mark? = none }
+
+// These settings take the parcel to its village unspoiled.
+pub spec fn Order.is_met_by(self, sky: Sky, settings: Settings) -> Bool {
+  villages.finder_of(balloon.fly(sky, settings).end) == @village
+    and marks.harm(@mark, settings) is none
+}
+
+spec fn Order.uses_least_lift(self, sky: Sky) -> Bool {
+  every other: Settings {
+    if @is_met_by(sky, other) { other.lift >= @solution.lift }
+  }
+}
+
+// Mail has a mark just when it needs care, and the limit comes from all that reaches its village.
+spec fn Order.is_marked_for(self, care: Care?, sky: Sky) -> Bool {
+  (@mark is none) == (care is none)
+    and (if @mark is some(mark) and care is some(kind) {
+      mark.is_strictest_for(kind, ways_to(@village, sky))
+    })
+}
 
 // The wind and the solutions are what the player has to work out, so only the rules can read them.
+// A strict round has marks, and a `tank` of so many kilograms of gas.
 pub type Round {
   pub readonly number: DayNumber,
   pub readonly air: Air,
   internal readonly sky: Sky,
   internal readonly orders: List<Order>,
+  pub readonly tank: Int? = none,
 }
   // The rings melt 300 m lower each day, from 2,700 m to 1,500 m, and then that starts over.
   claim @air.ring_top * wind.meters_per_layer == 2_700 - 300 * ((@number - 1) % 5)
@@ -38,13 +62,23 @@ pub type Round {
   claim @orders.size == 5
   claim every village: Village { @orders.count(order => order.village == village) <= 1 }
 
-  // Every delivery can be made.
-  claim every order in @orders {
-    villages.finder_of(balloon.fly(@sky, order.solution).end) == order.village
+  // Every delivery can be made, unspoiled.
+  claim every order in @orders { order.is_met_by(@sky, order.solution) }
+
+  // Marks come with a tank, and Day 1 has neither.
+  claim if @number == 1 { @tank is none }
+  claim every i, order in @orders {
+    order.is_marked_for(if @tank is none { none } else { goods.packed_on(@number, i).care }, @sky)
+  }
+
+  // A tank holds the least lift that delivers each parcel unspoiled, and a spare.
+  claim if @tank is some(tank) {
+    (every order in @orders { order.uses_least_lift(@sky) })
+      and tank == @orders.sum(order => order.solution.lift) + max(30 - 2 * (@number - 2), 8)
   }
 
 internal fn Round.new(number: DayNumber) -> Round {
-  claim result.number == number
+  claim result.number == number and result.tank is none
 
   // Every day is dealt in the same way, from its own stream of seed 10.
   claim if deal(random.stream(10, number)) returns dealt { (result.sky, result.orders) == dealt }
@@ -73,7 +107,49 @@ fn deal(stream: Rng) -> (Sky, List<Order>) {
   panic("no sky reaches enough villages")
 }
 
+// The same round with its marks and its tank, unless it's Day 1's.
+internal fn Round.made_strict(self) -> Round {
+  claim (result.tank is none) == (@number == 1)
+  claim (result.number, result.air, result.sky) == (@number, @air, @sky)
+  claim every i, order in @orders { result.orders[i].village == order.village }
+  claim if @number == 1 { result == self }
+
+  if @number == 1 { return self }
+  orders = List.filled_by(orders_a_day, i => {
+    strict_order(@orders[i].village, goods.packed_on(@number, i).care, @sky)
+  })
+
+  Round { ..self, orders, tank: orders.sum(order => order.solution.lift) + spare_gas(@number) }
+}
+
+fn spare_gas(number: DayNumber) -> Int {
+  if number < 13 { 30 - 2 * (number - 2) } else { 8 }
+}
+
+fn strict_order(village: Village, care: Care?, sky: Sky) -> Order {
+  claim result.village == village and result.is_marked_for(care, sky)
+  claim result.is_met_by(sky, result.solution) and result.uses_least_lift(sky)
+
+  ways = ways_to(village, sky)
+  mark = care.map(kind => marks.mark_for(kind, ways))
+  unspoiled = ways.filter(way => marks.harm(mark, way) is none)
+  solution = unspoiled.min_by(way => way.lift) else panic("half of the ways meet the mark")
+  Order { village, solution, mark }
+}
+
+fn ways_to(village: Village, sky: Sky) -> List<Settings> {
+  every_setting().filter(settings => finder_for(sky, settings) == village)
+}
+
 pub fn Round.villages(self) -> List<Village> { @orders.map(order => order.village) }
+
+pub fn Round.mark_on(self, address: Village) -> Mark? {
+  claim every order in @orders {
+    if order.village == address { result == order.mark }
+  }
+
+  (try @orders.first_where(order => order.village == address)).mark
+}
 
 fn finder_for(sky: Sky, settings: Settings) -> Village? {
   villages.finder_of(balloon.fly(sky, settings).end)
@@ -105,6 +181,8 @@ fn possible_orders(sky: Sky) -> List<Order> {
 }
 
 pub fn every_setting() -> List<Settings> {
+  claim every settings: Settings { result.count(it => it == settings) == 1 }
+
   var all = List<Settings>()
   for release in lowest_release..=layer_count {
     for lift in 1..=largest_size {

@@ -63,3 +63,90 @@ test "every day is dealt in the same way, from its own stream of seed 10" (numbe
   expect round.sky == sky
   expect Set.of(round.orders) == Set.of(mail[..5])
 }
+
+test "the marks and the tanks of six days" {
+  days: List<(DayNumber, Int?, List<(Village, Mark)>)> = [
+    (1, none, []),
+    (2, 39, [(:gull_quay, :fragile(6)), (:windlass, :urgent(35))]),
+    (
+      3,
+      41,
+      [(:great_kettle, :fragile(7)), (:little_kettle, :urgent(31)), (:lantern_head, :urgent(10))],
+    ),
+    (12, 23, [(:pumice_green, :fragile(3)), (:great_kettle, :fragile(3))]),
+    (
+      13,
+      15,
+      [(:pumice_green, :urgent(13)), (:great_kettle, :fragile(8)), (:lantern_head, :urgent(26))],
+    ),
+    (50, 20, [(:great_kettle, :urgent(24)), (:little_kettle, :fragile(6))]),
+  ]
+
+  for (number, tank, marked) in days {
+    round = Round(number).made_strict()
+    expect round.tank == tank
+    expect Village.all.filter_map(village => (village, try round.mark_on(village))) == marked
+  }
+}
+
+// A slow model of a strict round, which tries each limit in turn and times the flights themselves.
+data Way { settings: Settings, minutes: Int }
+
+fn slow_ways(sky: Sky, village: Village) -> List<Way> {
+  var ways = List<Way>()
+  for code in 0..729 {
+    settings = Settings { lift: 1 + code % 9, parachute: 1 + code / 9 % 9, release: 2 + code / 81 }
+    flown = balloon.fly(sky, settings)
+    if villages.finder_of(flown.end) == village {
+      ways.push(Way { settings, minutes: (flown.seconds + 59) / 60 })
+    }
+  }
+
+  ways
+}
+
+fn Way.meets(self, mark: Mark?) -> Bool {
+  match mark {
+    none => true
+    some(:fragile(size)) => @settings.parachute >= size
+    some(:urgent(minutes)) => @minutes <= minutes
+  }
+}
+
+fn slow_mark(care: Care?, ways: [Way]) -> Mark? {
+  strictest_first = match try care {
+    :fragile => List.filled_by(9, i => Mark.fragile(9 - i))
+    :urgent => List.filled_by(99, i => Mark.urgent(i))
+  }
+
+  strictest_first.first_where(mark => 2 * ways.count(way => way.meets(mark)) >= ways.size)
+}
+
+fn expect_like_the_model(number: DayNumber) {
+  dealt = Round(number)
+  strict = dealt.made_strict()
+  expect strict.sky == dealt.sky and strict.villages() == dealt.villages()
+
+  var tank = 30
+  for _ in 2..min(number, 13) { tank -= 2 }
+  for i, order in strict.orders {
+    ways = slow_ways(dealt.sky, order.village)
+    expect order.mark == slow_mark(goods.packed_on(number, i).care, ways)
+    unspoiled = ways.filter(way => way.meets(order.mark)).map(way => way.settings)
+    expect unspoiled.has(order.solution)
+    expect unspoiled.all(it => it.lift >= order.solution.lift)
+    tank += order.solution.lift
+  }
+
+  expect strict.tank == tank
+}
+
+test "Days 2 to 20 have the marks, solutions and tanks that a slow model gives" {
+  set_time_limit(120s)
+  expect_like_the_model(each(2..=20))
+}
+
+test "so does any later day" (number: DayNumber) {
+  set_time_limit(120s)
+  expect_like_the_model(max(number, 21))
+}
