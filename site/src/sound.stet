@@ -11,7 +11,7 @@ const seconds_a_note = 0.11
 
 table landing_tune(outcome: Outcome) -> List<Int> {
   :delivered => [12, 16, 19, 24, 28]
-  :astray(_) => [12, 11, 12]
+  :astray(_) or :spoiled(_) => [12, 11, 12]
   :lost      => [3, 0, -5]
 }
 

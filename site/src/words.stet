@@ -70,6 +70,7 @@ pub fn report(flight: Flight) -> Text {
   (landing, address) = (flight.track.end, flight.launch.address)
   match flight.outcome() {
     :delivered => "Delivered! It came down {whereabouts(landing, address)}."
+    :spoiled(harm) => "It reached {address.title} {harm.name}. {address.title} is still waiting."
     :astray(finder) => "It went to {finder.title} by mistake. {address.title} is still waiting."
     :lost => "Lost {wilderness(landing)}, {whereabouts(landing, address)}."
   }
@@ -84,7 +85,9 @@ pub fn wilderness(spot: Spot) -> Str {
 pub fn summary(today: Day) -> Text {
   lost = today.landed().count(flight => flight.outcome() == :lost)
   astray = today.landed().count(flight => flight.outcome() is :astray(_))
+  spoiled = today.landed().count(flight => flight.outcome() is :spoiled(_))
   var parts: List<Text> = ["{today.served_count()} delivered"]
+  if spoiled > 0 { parts.push("{spoiled} spoiled") }
   if astray > 0 { parts.push("{astray} astray") }
   if lost > 0 { parts.push("{lost} lost") }
   "{today.balloons_used()} balloons flown: {parts.join(", ")}."

@@ -37,7 +37,7 @@ test "by a sure chart, the note warns just when the parcel goes astray, and name
     flight = flown.landed()[3]
     warning = match flight.outcome() {
       :astray(finder) => " {finder.title} would get it there."
-      :delivered | :lost => ""
+      :delivered | :spoiled(_) | :lost => ""
     }
 
     expect outlook(today.forecast(chosen), address)

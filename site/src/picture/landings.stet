@@ -14,7 +14,7 @@ const cheering_seconds = 130.0
 
 table pin_color(outcome: Outcome) -> Str {
   :delivered => color.post_green
-  :astray(_) => color.amber
+  :astray(_) or :spoiled(_) => color.amber
   :lost      => color.post_red
 }
 

@@ -4,6 +4,7 @@ import ./balloon { Settings }
 import ./chart { Chart, Reading }
 import ./flight { Aloft, Flight, Launch }
 import ./forecast { Forecast }
+import ./marks { Harm }
 import ./rings
 import ./round { DayNumber, Order, Round }
 import ./track { Sighting, Track }
@@ -41,6 +42,9 @@ pub type Day {
       and balloon.goes_up_and_down(flight.track, flight.launch.settings.release)
   }
 
+  // A parcel bears the mark that's on its envelope.
+  claim every flight in @flights { flight.mark == @round.mark_on(flight.launch.address) }
+
   // No more than eight balloons fly, and only one at a time.
   claim @flights.size <= 8
   claim every later, flight in @flights {
@@ -52,19 +56,22 @@ spec fn is_down(flight: Flight, now: Int) -> Bool {
   flight.released_at + flight.track.seconds <= now
 }
 
-// A parcel that's addressed to the village has come down, and that village picked it up.
+// A parcel that's addressed to the village has come down unspoiled, and that village picked it up.
 spec fn has_had_mail(village: Village, flights: [Flight], now: Int) -> Bool {
   any flight in flights {
     flight.launch.address == village
       and is_down(flight, now)
       and villages.finder_of(flight.track.end) == village
+      and marks.harm(flight.mark, flight.launch.settings) is none
   }
 }
 
-internal fn Day.new(number: DayNumber) -> Day {
+internal fn Day.new(number: DayNumber, is_strict: Bool = false) -> Day {
   claim result.round.number == number and result.flights.is_empty() and result.now == 0
+  claim (result.round.tank is not none) == (is_strict and number >= 2)
 
-  today = Round(number)
+  dealt = Round(number)
+  today = if is_strict { dealt.made_strict() } else { dealt }
   Day { ring: rings.ring_track(today.sky, today.air.ring_top), round: today, now: 0, flights: [] }
 }
 
@@ -98,10 +105,17 @@ pub fn Day.release(edit self, launch: Launch) -> Bool {
     }
   }
 
+  // A parcel that reaches its village is spoiled just when the player could be warned of it.
+  claim if result and villages.finder_of(@flights[@flights.size - 1].track.end) == launch.address {
+    @flights[@flights.size - 1].outcome()
+      == (if (old self).risk(launch) is some(harm) { :spoiled(harm) } else { :delivered })
+  }
+
   if not @can_release(launch.address) { return false }
   proof forecast.forecast_holds(@chart(), @round.sky, launch.settings)
   flown = balloon.fly(@round.sky, launch.settings)
-  @flights.push(Flight { launch, track: flown, released_at: @now })
+  mark = @round.mark_on(launch.address)
+  @flights.push(Flight { launch, mark, track: flown, released_at: @now })
   true
 }
 
@@ -114,6 +128,11 @@ pub fn Day.can_release(self, address: Village) -> Bool {
       and not has_had_mail(address, @flights, @now))
 
   not @is_flying() and @balloons_left() > 0 and @waiting().has(address)
+}
+
+// What would spoil this parcel, if it reached its village.
+pub fn Day.risk(self, launch: Launch) -> Harm? {
+  marks.harm(@round.mark_on(launch.address), launch.settings)
 }
 
 pub fn Day.balloons_left(self) -> Int { balloons_a_day - @flights.size }
@@ -203,6 +222,12 @@ pub fn Day.hints(self) -> List<Order> {
   claim if not @is_over() { result.is_empty() }
   claim every hint in result {
     villages.finder_of(balloon.fly(@round.sky, hint.solution).end) == hint.village
+      and @risk(Launch { address: hint.village, settings: hint.solution }) is none
+  }
+
+  // With a tank, no setting could deliver the parcel unspoiled on less lift.
+  claim if @round.tank is not none {
+    every hint in result { hint.uses_least_lift(@round.sky) }
   }
 
   claim if @is_over() {

@@ -128,3 +128,30 @@ test "the rings chart less of the sky each day, until Day 6 starts over" {
     expect flights_by_layer(day).find_last_where(flights => flights == 0) == meters / 300 - 1
   }
 }
+
+fn launch(address: Village, meters: Int, lift: Int, parachute: Int) -> Launch {
+  Launch { address, settings: Settings { release: meters / 300, lift, parachute } }
+}
+
+test "a parcel is spoiled only if it reaches its own village without meeting its mark" {
+  launches: List<(Int, Launch, Harm?, flight.Outcome)> = [
+    (2, launch(:windlass, 3_000, 2, 6), :late, :spoiled(:late)),
+    (2, launch(:windlass, 3_000, 2, 5), none, :delivered),
+    (2, launch(:gull_quay, 2_400, 5, 5), :broken, :spoiled(:broken)),
+    (2, launch(:gull_quay, 2_400, 5, 6), none, :delivered),
+    (2, launch(:gull_quay, 1_200, 2, 1), :broken, :astray(:saltmarsh)),
+    (2, launch(:gull_quay, 600, 9, 1), :broken, :lost),
+    (2, launch(:pumice_green, 2_400, 5, 5), none, :astray(:gull_quay)),
+    (3, launch(:lantern_head, 900, 3, 7), none, :delivered),
+    (13, launch(:pumice_green, 1_200, 5, 8), :late, :spoiled(:late)),
+  ]
+
+  for (number, sent, risk, outcome) in launches {
+    var day = Day(number, is_strict: true)
+    expect day.risk(sent) == risk
+    fly(edit day, sent)
+    expect day.flights[0].outcome() == outcome
+    expect day.can_release(sent.address) == (outcome != :delivered)
+    expect day.served_count() == Int(outcome == :delivered)
+  }
+}

@@ -30,7 +30,7 @@ pub spec fn Order.is_met_by(self, sky: Sky, settings: Settings) -> Bool {
     and marks.harm(@mark, settings) is none
 }
 
-spec fn Order.uses_least_lift(self, sky: Sky) -> Bool {
+pub spec fn Order.uses_least_lift(self, sky: Sky) -> Bool {
   every other: Settings {
     if @is_met_by(sky, other) { other.lift >= @solution.lift }
   }

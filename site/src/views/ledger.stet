@@ -13,6 +13,8 @@ pub type Tone = delivered | astray | lost
 fn entry_for(number: Int, flight: Flight) -> Entry {
   (tone, fate): (Tone, Text) = match flight.outcome() {
     :delivered => (:delivered, "Delivered")
+    :spoiled(:broken) => (:astray, "Broken")
+    :spoiled(:late) => (:astray, "Late")
     :astray(finder) => (:astray, "Went to {finder.title}")
     :lost => (:lost, "Lost {words.wilderness(flight.track.end)}")
   }
