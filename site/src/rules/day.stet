@@ -1,6 +1,6 @@
-// A day of play. It keeps only a clock and the balloons that have been released. The chart and the
-// deliveries are worked out from those.
-import ./balloon { Settings }
+// A day of play. It keeps only a clock and the balloons that have been released. The chart, the
+// deliveries and the gas are worked out from those.
+import ./balloon { Lift, Settings }
 import ./chart { Chart, Reading }
 import ./flight { Aloft, Flight, Launch }
 import ./forecast { Forecast }
@@ -45,12 +45,17 @@ pub type Day {
   // A parcel bears the mark that's on its envelope.
   claim every flight in @flights { flight.mark == @round.mark_on(flight.launch.address) }
 
+  // No more gas is used than the tank held.
+  claim if @round.tank is some(tank) { gas_used(@flights) <= tank }
+
   // No more than eight balloons fly, and only one at a time.
   claim @flights.size <= 8
   claim every later, flight in @flights {
     flight.released_at <= @now
       and (every earlier in 0..later { is_down(@flights[earlier], flight.released_at) })
   }
+
+spec fn gas_used(flights: [Flight]) -> Int { flights.sum(flight => flight.launch.settings.lift) }
 
 spec fn is_down(flight: Flight, now: Int) -> Bool {
   flight.released_at + flight.track.seconds <= now
@@ -83,7 +88,7 @@ pub fn Day.advance(edit self, seconds: Size) {
 
 // Returns false, and does nothing, if this isn't a launch that can be made now.
 pub fn Day.release(edit self, launch: Launch) -> Bool {
-  claim result == old @can_release(launch.address)
+  claim result == (old @can_release(launch.address) and old @has_gas_for(launch.settings.lift))
   claim if not result { identical(self, old self) }
   claim if result {
     @flights.size == old @flights.size + 1
@@ -91,6 +96,9 @@ pub fn Day.release(edit self, launch: Launch) -> Bool {
       and @flights[@flights.size - 1].released_at == @now
       and @flights[@flights.size - 1].track == balloon.fly(@round.sky, launch.settings)
   }
+
+  // Its gas is used at once.
+  claim if result and old @gas_left() is some(gas) { @gas_left() == gas - launch.settings.lift }
 
   // The parcel comes down inside the square that the player was shown.
   claim if result {
@@ -111,7 +119,7 @@ pub fn Day.release(edit self, launch: Launch) -> Bool {
       == (if (old self).risk(launch) is some(harm) { :spoiled(harm) } else { :delivered })
   }
 
-  if not @can_release(launch.address) { return false }
+  if not @can_release(launch.address) or not @has_gas_for(launch.settings.lift) { return false }
   proof forecast.forecast_holds(@chart(), @round.sky, launch.settings)
   flown = balloon.fly(@round.sky, launch.settings)
   mark = @round.mark_on(launch.address)
@@ -119,15 +127,33 @@ pub fn Day.release(edit self, launch: Launch) -> Bool {
   true
 }
 
+// Whether a balloon could go to this address now, with the least lift if need be.
 pub fn Day.can_release(self, address: Village) -> Bool {
   claim never panics
   claim result
     == (@flights.size < 8
+      and @round.tank != gas_used(@flights)
       and (every flight in @flights { is_down(flight, @now) })
       and (any order in @round.orders { order.village == address })
       and not has_had_mail(address, @flights, @now))
 
-  not @is_flying() and @balloons_left() > 0 and @waiting().has(address)
+  not @is_flying() and @balloons_left() > 0 and @has_gas_for(1) and @waiting().has(address)
+}
+
+// In kilograms, or none if the day has no tank.
+pub fn Day.gas_left(self) -> Int? {
+  claim never panics
+  claim (result is none) == (@round.tank is none)
+  claim if result is some(gas) { gas >= 0 and @round.tank == gas + gas_used(@flights) }
+
+  (try @round.tank) - @flights.sum(flight => flight.launch.settings.lift)
+}
+
+pub fn Day.has_gas_for(self, lift: Lift) -> Bool {
+  claim result == (if @round.tank is some(tank) { gas_used(@flights) + lift <= tank })
+
+  gas = @gas_left() else return true
+  lift <= gas
 }
 
 // What would spoil this parcel, if it reached its village.
@@ -208,12 +234,25 @@ pub fn Day.is_over(self) -> Bool {
   claim result
     == ((every flight in @flights { is_down(flight, @now) })
       and (@flights.size == 8
+        or @round.tank == gas_used(@flights)
         or (every order in @round.orders { has_had_mail(order.village, @flights, @now) })))
 
   // The player is never left with nothing to wait for and nothing to send.
-  claim result or @is_flying() or (any village: Village { @can_release(village) })
+  claim result
+    or @is_flying()
+    or (@has_gas_for(1) and (any village: Village { @can_release(village) }))
 
-  not @is_flying() and (@balloons_left() == 0 or @waiting().is_empty())
+  not @is_flying() and (@balloons_left() == 0 or @gas_left() == 0 or @waiting().is_empty())
+}
+
+// Whether the tank is empty with mail still waiting, and none of it on its way.
+pub fn Day.ran_out_of_gas(self) -> Bool {
+  claim result
+    == (@is_over()
+      and @round.tank == gas_used(@flights)
+      and (any order in @round.orders { not has_had_mail(order.village, @flights, @now) }))
+
+  @is_over() and @gas_left() == 0 and not @waiting().is_empty()
 }
 
 // A way to make each delivery that was missed.

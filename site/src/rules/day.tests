@@ -95,13 +95,16 @@ test "the day ends when the mail or the balloons run out, and misses cost stars"
   }
 }
 
-// The player trusts the chart, and makes whichever delivery it's surest of.
+// The player trusts the chart, heeds the pad's warnings, and makes whichever delivery it's surest
+// of.
 fn best_guess(day: Day) -> Launch {
   var best = hop(day), best_odds = -F64.infinity()
   known = day.chart()
   for settings in round.every_setting() {
+    if not can_spare(day, settings.lift) { continue }
     expected = forecast.forecast(known, settings)
     for address in day.waiting() {
+      if day.risk(Launch { address, settings }) is not none { continue }
       leeway = 4_000.0 - F64(address.spot.squared_distance(expected.track.end)).sqrt()
       odds = leeway / F64(expected.margin + 1)
       if odds > best_odds { (best, best_odds) = (Launch { address, settings }, odds) }
@@ -111,8 +114,14 @@ fn best_guess(day: Day) -> Launch {
   best
 }
 
+// No parcel gets more than its share of the gas that's left.
+fn can_spare(day: Day, lift: Lift) -> Bool {
+  gas = day.gas_left() else return true
+  lift <= gas.ceil_div(day.waiting().size)
+}
+
 test "a careful player can deliver all the mail by the chart alone" {
-  var day = Day(each(1..=10))
+  var day = Day(each(1..=10), is_strict: each(false, true))
   day.advance(10_000)
   while not day.is_over() { fly(edit day, best_guess(day)) }
   expect day.served_count() == 5
@@ -154,4 +163,46 @@ test "a parcel is spoiled only if it reaches its own village without meeting its
     expect day.can_release(sent.address) == (outcome != :delivered)
     expect day.served_count() == Int(outcome == :delivered)
   }
+}
+
+test "a release takes its lift from the tank at once, and the day ends when the last of it lands" {
+  var day = Day(2, is_strict: true)
+  for gas in [30, 21, 12, 3] {
+    expect day.release(hop(day)) and day.gas_left() == gas
+    day.advance(10_000)
+  }
+
+  expect not day.release(launch(:pumice_green, 600, 4, 1))
+  expect day.gas_left() == 3 and day.balloons_left() == 4 and day.can_release(:gull_quay)
+  expect day.release(launch(:pumice_green, 600, 3, 1))
+  expect day.gas_left() == 0 and not day.is_over() and not day.ran_out_of_gas()
+  day.advance(10_000)
+  expect day.is_over() and day.ran_out_of_gas() and not day.can_release(:gull_quay)
+}
+
+test "the gas has run out only if the tank is empty, whether or not the balloons have too" {
+  for (last_lift, ran_out) in [(3, false), (4, true)] {
+    var day = Day(2, is_strict: true)
+    for lift in [5, 5, 5, 5, 5, 5, 5, last_lift] { fly(edit day, launch(:windlass, 600, lift, 1)) }
+    expect day.is_over() and day.ran_out_of_gas() == ran_out
+  }
+}
+
+test "any day's hints earn three stars on a full tank, with the spare left over" (
+  number: DayNumber,
+) {
+  set_time_limit(120s)
+  var day = Day(max(number, 2), is_strict: true)
+
+  // The shortest of flights can't reach the farthest village.
+  var wasted = copy day
+  while not wasted.is_over() {
+    fly(edit wasted, launch(day.waiting()[4], 600, min(wasted.gas_left() else 0, 9), 1))
+  }
+
+  for hint in wasted.hints() {
+    fly(edit day, Launch { address: hint.village, settings: hint.solution })
+  }
+
+  expect day.is_over() and day.stars() == 3 and day.has_gas_for(8)
 }
