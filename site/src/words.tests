@@ -21,10 +21,11 @@ test "by a sure chart, the note warns just when the parcel goes astray, and name
 ) {
   set_time_limit(120s)
 
-  // Three flights to the top make the whole chart exact.
+  // Three flights to the top make the whole chart exact. On the least lift, they leave enough in
+  // the smallest tank for any setting.
   var today = Logbook { day_number }.replay()
   for _ in 0..3 {
-    survey = Settings { lift: 5, release: 10, parachute: 4 }
+    survey = Settings { lift: 1, release: 10, parachute: 4 }
     expect today.release(Launch { address: today.waiting()[0], settings: survey })
     today.advance(10_000)
   }

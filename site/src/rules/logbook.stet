@@ -14,12 +14,14 @@ const pause = 300
 pub type Stars = Int where 0 <= it <= 3
 
 // `launches` are those of this try. `earlier_stars` are from the days before this one, and
-// `best_stars` is the most that an earlier try of this day earned.
+// `best_stars` is the most that an earlier try of this day earned. `is_strict` says that the
+// launches were made with marks and a tank, which those in an older save weren't.
 pub data Logbook {
   day_number: DayNumber = 1,
   launches: List<Launch> = [],
   earlier_stars: Size = 0,
   best_stars: Stars = 0,
+  is_strict: Bool = false,
 }
 
 pub Logbook is Json
@@ -29,7 +31,11 @@ pub fn Logbook.replay(self) -> Day {
   claim result.round.number == @day_number
   claim not result.is_flying()
 
-  var today = Day(@day_number)
+  // From Day 2, only a try that was begun without marks and a tank goes without them.
+  claim (result.round.tank is not none)
+    == (@day_number >= 2 and (@is_strict or @launches.is_empty()))
+
+  var today = Day(@day_number, is_strict: @is_strict or @launches.is_empty())
   today.advance(opening_time)
   for launch in @launches {
     if today.release(launch) and today.aloft() is some(flight) {
@@ -38,6 +44,15 @@ pub fn Logbook.replay(self) -> Day {
   }
 
   today
+}
+
+// Call this after each release.
+pub fn Logbook.with_flights_of(self, today: Day) -> Logbook {
+  claim result.launches == today.launches() and result.is_strict == (today.round.tank is not none)
+  claim (result.day_number, result.earlier_stars, result.best_stars)
+    == (@day_number, @earlier_stars, @best_stars)
+
+  Logbook { ..self, launches: today.launches(), is_strict: today.round.tank is not none }
 }
 
 // A day counts once, for the best of its finished tries. `today` is the try that's being played.

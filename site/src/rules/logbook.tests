@@ -1,22 +1,35 @@
 import ./balloon { Settings }
 
+const hop = Settings { lift: 9, release: 2, parachute: 1 }
+
 test "a day that's replayed from its logbook has the same flights and the same chart" (
   day_number: DayNumber,
   attempts: List<(Settings, u8)>,
+  is_older_save: Bool,
 ) {
   set_time_limit(120s)
-  var played = Logbook { day_number }.replay()
+  book = Logbook { day_number }
+  var played = if is_older_save { Day(day_number) } else { book.replay() }
   played.advance(10_000)
+
+  // An older save's try has had a flight.
+  if is_older_save {
+    expect played.release(Launch { address: played.waiting()[0], settings: hop })
+    played.advance(10_000)
+  }
+
   for (settings, choice) in attempts {
     _ = played.release(Launch { address: played.round.orders[choice % 5].village, settings })
     played.advance(10_000)
   }
 
-  saved = json.encode(Logbook { day_number, launches: played.launches() })
+  saved = json.encode(book.with_flights_of(played))
   var replayed = json.decode<Logbook>(saved).replay()
   expect replayed.landed().map(it => it.track) == played.landed().map(it => it.track)
   replayed.advance(10_000)
   expect replayed.chart() == played.chart() and replayed.waiting() == played.waiting()
+  expect replayed.round == played.round and replayed.gas_left() == played.gas_left()
+  expect replayed.landed().map(it => it.outcome()) == played.landed().map(it => it.outcome())
 }
 
 test "launches that the rules would refuse are left out" {
@@ -24,4 +37,20 @@ test "launches that the rules would refuse are left out" {
   expect Logbook { launches: [Launch { address: :ashby, settings }] }.replay().balloons_used() == 0
   too_many = List.filled(20, Launch { address: :gull_quay, settings })
   expect Logbook { launches: too_many }.replay().balloons_used() == 8
+}
+
+test "a launch that there was no gas for is left out, unless its try had no tank" {
+  launches = List.filled(8, Launch { address: :gull_quay, settings: hop })
+  expect Logbook { day_number: 2, launches, is_strict: true }.replay().gas_left() == 3
+  expect Logbook { day_number: 2, launches }.replay().balloons_used() == 8
+}
+
+test "an older save gets marks and a tank at its next try or day, or at once if it has no flights" {
+  expect json.decode<Logbook>(`{"day_number":2,"launches":[]}`).replay().gas_left() == 39
+
+  older = Logbook { day_number: 2, launches: [Launch { address: :gull_quay, settings: hop }] }
+  today = older.replay()
+  expect today.gas_left() is none and today.round.mark_on(:gull_quay) is none
+  expect older.for_another_try(today).replay().gas_left() == 39
+  expect older.for_next_day(today).replay().gas_left() == 41
 }
