@@ -40,6 +40,8 @@ pub live waiting = @today.waiting()
 pub live landed = @today.landed()
 pub live is_flying = @today.is_flying()
 pub live is_over = @today.is_over()
+pub live gas_left = @today.gas_left()
+pub live has_enough_gas = @today.has_gas_for(@settings.lift)
 pub live stars = @saved.value.total_stars(@today)
 pub live best_stars = @saved.value.best_stars
 

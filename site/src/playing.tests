@@ -22,6 +22,14 @@ pub fn open_saved(book: Logbook) -> BrowserTab {
   tab
 }
 
+// A day with no flights yet, whose flights will be fast. Its first ring has melted.
+pub fn open_day(day_number: Int) -> BrowserTab {
+  tab = open_saved(Logbook { day_number })
+  tab.click("Fast flights")
+  wait(6s)
+  tab
+}
+
 pub fn launch(address: Village, meters: Int, lift: Int, parachute: Int) -> Launch {
   Launch { address, settings: Settings { release: meters / 300, lift, parachute } }
 }

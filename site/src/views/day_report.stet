@@ -24,6 +24,7 @@ pub view DayReport() {
     <h2>{verdict(@stars)}</h2>
     if game.best_stars > @stars { <p class="best">"Your best today: ★ {game.best_stars}"</p> }
     <p class="summary">{words.summary(game.today)}</p>
+    if game.today.ran_out_of_gas() { <p class="ran-out">"The gas ran out."</p> }
     if not @missed.is_empty() {
       <p class="hint">"The old postmistress would have tried:"</p>
       <ul>

@@ -1,6 +1,7 @@
 section { display: grid; gap: 0.5rem }
-header { display: flex; align-items: baseline; justify-content: space-between }
+header { display: flex; flex-wrap: wrap; align-items: baseline; justify-content: space-between }
 header h2, header .hint { margin: 0 }
+header .gas { color: var(--post-blue); font-weight: 700; font-variant-numeric: tabular-nums }
 
 .supply i {
   display: inline-block;
@@ -13,6 +14,7 @@ header h2, header .hint { margin: 0 }
   transition: background 0.4s;
 }
 
+.gas + .supply i { width: 0.48rem; height: 0.64rem; margin-right: 0.1rem; vertical-align: -0.05rem }
 .supply i.used { background: var(--rule) }
 .supply span { margin-left: 0.2rem }
 

@@ -39,7 +39,11 @@ pub view LaunchPad() {
     on.mousedown={if @is_stray_press { event.prevent_default() }}
     on.touchstart={if @is_stray_press { event.prevent_default() }}
   >
-    <header><h2>"Balloon"</h2><Supply/></header>
+    <header>
+      <h2>"Balloon"</h2>
+      if game.gas_left is some(gas) { <p class="hint gas">"{gas} kg of gas"</p> }
+      <Supply/>
+    </header>
     <Dial
       name="Let go at"
       setting={@settings.release}
@@ -73,8 +77,14 @@ pub view LaunchPad() {
     if game.address is some(village) {
       <Outlook village={village}/>
       // A button that's really disabled would lose the focus.
-      <button class="primary release" aria-disabled={game.is_flying} on.click={release()}>
-        if game.is_flying { "In the air…" } else { "Release for {village.title}" }
+      <button class="primary release" aria-disabled={game.is_flying or not game.has_enough_gas} on.click={release()}>
+        if game.is_flying {
+          "In the air…"
+        } else if game.has_enough_gas {
+          "Release for {village.title}"
+        } else {
+          "Not enough gas"
+        }
       </button>
       if game.penciled is some(expected) { <Readdress expected={expected} village={village}/> }
     }
