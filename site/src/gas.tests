@@ -51,6 +51,7 @@ test "a lift that there's no gas for isn't released, and the day ends when the t
 
   tab.click("Try this day again")
   expect text_of(tab, ".gas") == "39 kg of gas"
+  expect text_of(tab, ".mailbag .mark") == "Fragile: 6 m² or more | Urgent: 35 min"
 }
 
 test "a reload gives no gas back, and the last of it can make the last delivery" {

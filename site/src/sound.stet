@@ -10,9 +10,9 @@ const letting_go_tune: List<Int> = [24, 19]
 const seconds_a_note = 0.11
 
 table landing_tune(outcome: Outcome) -> List<Int> {
-  :delivered => [12, 16, 19, 24, 28]
+  :delivered                => [12, 16, 19, 24, 28]
   :astray(_) or :spoiled(_) => [12, 11, 12]
-  :lost      => [3, 0, -5]
+  :lost                     => [3, 0, -5]
 }
 
 // Call this just after a release.

@@ -1,5 +1,5 @@
 import test_tabs
-import ./playing { open_game, send, text_of, wait_for_landing }
+import ./playing { open_day, open_game, send, text_of, wait_for_landing }
 
 data Listener {}
 
@@ -34,6 +34,13 @@ test "a flight ends with a falling tune if it's lost, a wavering one if astray, 
   }
 
   expect text_of(tab, ".ledger .fate") == "Lost in the wilds | Went to Saltmarsh | Delivered"
+}
+
+test "a spoiled parcel gets the tune of one that went astray" {
+  set_time_limit(120s)
+  tab = open_day(2)
+  send(tab, "Gull Quay", 2_400, 5, 5)
+  expect text_of(tab, ".ledger .fate") == "Broken" and heard() == opening + [523, 494, 523]
 }
 
 test "with Mute on, no flight plays a note" {

@@ -4,6 +4,7 @@ import ./rules/chart { Reading }
 import ./rules/day { Day }
 import ./rules/flight { Flight, Launch }
 import ./rules/forecast { Forecast }
+import ./rules/marks { Harm, Mark }
 import ./rules/villages { Village }
 import ./picture/camera
 import ./picture/terrain
@@ -64,6 +65,28 @@ pub fn outlook(expected: Forecast, village: Village) -> Text {
 
   finder = expected.wrong_village(village) else return note
   "{note} {finder.title} would get it there."
+}
+
+pub table care(mark: Mark) -> Str {
+  :fragile(_) => "Fragile"
+  :urgent(_) => "Urgent"
+}
+
+pub fn limit(mark: Mark) -> Text {
+  match mark {
+    :fragile(smallest) => "{care(mark)}: {smallest} m² or more"
+    :urgent(most_minutes) => "{care(mark)}: {most_minutes} min"
+  }
+}
+
+// What the settings would mean for a marked parcel. It's empty for a fragile one that's safe.
+pub fn caution(mark: Mark, chosen: Settings, risk: Harm?) -> Text {
+  takes = "Takes {chosen.minutes()} min."
+  match risk {
+    some(:broken) => "It would break."
+    some(:late) => "{takes} It would be late."
+    none => if mark is :urgent(_) { takes } else { "" }
+  }
 }
 
 pub fn report(flight: Flight) -> Text {

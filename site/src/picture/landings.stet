@@ -13,9 +13,9 @@ const fetching_seconds = 200.0
 const cheering_seconds = 130.0
 
 table pin_color(outcome: Outcome) -> Str {
-  :delivered => color.post_green
+  :delivered                => color.post_green
   :astray(_) or :spoiled(_) => color.amber
-  :lost      => color.post_red
+  :lost                     => color.post_red
 }
 
 // `number` is the flight's number in the ledger. Its pin goes in once the excitement is over.

@@ -1,6 +1,8 @@
+import json
 import test_tabs { TestColor }
 import ../looking { Place, Reader, look_from, read_picture }
-import ../playing { set_balloon }
+import ../playing { launch, set_balloon }
+import ../rules/logbook { Logbook }
 import ./lettering { Lettering }
 
 with test_tabs, Lettering = Reader {}
@@ -35,4 +37,14 @@ test "nothing marks a landing until it has happened, and then its parcel and its
     expect look.color(landing) == TestColor { r: pin.0, g: pin.1, b: pin.2, a: 255 }
     expect read_picture().any(it => it.text == number and look.pixels_between(it, landing) < 1.0)
   }
+}
+
+test "a spoiled parcel's pin is amber" {
+  var look = look_from(:overhead)
+  look.tab.click("Pencil in the route")
+  book = Logbook { day_number: 2, launches: [launch(:gull_quay, 2_400, 5, 5)], is_strict: true }
+  look.tab.store(:local, "logbook", json.encode(book))
+  look.watch(1s)
+  expect look.color(Place { east: 311.6, north: -2_087.9 })
+    == TestColor { r: 163, g: 98, b: 10, a: 255 }
 }

@@ -26,6 +26,10 @@ input[type="range"] { width: 100%; height: 1.4rem; min-height: 0; margin: 0 }
 
 .release { min-height: 2.7rem; font: 700 1.05rem var(--font-heading) }
 
+.caution { display: flex; flex-wrap: wrap; justify-content: space-between; gap: 0 0.4rem; margin: 0; font-size: 0.76rem; line-height: 1.25 }
+.limit { color: var(--amber); font-weight: 700 }
+.spoils { color: var(--post-red); font-weight: 700 }
+
 .outlook { padding: 0.5rem 0.6rem; border: 1px dashed #24324d70; border-radius: 4px; background: var(--card-paper) }
 .outlook label { font-size: 0.8rem }
 .outlook p { min-height: 2.6em; margin: 0.3rem 0 0; font: italic 0.95rem / 1.3 var(--font-heading) }

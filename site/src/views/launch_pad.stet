@@ -3,6 +3,7 @@ import ../game
 import ../preferences
 import ../rules/balloon { Lift, Parachute, Release, Settings, largest_size, lowest_release }
 import ../rules/day { balloons_a_day }
+import ../rules/flight { Launch }
 import ../rules/forecast { Forecast }
 import ../rules/wind { layer_count }
 import ../rules/villages { Village }
@@ -75,6 +76,7 @@ pub view LaunchPad() {
       "A larger one lingers longer, above all in the low winds."
     </Dial>
     if game.address is some(village) {
+      <Caution village={village}/>
       <Outlook village={village}/>
       // A button that's really disabled would lose the focus.
       <button class="primary release" aria-disabled={game.is_flying or not game.has_enough_gas} on.click={release()}>
@@ -106,6 +108,17 @@ view Dial(name: Str, setting: Int, shown: Str, low: Int, high: Int, on.set: Int,
     />
     <small>children()</small>
   </label>
+}
+
+// The limit is repeated here, since a phone's envelopes have no room for it.
+view Caution(village: Village) {
+  mark = game.today.round.mark_on(village) else return
+  risk = game.today.risk(Launch { address: village, settings: game.settings })
+
+  <p class="caution">
+    <span class="limit">{words.limit(mark)}</span>
+    <span class="risk" class.spoils={risk is not none} aria-live="polite">{words.caution(mark, game.settings, risk)}</span>
+  </p>
 }
 
 view Outlook(village: Village) {

@@ -5,6 +5,7 @@ ul { display: grid; gap: 0.3rem; margin: 0; padding: 0; list-style: none }
 li { margin: 0 }
 
 button {
+  position: relative;
   display: flex;
   align-items: center;
   justify-content: space-between;
@@ -27,8 +28,11 @@ button[aria-pressed="true"] {
 }
 
 button.served { background: #e9f1dc }
-strong { font-family: var(--font-heading); font-size: 1rem }
+
+.label { display: flex; flex: 1; flex-wrap: wrap; justify-content: space-between; column-gap: 0.3rem; margin-right: 0.35rem }
+strong { width: 100%; font-family: var(--font-heading); font-size: 1rem }
 small { display: block; color: var(--faded-ink); font-size: 0.72rem }
+.mark { color: var(--amber); font-weight: 700 }
 
 .stamp { display: grid; padding: 0.25rem; border: 2px dotted var(--card-paper); background: var(--post-blue); color: white }
 [aria-pressed="true"] .stamp { background: var(--post-red) }
@@ -46,12 +50,16 @@ small { display: block; color: var(--faded-ink); font-size: 0.72rem }
   animation: thump 0.35s ease-in;
 }
 
+/* A mark keeps its line, and the postmark goes above it. */
+.label:has(.mark) + .postmark { position: absolute; top: -0.2rem; right: 0.35rem }
+
 @keyframes thump { from { scale: 2.5; opacity: 0 } }
 
 /* On a phone the envelopes are one row, so that the sliders fit under the island or beside it. */
 @media (width < 660px), (height < 500px) {
   ul { grid-template-columns: repeat(5, 1fr); gap: 0.2rem }
   button { justify-content: center; height: 100%; min-height: 2.5rem; padding: 0.1rem; text-align: center }
+  .label { margin: 0 }
   strong { font-size: 0.8rem }
   small, .stamp, .postmark { display: none }
   .served strong { color: var(--post-green) }

@@ -4,6 +4,7 @@ import ../game
 import ../rules/goods
 import ../rules/round { orders_a_day }
 import ../rules/villages { Village }
+import ../words
 
 pub view Mailbag() {
   <section class="mailbag">
@@ -27,17 +28,23 @@ pub view Mailbag() {
 
 view Envelope(village: Village, contents: Str) {
   live is_served = game.today.is_served(village)
+  live mark = game.today.round.mark_on(village)
 
   <li>
     <button
       class="plain"
       class.served={@is_served}
       aria-label="Mail for {village.title}{if @is_served { ", delivered" } else { "" }}"
+      aria-description={@mark.map(it => words.limit(it))}
       aria-pressed={game.address == village}
       disabled={not game.today.can_release(village)}
       on.click={game.pick(village)}
     >
-      <span><strong>{village.title}</strong><small>{contents}</small></span>
+      <span class="label">
+        <strong>{village.title}</strong>
+        <small class="contents">{contents}</small>
+        if @mark is some(mark) { <small class="mark">{words.limit(mark)}</small> }
+      </span>
       if @is_served {
         <span class="postmark">"Delivered"</span>
       } else {
