@@ -14,7 +14,7 @@ test "the chart fills in as the first ring rises, apart from the heights that ri
   tab = open_game()
   expect chart_column(tab, ".way") == ["to S", "to WNW", "to NW"]
   wait(10s)
-  expect tab.is_visible("Muggy air. The rings melt at 2,700 m.")
+  expect tab.is_visible("Muggy air. The rings melt at 2,700\u{a0}m.")
   expect tab.texts(css(".wind-chart .blank .height")) == ["3,000 m", "300 m"]
 
   // A ring's reading is rounded to 1.5 m/s each way, so the top one is (0, 105).

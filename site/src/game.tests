@@ -26,7 +26,7 @@ test "the last delivery ends the day, and the next has new wind, new mail and a 
   expect text_of(tab, ".mailbag h2") == "Day 2" and text_of(tab, ".total-stars") == "★ 7"
   expect text_of(tab, ".supply") == "8 left" and text_of(tab, ".ledger .fate") == ""
   expect chart_column(tab, "small") == ["rings", "rings", "rings"]
-  expect tab.is_visible("Mild air. The rings melt at 2,400 m.")
+  expect tab.is_visible("Mild air. The rings melt at 2,400\u{a0}m.")
 }
 
 test "a day that runs out of balloons gives a hint that works, and can be tried again" {
@@ -157,7 +157,7 @@ test "a Day 13 that the first release saved comes back as it was played" {
   )
   tab.reload()
   expect text_of(tab, ".mailbag h2") == "Day 13" and text_of(tab, ".total-stars") == "★ 20"
-  expect tab.is_visible("Crisp air. The rings melt at 2,100 m.")
+  expect tab.is_visible("Crisp air. The rings melt at 2,100\u{a0}m.")
   expect text_of(tab, ".mailbag strong")
     == "Pumice Green | Gull Quay | Great Kettle | Saltmarsh | Lantern Head"
   expect text_of(tab, ".ledger .fate") == "Delivered | Went to Gull Quay | Delivered"

@@ -47,7 +47,7 @@ test "from Day 2, the envelopes of mail that needs care give its limit" {
     expect marked_mail(tab) == marked
   }
 
-  expect tab.attribute("Mail for Great Kettle", "aria-description") == "Urgent: 24 min"
+  expect tab.attribute("Mail for Great Kettle", "aria-description") == "Urgent: 24\u{a0}min"
 }
 
 // What the pad says of these settings, which is the same with the pencil on and off.

@@ -24,10 +24,13 @@ pub fn compass_point(east: Int, north: Int) -> Str {
   compass_points[(bearing(east, north) / 22.5).round().to_int_clamped(0, 16) % 16]
 }
 
-pub fn height(level: Level) -> Text { "{(level * meters_per_layer).with_commas()} m" }
+// A line can't break at the space between the number and its unit.
+pub fn amount(number: Int, unit: Str) -> Text { "{number.with_commas()}\u{a0}{unit}" }
+
+pub fn height(level: Level) -> Text { amount(level * meters_per_layer, "m") }
 
 pub fn settings(chosen: Settings) -> Text {
-  "{height(chosen.release)} · {chosen.lift} kg · {chosen.parachute} m²"
+  "{height(chosen.release)} · {amount(chosen.lift, "kg")} · {amount(chosen.parachute, "m²")}"
 }
 
 // A speed that was judged from the rings doesn't deserve a decimal place.
@@ -41,9 +44,7 @@ pub fn source(reading: Reading) -> Text {
 }
 
 // A length in tenths of a meter, rounded up to 10 m. So a miss never reads as being within range.
-pub fn length(tenths: F64) -> Text {
-  "{((tenths / 100.0).ceil().to_int_clamped() * 10).with_commas()} m"
-}
+pub fn length(tenths: F64) -> Text { amount((tenths / 100.0).ceil().to_int_clamped() * 10, "m") }
 
 // As in "530 m NE of Ashby".
 pub fn whereabouts(spot: Spot, village: Village) -> Text {
@@ -69,19 +70,19 @@ pub fn outlook(expected: Forecast, village: Village) -> Text {
 
 pub table care(mark: Mark) -> Str {
   :fragile(_) => "Fragile"
-  :urgent(_) => "Urgent"
+  :urgent(_)  => "Urgent"
 }
 
 pub fn limit(mark: Mark) -> Text {
   match mark {
-    :fragile(smallest) => "{care(mark)}: {smallest} m² or more"
-    :urgent(most_minutes) => "{care(mark)}: {most_minutes} min"
+    :fragile(smallest) => "{care(mark)}: {amount(smallest, "m²")} or more"
+    :urgent(most_minutes) => "{care(mark)}: {amount(most_minutes, "min")}"
   }
 }
 
 // What the settings would mean for a marked parcel. It's empty for a fragile one that's safe.
 pub fn caution(mark: Mark, chosen: Settings, risk: Harm?) -> Text {
-  takes = "Takes {chosen.minutes()} min."
+  takes = "Takes {amount(chosen.minutes(), "min")}."
   match risk {
     some(:broken) => "It would break."
     some(:late) => "{takes} It would be late."

@@ -15,6 +15,26 @@ test "a ring's reading is rough, and a flight's is to a tenth" {
     == "~4 m/s"
 }
 
+// A page test reads every kind of space as a plain one, so this is tested here.
+fn showing_ties(sentence: Str) -> Text { sentence.replace("\u{a0}", "_") }
+
+test "a number is tied to its unit, so that a line can't break between them" {
+  var today = Logbook {}.replay()
+  today.advance(10_000)
+  chosen = Settings { lift: 5, release: 4, parachute: 4 }
+  expect showing_ties(outlook(today.forecast(chosen), :pumice_green))
+    == "The chart says 540_m NW of Pumice Green, give or take 570_m each way."
+  expect showing_ties(settings(chosen)) == "1,200_m · 5_kg · 4_m²"
+  expect showing_ties(limit(:fragile(6))) == "Fragile: 6_m² or more"
+  expect showing_ties(limit(:urgent(35))) == "Urgent: 35_min"
+  expect showing_ties(caution(:urgent(35), chosen, none)) == "Takes 10_min."
+
+  expect today.release(Launch { address: :pumice_green, settings: chosen })
+  expect showing_ties(news(today, true)) == "The parcel for Pumice Green is climbing to 1,200_m…"
+  today.advance(10_000)
+  expect showing_ties(news(today, true)) == "Lost in the wilds, 560_m WNW of Pumice Green."
+}
+
 test "by a sure chart, the note warns just when the parcel goes astray, and names who gets it" (
   day_number: DayNumber,
   choice: u8,

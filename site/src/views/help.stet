@@ -4,6 +4,7 @@ import widgets/dialog
 import ../rules/day { balloons_a_day }
 import ../rules/round { orders_a_day }
 import ../rules/villages { walking_meters }
+import ../words
 
 pub view Help() {
   var is_open = false
@@ -32,7 +33,7 @@ pub view Help() {
         </li>
         <li>
           <b>"Release. "</b>
-          "The parcel goes to the nearest village within {walking_meters} m, or is lost. It counts only if that's the village on its label."
+          "The parcel goes to the nearest village within {words.amount(walking_meters, "m")}, or is lost. It counts only if that's the village on its label."
         </li>
       </ol>
       <p>

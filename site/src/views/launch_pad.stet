@@ -42,7 +42,7 @@ pub view LaunchPad() {
   >
     <header>
       <h2>"Balloon"</h2>
-      if game.gas_left is some(gas) { <p class="hint gas">"{gas} kg of gas"</p> }
+      if game.gas_left is some(gas) { <p class="hint gas">"{words.amount(gas, "kg")} of gas"</p> }
       <Supply/>
     </header>
     <Dial
@@ -58,7 +58,7 @@ pub view LaunchPad() {
     <Dial
       name="Lift"
       setting={@settings.lift}
-      shown="{@settings.lift} kg"
+      shown={words.amount(@settings.lift, "kg")}
       low={1}
       high={largest_size}
       on.set={set_lift(value)}
@@ -68,7 +68,7 @@ pub view LaunchPad() {
     <Dial
       name="Parachute"
       setting={@settings.parachute}
-      shown="{@settings.parachute} m²"
+      shown={words.amount(@settings.parachute, "m²")}
       low={1}
       high={largest_size}
       on.set={set_parachute(value)}
