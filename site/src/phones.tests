@@ -1,8 +1,10 @@
 // What has to fit, and stay clear of what, on a phone.
+import json
 import test_tabs { BoundingBox, BrowserTab, css, wait }
 import ./looking { Reader, Words, read_picture }
 import ./picture/lettering { Lettering }
-import ./playing { open_game, set_balloon, text_of }
+import ./playing { launch, open_game, set_balloon, text_of }
+import ./rules/logbook { Logbook }
 import ./rules/villages { Village }
 
 with test_tabs, Lettering = Reader {}
@@ -132,4 +134,53 @@ test "the sliders and Release fit with the longest of notes, and with a warning 
   // Typing may have scrolled the page.
   tab.scroll_by(css("canvas"), 0.0, -2_000.0)
   expect controls_out_of_sight(tab, F64(height)) == []
+}
+
+// Everything that a selector finds has to be whole, inside the window and clear of the rest.
+fn expect_in_sight(tab: BrowserTab, width: Int, height: Int, selectors: [Str]) {
+  // Typing may have scrolled the page.
+  tab.scroll_by(css("canvas"), 0.0, -2_000.0)
+  expect controls_out_of_sight(tab, F64(height)) == []
+  boxes = selectors.flat_map(it => tab.bounding_boxes(css(it)))
+  for box in boxes {
+    expect box.width > 0.0 and 0.0 <= box.x and box.x + box.width <= F64(width)
+    expect box.height > 0.0 and 0.0 <= box.y and box.y + box.height <= F64(height)
+    expect boxes.count(it => it.overlaps(box)) == 1
+  }
+}
+
+test "on a phone, the marks, the limit, the gas and the warning are in sight with the controls" {
+  set_time_limit(120s)
+  (width, height) = each((390, 800), (844, 390))
+  tab = open_phone(width, height)
+  tab.store(:local, "logbook", json.encode(Logbook { day_number: 13, earlier_stars: 30 }))
+  wait(6s)
+  set_balloon(tab, 1_200, 5, 8)
+  expect text_of(tab, "button:has(.tag) strong") == "Pumice Green | Great Kettle | Lantern Head"
+  expect text_of(tab, ".tag") == "Urgent | Fragile | Urgent"
+  expect text_of(tab, ".gas, .limit, .risk")
+    == "15 kg of gas | Urgent: 13 min | Takes 14 min. It would be late."
+  expect_in_sight(tab, width, height, [".tag", ".gas", ".limit", ".risk"])
+
+  tab.click("Mail for Great Kettle")
+  set_balloon(tab, 1_200, 5, 7)
+  expect text_of(tab, ".limit, .risk") == "Fragile: 8 m² or more | It would break."
+  expect_in_sight(tab, width, height, [".tag", ".gas", ".limit", ".risk"])
+}
+
+test "they stay in sight with ticks on the envelopes, the longest of notes and the pencil's offer" {
+  set_time_limit(120s)
+  (width, height) = each((390, 800), (844, 390))
+  tab = open_phone(width, height)
+  launches = [
+    launch(:great_kettle, 600, 1, 8), launch(:gull_quay, 900, 2, 7),
+    launch(:saltmarsh, 1_500, 1, 7),
+  ]
+
+  tab.store(:local, "logbook", json.encode(Logbook { day_number: 13, launches, is_strict: true }))
+  wait(6s)
+  tab.click("Mail for Lantern Head")
+  set_balloon(tab, 1_200, 1, 4)
+  expect text_of(tab, ".outlook p").ends_with("each way. Pumice Green would get it there.")
+  expect_in_sight(tab, width, height, [".tag", ".gas", ".limit", ".risk", ".readdress"])
 }

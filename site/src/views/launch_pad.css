@@ -43,6 +43,11 @@ input[type="range"] { width: 100%; height: 1.4rem; min-height: 0; margin: 0 }
   input[type="range"] { grid-column: 2; height: 2.1rem }
   .outlook { padding: 0.3rem 0.5rem }
   .outlook p { margin-top: 0.15rem; font-size: 0.86rem }
+
+  /* A day with a tank may have marks, which take a line. */
+  section:has(.gas) { gap: 0.2rem }
+  section:has(.gas) input[type="range"] { height: 1.7rem }
+  section:has(.gas) .release { min-height: 2.4rem }
 }
 
 @media (height < 700px) {
@@ -52,4 +57,5 @@ input[type="range"] { width: 100%; height: 1.4rem; min-height: 0; margin: 0 }
 
 @media (height < 500px) {
   input[type="range"] { height: 1.7rem }
+  section:has(.gas) input[type="range"] { height: 1.5rem }
 }

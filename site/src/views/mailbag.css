@@ -33,6 +33,7 @@ button.served { background: #e9f1dc }
 strong { width: 100%; font-family: var(--font-heading); font-size: 1rem }
 small { display: block; color: var(--faded-ink); font-size: 0.72rem }
 .mark { color: var(--amber); font-weight: 700 }
+.tag { display: none }
 
 .stamp { display: grid; padding: 0.25rem; border: 2px dotted var(--card-paper); background: var(--post-blue); color: white }
 [aria-pressed="true"] .stamp { background: var(--post-red) }
@@ -51,7 +52,7 @@ small { display: block; color: var(--faded-ink); font-size: 0.72rem }
 }
 
 /* A mark keeps its line, and the postmark goes above it. */
-.label:has(.mark) + .postmark { position: absolute; top: -0.2rem; right: 0.35rem }
+.tag + .postmark { position: absolute; top: -0.2rem; right: 0.35rem }
 
 @keyframes thump { from { scale: 2.5; opacity: 0 } }
 
@@ -62,6 +63,21 @@ small { display: block; color: var(--faded-ink); font-size: 0.72rem }
   .label { margin: 0 }
   strong { font-size: 0.8rem }
   small, .stamp, .postmark { display: none }
+
+  /* A mark shrinks to a tag on the envelope's edge, and the pad gives the chosen one's limit. */
+  .tag {
+    display: block;
+    position: absolute;
+    bottom: -0.6rem;
+    padding: 0 0.25rem;
+    border-radius: 3px;
+    background: var(--amber);
+    color: white;
+    font-size: 0.62rem;
+    font-weight: 700;
+    line-height: 0.75rem;
+  }
+
   .served strong { color: var(--post-green) }
   .served strong::after { content: " ✓" }
 }

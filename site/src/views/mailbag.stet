@@ -45,6 +45,7 @@ view Envelope(village: Village, contents: Str) {
         <small class="contents">{contents}</small>
         if @mark is some(mark) { <small class="mark">{words.limit(mark)}</small> }
       </span>
+      if @mark is some(mark) { <span class="tag">{words.care(mark)}</span> }
       if @is_served {
         <span class="postmark">"Delivered"</span>
       } else {
