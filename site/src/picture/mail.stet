@@ -2,11 +2,11 @@
 import browser
 import math { pi, tau }
 import ../rules/balloon { Lift, Parachute }
-import ../rules/flight { Aloft }
+import ../rules/flight { Aloft, Flight }
 import ./brush { Brush }
 import ./camera { Pixel, Point }
 import ./color
-import ./route
+import ./route { Segment }
 import ./terrain
 
 // How long the shreds of a balloon show after it has let go and burst, on the day's clock.
@@ -25,13 +25,7 @@ pub fn draw_flight(brush: Brush, flight: Aloft, now: F64, seconds: F64) {
   elapsed = now - F64(flight.released_at)
   trail = route.traveled(flight.seen.stretches, elapsed)
   latest = trail.last() else return
-  for segment in trail {
-    brush.line([segment.from, segment.to], "rgb(28 52 88 / 0.45)", 4.5)
-  }
-
-  for segment in trail {
-    brush.line([segment.from, segment.to], color.layer_colors[segment.layer], 2.5)
-  }
+  draw_trail(brush, trail)
 
   below = terrain.on_ground(latest.to)
   brush.disc(below, 70.0, "rgb(20 40 50 / 0.4)")
@@ -45,6 +39,23 @@ pub fn draw_flight(brush: Brush, flight: Aloft, now: F64, seconds: F64) {
     draw_burst(brush, trail[settings.release - 1].to, falling_for / burst_seconds)
     opened = min(0.2 + falling_for / 20.0, 1.0)
     hang_at(brush, latest.to, seconds, () => draw_parachute(brush, settings.parachute, opened))
+  }
+}
+
+// The trail of a flight that's over.
+pub fn draw_faded_trail(brush: Brush, flight: Flight) {
+  brush.pen.global_alpha = 0.7
+  draw_trail(brush, route.whole(flight.track))
+  brush.pen.global_alpha = 1.0
+}
+
+fn draw_trail(brush: Brush, trail: [Segment]) {
+  for segment in trail {
+    brush.line([segment.from, segment.to], "rgb(28 52 88 / 0.45)", 4.5)
+  }
+
+  for segment in trail {
+    brush.line([segment.from, segment.to], color.layer_colors[segment.layer], 2.5)
   }
 }
 

@@ -1,7 +1,10 @@
+import json
 import test_tabs { TestColor }
 import ../looking {
   Angle, Look, Place, first_balloon, is_red, look_from, parcel_at, post_office, real_winds,
 }
+import ../playing { launch, set_balloon, short_hop }
+import ../rules/logbook { Logbook }
 
 with test_tabs
 
@@ -44,4 +47,51 @@ test "from the side, the trail climbs and falls through each layer in that layer
   for (elapsed, color) in [(90.0, second), (155.0, third), (360.0, third), (420.0, second)] {
     expect look.color(parcel_at(real_winds, first_balloon, elapsed)) == color
   }
+}
+
+// The first balloon's way through the third layer, up and then down, as it's seen from the side.
+// Nothing else moves there.
+fn trail_colors(look: Look) -> List<TestColor> {
+  [155.0, 360.0].map(elapsed => look.color(parcel_at(real_winds, first_balloon, elapsed)))
+}
+
+// The third layer's color is a yellow with a red of 255, and there's green grass behind it.
+fn shows_faded_trail(look: Look) -> Bool { trail_colors(look).all(it => it.g < it.r < 230) }
+
+fn shows_no_trail(look: Look) -> Bool { trail_colors(look).all(it => it.g > it.r + 30) }
+
+test "the trail stays after the landing, fainter, until the next release" {
+  set_time_limit(120s)
+  var look = look_from(:side)
+  look.tab.click("Release for Pumice Green")
+  look.watch(7s)
+  look.tab.click("Pencil in the route")
+  look.watch(10s)
+  expect shows_faded_trail(look)
+  set_balloon(look.tab, 600, 9, 1)
+  for _ in 0..2 {
+    look.tab.click("Pencil in the route")
+    look.watch(500ms)
+    expect shows_faded_trail(look)
+  }
+
+  // It doesn't come back when that flight has landed.
+  look.tab.click("Release for Pumice Green")
+  for time in [500ms, 3s] {
+    look.watch(time)
+    expect shows_no_trail(look)
+  }
+}
+
+test "the day's last trail stays through the report, and is gone at the next try or day" {
+  set_time_limit(120s)
+  var look = look_from(:side)
+  look.tab.click("Pencil in the route")
+  launches = List.filled(7, short_hop) + [launch(:pumice_green, 1_200, 5, 4)]
+  look.tab.store(:local, "logbook", json.encode(Logbook { launches }))
+  look.watch(1s)
+  expect shows_faded_trail(look)
+  look.tab.click(each("Try this day again", "Start Day 2"))
+  look.watch(1s)
+  expect shows_no_trail(look)
 }

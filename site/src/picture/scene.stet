@@ -47,6 +47,10 @@ pub fn Easel.paint(edit self, today: Day, scene: Scene) -> List<Sign> {
   @standing.show(painter, own => island.draw_standing(own))
   island.draw_moving(painter, scene.seconds)
   if scene.forecast is some(expected) { pencil.draw_square(painter, expected) }
+  if not today.is_flying() and today.landed().last() is some(flight) {
+    mail.draw_faded_trail(painter, flight)
+  }
+
   steam.draw(painter, today.first_ring(), scene.now, scene.buttons)
   painted = signs.draw_signs(painter, today, scene.address)
   draw_post(painter, today, scene)
