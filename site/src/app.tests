@@ -134,6 +134,14 @@ test "the help doesn't take a sure forecast, which has no square, for one that c
   expect tab.has_text(css("dialog"), "The square shrinks to nothing as the chart gets surer.")
 }
 
+test "the help explains marks and gas" {
+  tab = open_game()
+  tab.click("How to play")
+  for words in ["A fragile parcel breaks if", "an urgent one is late if", "uses its lift in gas"] {
+    expect tab.has_text(css("dialog"), words)
+  }
+}
+
 test "aiming at another waiting village offers to send its mail instead" {
   tab = open_game()
   expect tab.count(css(".readdress")) == 0

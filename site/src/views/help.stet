@@ -40,6 +40,14 @@ pub view Help() {
         "Each flight measures the layers that it climbs through, and three flights make a layer exact. So a quick, high flight early on can be worth a lost parcel."
       </p>
       <p>
+        <b>"Marks. "</b>
+        "From Day 2, some mail needs care. A fragile parcel breaks if its parachute is smaller than its envelope says, and an urgent one is late if its flight takes longer. The pad warns you of both. A parcel that arrives broken or late is spoiled, which counts as a miss, and the sender packs another."
+      </p>
+      <p>
+        <b>"Gas. "</b>
+        "From Day 2, each try starts with a full tank, and each release uses its lift in gas. The tank holds enough to deliver every parcel on the least lift that can, and a spare that shrinks each day until Day 13. The day ends if the gas runs out."
+      </p>
+      <p>
         "Drag the island to turn it, or Tab to it and press ← or →. Tap a village to address the parcel. The ★ beside the day counts the stars that you've earned so far, and each day counts once, for its best try."
       </p>
       <footer>
