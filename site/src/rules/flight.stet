@@ -10,8 +10,8 @@ import ./wind { Layer }
 pub data Launch { address: Village, settings: Settings }
 pub Launch is Json
 
-// A parcel is astray if a village other than its address picked it up, and spoiled if it reached its
-// address without meeting its mark.
+// A parcel is astray if a village other than its address picked it up, and spoiled if it reached
+// its address without meeting its mark.
 pub type Outcome = delivered | spoiled(Harm) | astray(Village) | lost
 
 // `released_at` and each `now` are on the day's clock, in seconds.
@@ -32,6 +32,7 @@ pub fn Flight.outcome(self) -> Outcome {
   claim every harm: Harm {
     (result == :spoiled(harm)) == (finder == @launch.address and harm_done == harm)
   }
+
   claim if result is :astray(village) { finder == village }
 
   found_by = villages.finder_of(@track.end) else return :lost

@@ -38,7 +38,23 @@ pub fn mark_for(care: Care, ways: [Settings]) -> Mark {
   claim result.is_strictest_for(care, ways)
 
   match care {
-    :fragile => :fragile(ways.map(way => way.parachute).sorted()[ways.size / 2])
-    :urgent => :urgent(ways.map(way => way.minutes()).sorted()[(ways.size - 1) / 2])
+    :fragile => :fragile(Parachute(ranked(ways.map(way => Int(way.parachute)), ways.size / 2)))
+    :urgent => :urgent(ranked(ways.map(way => way.minutes()), (ways.size - 1) / 2))
   }
+}
+
+// The number that has `rank` others before it, when they're in order.
+fn ranked(numbers: [Int], rank: Int) -> Int {
+  require 0 <= rank < numbers.size
+  claim numbers.has(result)
+  claim numbers.count(it => it < result) <= rank < numbers.count(it => it <= result)
+  claim numbers.count(it => it > result) < numbers.size - rank <= numbers.count(it => it >= result)
+
+  in_order = numbers.sorted()
+  found = in_order[rank]
+  proof count_join(in_order[..rank], in_order[rank..], it => it < found)
+  proof count_join(in_order[..rank], in_order[rank..], it => it >= found)
+  proof count_join(in_order[..rank + 1], in_order[rank + 1..], it => it <= found)
+  proof count_join(in_order[..rank + 1], in_order[rank + 1..], it => it > found)
+  found
 }

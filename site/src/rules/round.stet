@@ -89,7 +89,11 @@ internal fn Round.new(number: DayNumber) -> Round {
 
 // This isn't told the day's number, so it can't treat one day differently from another.
 fn deal(stream: Rng) -> (Sky, List<Order>) {
-  claim result.0.is_within_limits()
+  claim result.0.is_within_limits() and result.1.size == 5
+  claim every village: Village { result.1.count(order => order.village == village) <= 1 }
+  claim every order in result.1 {
+    finder_for(result.0, order.solution) == order.village and order.mark is none
+  }
 
   var rng = copy stream
   for _ in 0..most_tries {
@@ -138,6 +142,10 @@ fn strict_order(village: Village, care: Care?, sky: Sky) -> Order {
 }
 
 fn ways_to(village: Village, sky: Sky) -> List<Settings> {
+  claim every settings: Settings {
+    result.has(settings) == (finder_for(sky, settings) == village)
+  }
+
   every_setting().filter(settings => finder_for(sky, settings) == village)
 }
 
@@ -157,12 +165,17 @@ fn finder_for(sky: Sky, settings: Settings) -> Village? {
 
 // Tries every setting, and gives each village the middle one of those that reach it.
 fn possible_orders(sky: Sky) -> List<Order> {
-  claim every order in result { finder_for(sky, order.solution) == order.village }
+  claim every order in result {
+    finder_for(sky, order.solution) == order.village and order.mark is none
+  }
+
   claim every village: Village { result.count(order => order.village == village) <= 1 }
 
   var hits = List<Order>()
   for solution in every_setting() {
-    invariant every hit in hits { finder_for(sky, hit.solution) == hit.village }
+    invariant every hit in hits {
+      finder_for(sky, hit.solution) == hit.village and hit.mark is none
+    }
 
     if finder_for(sky, solution) is some(village) { hits.push(Order { village, solution }) }
   }
@@ -185,10 +198,28 @@ pub fn every_setting() -> List<Settings> {
 
   var all = List<Settings>()
   for release in lowest_release..=layer_count {
+    invariant is_listed_up_to(all, release, 1, 1)
+
     for lift in 1..=largest_size {
-      for parachute in 1..=largest_size { all.push(Settings { lift, release, parachute }) }
+      invariant is_listed_up_to(all, release, lift, 1)
+
+      for parachute in 1..=largest_size {
+        invariant is_listed_up_to(all, release, lift, parachute)
+
+        all.push(Settings { lift, release, parachute })
+      }
     }
   }
 
   all
+}
+
+// Each setting that comes before these three numbers is listed once, and no other is.
+spec fn is_listed_up_to(listed: [Settings], release: Int, lift: Int, parachute: Int) -> Bool {
+  every settings: Settings {
+    listed.count(it => it == settings) == Int(
+      100 * settings.release + 10 * settings.lift + settings.parachute
+        < 100 * release + 10 * lift + parachute
+    )
+  }
 }

@@ -79,7 +79,11 @@ pub view LaunchPad() {
       <Caution village={village}/>
       <Outlook village={village}/>
       // A button that's really disabled would lose the focus.
-      <button class="primary release" aria-disabled={game.is_flying or not game.has_enough_gas} on.click={release()}>
+      <button
+        class="primary release"
+        aria-disabled={game.is_flying or not game.has_enough_gas}
+        on.click={release()}
+      >
         if game.is_flying {
           "In the air…"
         } else if game.has_enough_gas {
@@ -117,7 +121,9 @@ view Caution(village: Village) {
 
   <p class="caution">
     <span class="limit">{words.limit(mark)}</span>
-    <span class="risk" class.spoils={risk is not none} aria-live="polite">{words.caution(mark, game.settings, risk)}</span>
+    <span class="risk" class.spoils={risk is not none} aria-live="polite">
+      {words.caution(mark, game.settings, risk)}
+    </span>
   </p>
 }
 

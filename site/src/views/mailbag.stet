@@ -17,10 +17,7 @@ pub view Mailbag() {
     </header>
     <ul aria-label="Mailbag">
       for i, village in game.today.round.villages() key i {
-        <Envelope
-          village={village}
-          contents={goods.packed_on(game.day_number, i).title}
-        />
+        <Envelope village={village} contents={goods.packed_on(game.day_number, i).title}/>
       }
     </ul>
   </section>
