@@ -293,6 +293,34 @@ table stars_for(served: Size, balloons_used: Size) -> Int {
   _     | _     => 0
 }
 
+// Every day can earn three stars. The game never calls this, which is here for its proof.
+fn played_perfectly(fresh: Day) -> Day {
+  require fresh.flights.is_empty()
+  claim result.round == fresh.round and result.is_over() and result.stars() == 3
+
+  var today = copy fresh
+  for i, order in fresh.round.orders {
+    invariant today.round == fresh.round and today.flights.size == i and not today.is_flying()
+    invariant every j, flight in today.flights {
+      flight.launch == Launch {
+        address: fresh.round.orders[j].village,
+        settings: fresh.round.orders[j].solution,
+      } and flight.track == balloon.fly(fresh.round.sky, fresh.round.orders[j].solution)
+    }
+
+    invariant gas_used(today.flights) == fresh.round.orders[..i].sum(it => it.solution.lift)
+
+    proof fresh.round.comes_once(i)
+    prove not has_had_mail(order.village, today.flights, today.now)
+    prove today.has_gas_for(order.solution.lift)
+    prove today.can_release(order.village)
+    _ = today.release(Launch { address: order.village, settings: order.solution })
+    today.advance(balloon.fly(fresh.round.sky, order.solution).seconds)
+  }
+
+  today
+}
+
 pub fn Day.chart(self) -> Chart {
   claim never panics
   claim result.is_true_of(@round.sky)

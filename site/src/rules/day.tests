@@ -188,6 +188,10 @@ test "the gas has run out only if the tank is empty, whether or not the balloons
   }
 }
 
+test "the play that's proved to earn three stars runs to its end" {
+  expect played_perfectly(Day(each(1, 2, 13), is_strict: true)).stars() == 3
+}
+
 test "any day's hints earn three stars on a full tank, with the spare left over" (
   number: DayNumber,
 ) {

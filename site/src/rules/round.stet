@@ -151,6 +151,13 @@ fn ways_to(village: Village, sky: Sky) -> List<Settings> {
 
 pub fn Round.villages(self) -> List<Village> { @orders.map(order => order.village) }
 
+pub proof fn Round.comes_once(self, index: Int) {
+  require 0 <= index < @orders.size
+  claim every earlier in 0..index { @orders[earlier].village != @orders[index].village }
+
+  count_join(@orders[..index], @orders[index..], it => it.village == @orders[index].village)
+}
+
 pub fn Round.mark_on(self, address: Village) -> Mark? {
   claim every order in @orders {
     if order.village == address { result == order.mark }
