@@ -143,7 +143,7 @@ fn strict_order(village: Village, care: Care?, sky: Sky) -> Order {
 
 fn ways_to(village: Village, sky: Sky) -> List<Settings> {
   claim every settings: Settings {
-    result.has(settings) == (finder_for(sky, settings) == village)
+    result.count(it => it == settings) == Int(finder_for(sky, settings) == village)
   }
 
   every_setting().filter(settings => finder_for(sky, settings) == village)
