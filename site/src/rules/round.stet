@@ -154,8 +154,6 @@ pub fn Round.villages(self) -> List<Village> { @orders.map(order => order.villag
 pub proof fn Round.comes_once(self, index: Int) {
   require 0 <= index < @orders.size
   claim every earlier in 0..index { @orders[earlier].village != @orders[index].village }
-
-  count_join(@orders[..index], @orders[index..], it => it.village == @orders[index].village)
 }
 
 pub fn Round.mark_on(self, address: Village) -> Mark? {
@@ -208,6 +206,7 @@ pub fn every_setting() -> List<Settings> {
     invariant is_listed_up_to(all, release, 1, 1)
 
     for lift in 1..=largest_size {
+      // The prover can do without this one, but a reader would look for it.
       invariant is_listed_up_to(all, release, lift, 1)
 
       for parachute in 1..=largest_size {
