@@ -51,6 +51,8 @@ It's written in Stet, whose pages are experimental. It has only been tried in Ch
 3. The pencil shows the chart's best guess as a ✕, in a square that the parcel will land in. Turn it
    off to fly by eye.
 4. Release. Each flight sharpens the chart, and three flights through a layer make it exact.
+5. From Day 2, meet the mark on a fragile or urgent envelope, and watch the gas. Each release uses
+   its lift.
 
 Turn the island with a drag, or Tab to it and press ← or →. Press Map to look from above. All five
 deliveries earn two stars, or three if you missed no more than once. Three or four deliveries earn
@@ -72,6 +74,14 @@ one.
   to its dot.
 - A tap picks the village whose sign it's on, or else the one that would get a parcel there, or else
   one that it only just missed.
+- On a phone, a marked envelope has a tag that says Fragile or Urgent. The pad gives the chosen one's
+  limit on any screen.
+- "The gas ran out." is also said when the eighth balloon empties the tank. The report counts spoiled
+  parcels before those that went astray or were lost.
+- The last trail comes back after a reload. The camera doesn't stay back for it, so one that runs far
+  out to sea can leave the picture.
+- A save says whether its try has marks and a tank. A build from before them drops that when it
+  saves, and that try then goes on without them.
 
 ## The rules that it keeps
 
@@ -86,8 +96,9 @@ its proof stops.
 - **The wind stays fixed for the day.** Nothing that can be done to a day changes its wind, or a
   flight that has been released.
   - A reload or another tab's move rebuilds the day. That's proved to have the same number, and to
-    be dealt from that number in the one way that all days are. That its flights come back, and that
-    the dealing is still the one that was published, are only tested.
+    be dealt from that number in the one way that all days are. Adding the marks and the tank changes
+    neither its wind nor its villages. That its flights come back, and that the dealing is still the
+    one that was published, are only tested.
 - **The chart shows only heights that something has passed through.** A layer has a reading exactly
   when a ring or a balloon has risen right through it. The reading is within 0.7 m/s each way from
   the rings, 0.2 after one flight and 0.1 after two, and is exact after three. Working out the chart
@@ -115,9 +126,28 @@ its proof stops.
 - **A day has mail for five different villages, and each delivery can be made** with some setting.
   - This is for a day that has been dealt. Nothing proves that the search for its wind ends, and it
     would panic after 400 tries, of which about one in eight works.
-- **A balloon can go exactly when** none is up, fewer than eight have flown and its village is
-  waiting. A village is served exactly when it has picked up a parcel with its own address. The day
-  ends when the mail or the balloons run out, and earns the stars that How to play gives.
+- **Each limit is the strictest that's met by at least half of the settings that reach its village,**
+  and on a day with a tank, mail has a mark exactly when its goods need care.
+  - Which goods need care, which day has which goods, and the envelopes' words are only tested.
+- **A parcel is spoiled exactly when it reaches its own village without meeting its mark.** It's broken
+  if its parachute is under the limit, and late if its flight is a second or more over. The rules can
+  tell which before the release, and are never wrong about a parcel that gets there.
+  - The pad's warning, the news, the ledger, the pin and the tune are only tested.
+- **A tank holds the least lift that delivers each parcel unspoiled, and the day's spare.** With a
+  tank, each hint delivers its parcel unspoiled, and no setting with less lift would.
+- **Every day can earn three stars.** On a new try, the five solutions are all released in turn, and
+  all are delivered unspoiled.
+  - This is for a player who knows them. It doesn't say that the chart is enough to find them.
+- **The gas that's left is the tank less the lifts released in this try,** and is never below zero.
+  - That no reload gives any back is only tested. A release that couldn't be saved is lost at a
+    reload, with its gas, and the player is told that the game isn't being saved.
+- **A try has marks and a tank exactly when it's Day 2 or later,** unless its save has flights and
+  doesn't say that they were made with them. The save for a release says which kind of try it's in.
+  - That the page writes this save, and that an older one reads as not saying so, are only tested.
+- **A balloon can go exactly when** none is up, fewer than eight have flown, its village is waiting
+  and any tank has gas for its lift. A village is served exactly when it has picked up an unspoiled
+  parcel with its own address. The day ends when the mail, the balloons or the gas run out and no
+  balloon is up, and earns the stars that How to play gives.
 - **No move lowers the total of stars, and no day adds more than three.** A day adds the best of its
   finished tries. A try that's over keeps its stars, and trying again or starting the next day
   carries the total over exactly.
@@ -148,15 +178,20 @@ the largest possible day or star count fails one when that day ends or is left.
 - Days 1 to 60 and twelve later ones match site/src/rules/published_days.txt. A saved game is rebuilt
   from its day's number, so **if that test fails, mend the code and not the file.** The villages'
   places and the balloons' speeds are pinned for the same reason.
-- A careful player can finish each of the first ten days by the chart alone.
-- A saved day comes back the same, and two tabs share one. A tab that has missed the other's moves
-  catches up at its next release or new day, and drops that click. Changing one preference there
-  leaves the others as they were saved.
+- A careful player can finish each of the first ten days by the chart alone, with marks and a tank
+  or without.
+- Marks, hints and tanks match a slow model, on Days 2 to 20 and on random later ones.
+- A saved day comes back the same, and two tabs share one, with one tank. A tab that has missed the
+  other's moves catches up at its next release or new day, and drops that click. Changing one
+  preference there leaves the others as they were saved.
 - A damaged save is reported, and so is each kind of move that couldn't be saved.
 - The signs can be read in windows of twelve shapes, from 320 by 480 up, and a tap picks the right
   village from any angle.
 - At 390 by 800, 320 by 568 and 844 by 390, on six days and at three settings, no height lies under
   a button and no signs overlap. At 844 by 390, the sliders and Release need no scrolling.
+- At 390 by 800 and 844 by 390, Day 13's tags, limit, gas and warning are in sight with the sliders
+  and Release.
+- A number is tied to its unit in the pencil's note, the news, the marks and the hints.
 - A double click or tap on either of the report's buttons acts as one.
 - Tab reaches every control, and the arrow keys turn the island. Release keeps the focus through a
   flight, and Enter that's held down releases one balloon.
@@ -165,6 +200,7 @@ the largest possible day or star count fails one when that day ends or is left.
 - The canvas, on Day 1, against places that the tests work out for themselves:
   - From above and from the side: the rings, their thread, the balloon, the parachute, the parcel,
     the trail, the penciled route, the cross and the square.
+  - From the side: the last flight's fainter trail, and when it goes.
   - From one angle: the rings' shadows, the walking range, the pins, the villager who fetches a
     parcel, and how far the camera pulls back.
   - What's written, and where: the heights, the signs, the pins' numbers and the question marks.
@@ -177,7 +213,7 @@ The scenery has next to no tests, and nothing listens to what the browser makes 
 
 | In site/src | |
 |-|-|
-| rules/ | The wind, flights, the chart and the day, in whole numbers and with no page in sight |
+| rules/ | The wind, flights, marks, the chart and the day, in whole numbers and with no page in sight |
 | game.stet, viewpoint.stet, preferences.stet | The page's state |
 | picture/ | What's painted on the canvas. Its writing goes through a port, so that tests can read it |
 | views/, words.stet, sound.stet | The panels, their sentences and the tunes |
