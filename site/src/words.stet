@@ -110,10 +110,10 @@ pub fn summary(today: Day) -> Text {
   lost = today.landed().count(flight => flight.outcome() == :lost)
   astray = today.landed().count(flight => flight.outcome() is :astray(_))
   spoiled = today.landed().count(flight => flight.outcome() is :spoiled(_))
-  var parts: List<Text> = ["{today.served_count()} delivered"]
-  if spoiled > 0 { parts.push("{spoiled} spoiled") }
-  if astray > 0 { parts.push("{astray} astray") }
-  if lost > 0 { parts.push("{lost} lost") }
+  var parts: List<Text> = [amount(today.served_count(), "delivered")]
+  if spoiled > 0 { parts.push(amount(spoiled, "spoiled")) }
+  if astray > 0 { parts.push(amount(astray, "astray")) }
+  if lost > 0 { parts.push(amount(lost, "lost")) }
   "{today.balloons_used()} balloons flown: {parts.join(", ")}."
 }
 

@@ -33,6 +33,7 @@ test "a number is tied to its unit, so that a line can't break between them" {
   expect showing_ties(news(today, true)) == "The parcel for Pumice Green is climbing to 1,200_m…"
   today.advance(10_000)
   expect showing_ties(news(today, true)) == "Lost in the wilds, 560_m WNW of Pumice Green."
+  expect showing_ties(summary(today)).ends_with(": 0_delivered, 1_lost.")
 }
 
 test "by a sure chart, the note warns just when the parcel goes astray, and names who gets it" (
