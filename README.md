@@ -43,6 +43,13 @@ It's written in Stet, whose pages are experimental. It has only been tried in Ch
   the next try or day. Every day's wind, villages and landings are as they were.
 - **The last flight's trail stays,** fainter, until the next release, try or day.
 - **A line never breaks between a number and its unit.**
+- **From a try's first release until it's over, the player can call it a day,** with a tank or
+  without. That ends the try with no question asked, and it's a finished try like any other. The
+  report says "You called it a day.", and counts only the balloons that were released.
+- **A try that the player has ended stays ended,** after a reload and in any other tab, so long as the
+  game is being saved.
+- **Calling it a day never lowers the total of stars.**
+- **A height never runs into a sign.** It's moved clear, or left out.
 
 ## How to play
 
@@ -78,6 +85,9 @@ one.
   limit on any screen.
 - "The gas ran out." is also said when the eighth balloon empties the tank. The report counts spoiled
   parcels before those that went astray or were lost.
+- Calling it a day with a balloon in the air lands it at once, as a reload does, and its parcel
+  counts. The report then says "You called it a day.", even if that flight would have ended the try,
+  and doesn't say that the gas ran out.
 - The last trail comes back after a reload. The camera doesn't stay back for it, so one that runs far
   out to sea can leave the picture.
 - A save says whether its try has marks and a tank. A build from before them drops that when it
