@@ -8,4 +8,7 @@ limits site
   only site/src/game, site/src/rules/ may use site/src/rules/day.Day.release, site/src/rules/day.Day.advance
   only site/src/game may use site/src/rules/logbook.Logbook.replay
 
+  // Whatever can end a day could end a copy of it, and so read the hints or a landing early.
+  only site/src/game, site/src/rules/ may use site/src/rules/day.Day.call_it_a_day
+
 ui site/

@@ -1,5 +1,5 @@
-// A day of play. It keeps only a clock and the balloons that have been released. The chart, the
-// deliveries and the gas are worked out from those.
+// A day of play. It keeps only a clock, the balloons that have been released and whether the player
+// has called it a day. The chart, the deliveries and the gas are worked out from those.
 import ./balloon { Lift, Settings }
 import ./chart { Chart, Reading }
 import ./flight { Aloft, Flight, Launch }
@@ -20,6 +20,7 @@ pub type Day {
   ring: Track,
   pub readonly now: Size,
   flights: List<Flight>,
+  pub readonly is_called_off: Bool = false,
 }
   // The wind stays fixed for the day, and nothing that has happened is undone.
   claim every method {
@@ -32,6 +33,14 @@ pub type Day {
   // A try that's over stays over, and keeps its stars.
   claim every method {
     if old @is_over() { @is_over() and @stars() == old @stars() }
+  }
+
+  // Once the player has called it a day, no balloon is up and no other ever goes.
+  claim if @is_called_off {
+    not @flights.is_empty() and (every flight in @flights { is_down(flight, @now) })
+  }
+  claim every method {
+    if old @is_called_off { @is_called_off and @flights == old @flights }
   }
 
   // Steam rings and balloons feel the same wind.
@@ -127,16 +136,42 @@ pub fn Day.release(edit self, launch: Launch) -> Bool {
   true
 }
 
+// Ends a try that has had a release. A balloon that's up lands at once, as it does at a reload.
+// The try may be over already, since a replay lands even its last possible flight before this.
+pub fn Day.call_it_a_day(edit self) {
+  claim @flights == old @flights
+  claim if @flights.is_empty() { identical(self, old self) } else { @is_called_off and @is_over() }
+
+  // No delivery is lost by it, and with no balloon up, none is gained.
+  claim every village: Village {
+    if (old self).is_served(village) { @is_served(village) }
+  }
+
+  claim if not old @is_flying() { @now == old @now and @stars() == old @stars() }
+
+  latest = @flights.last() else return
+  @now = Size(max(latest.lands_at(), @now))
+  @is_called_off = true
+}
+
+pub fn Day.is_under_way(self) -> Bool {
+  claim result == (@flights.size >= 1 and not @is_over())
+
+  not @flights.is_empty() and not @is_over()
+}
+
 // Whether a balloon could go to this address now, with the least lift if need be.
 pub fn Day.can_release(self, address: Village) -> Bool {
   claim never panics
   claim result
     == (@flights.size < 8
+      and not @is_called_off
       and @round.tank != gas_used(@flights)
       and (every flight in @flights { is_down(flight, @now) })
       and (any order in @round.orders { order.village == address })
       and not has_had_mail(address, @flights, @now))
 
+  if @is_called_off { return false }
   not @is_flying() and @balloons_left() > 0 and @has_gas_for(1) and @waiting().has(address)
 }
 
@@ -234,6 +269,7 @@ pub fn Day.is_over(self) -> Bool {
   claim result
     == ((every flight in @flights { is_down(flight, @now) })
       and (@flights.size == 8
+        or @is_called_off
         or @round.tank == gas_used(@flights)
         or (every order in @round.orders { has_had_mail(order.village, @flights, @now) })))
 
@@ -242,17 +278,19 @@ pub fn Day.is_over(self) -> Bool {
     or @is_flying()
     or (@has_gas_for(1) and (any village: Village { @can_release(village) }))
 
+  if @is_called_off { return true }
   not @is_flying() and (@balloons_left() == 0 or @gas_left() == 0 or @waiting().is_empty())
 }
 
-// Whether the tank is empty with mail still waiting, and none of it on its way.
+// Whether an empty tank, and not the player, ended the try with mail still waiting.
 pub fn Day.ran_out_of_gas(self) -> Bool {
   claim result
     == (@is_over()
+      and not @is_called_off
       and @round.tank == gas_used(@flights)
       and (any order in @round.orders { not has_had_mail(order.village, @flights, @now) }))
 
-  @is_over() and @gas_left() == 0 and not @waiting().is_empty()
+  @is_over() and not @is_called_off and @gas_left() == 0 and not @waiting().is_empty()
 }
 
 // A way to make each delivery that was missed.
@@ -301,6 +339,7 @@ fn played_perfectly(fresh: Day) -> Day {
   var today = copy fresh
   for i, order in fresh.round.orders {
     invariant today.round == fresh.round and today.flights.size == i and not today.is_flying()
+    invariant not today.is_called_off
     invariant every j, flight in today.flights {
       flight.launch == Launch {
         address: fresh.round.orders[j].village,

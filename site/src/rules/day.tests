@@ -210,3 +210,37 @@ test "any day's hints earn three stars on a full tank, with the spare left over"
 
   expect day.is_over() and day.stars() == 3 and day.has_gas_for(8)
 }
+
+test "calling it a day does nothing before the first release" {
+  var day = Day(1)
+  day.call_it_a_day()
+  expect not day.is_under_way() and not day.is_over() and day.release(hop(day))
+}
+
+test "calling it a day ends the try, with stars for its deliveries and hints for the rest" {
+  (served, stars) = each((1, 0), (2, 0), (3, 1), (4, 1))
+  var day = Day(2, is_strict: each(false, true))
+  for i in 0..served { fly(edit day, solution(day, i)) }
+  expect day.is_under_way()
+  day.call_it_a_day()
+  expect day.is_over() and not day.is_under_way() and day.stars() == stars
+  expect day.balloons_used() == served and day.hints() == day.round.orders[served..]
+  expect not day.release(solution(day, 4))
+}
+
+test "calling it a day lands a balloon that's up, and its parcel counts" {
+  var day = Day(1)
+  for i in 0..2 { fly(edit day, solution(day, i)) }
+  expect day.release(solution(day, 2))
+  day.advance(each(0, 100))
+  day.call_it_a_day()
+  expect day.is_over() and day.aloft() is none and day.served_count() == 3 and day.stars() == 1
+}
+
+test "the gas hasn't run out if the player calls it a day while the last of it is up" {
+  var day = Day(13, is_strict: true)
+  fly(edit day, hop(day))
+  expect day.release(launch(:gull_quay, 600, 6, 1)) and day.gas_left() == 0
+  day.call_it_a_day()
+  expect day.is_over() and day.is_called_off and not day.ran_out_of_gas()
+}
