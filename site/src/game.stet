@@ -92,7 +92,7 @@ pub fn release() {
   expected = @today.forecast(@settings)
   if not @today.release(Launch { address: village, settings: @settings }) { return }
   @promised = expected
-  save(@saved.value.with_flights_of(@today))
+  save(@saved.value.with_moves_of(@today))
 }
 
 pub fn start_next_day() { start(@saved.value.for_next_day(@today)) }

@@ -1,5 +1,5 @@
-// What's kept between visits. A day's wind follows from its number, so its launches are enough to
-// rebuild it.
+// What's kept between visits. A day's wind follows from its number, so the player's moves are
+// enough to rebuild it.
 import json { Json }
 import ./day { Day }
 import ./flight { Launch }
@@ -15,13 +15,15 @@ pub type Stars = Int where 0 <= it <= 3
 
 // `launches` are those of this try. `earlier_stars` are from the days before this one, and
 // `best_stars` is the most that an earlier try of this day earned. `is_strict` says that the
-// launches were made with marks and a tank, which those in an older save weren't.
+// launches were made with marks and a tank, which those in an older save weren't. `is_called_off`
+// says that the player called it a day after them.
 pub data Logbook {
   day_number: DayNumber = 1,
   launches: List<Launch> = [],
   earlier_stars: Size = 0,
   best_stars: Stars = 0,
   is_strict: Bool = false,
+  is_called_off: Bool = false,
 }
 
 pub Logbook is Json
@@ -35,6 +37,9 @@ pub fn Logbook.replay(self) -> Day {
   claim (result.round.tank is not none)
     == (@day_number >= 2 and (@is_strict or @launches.is_empty()))
 
+  // A try that the player ended comes back ended, and no other does.
+  claim result.is_called_off == (@is_called_off and result.balloons_used() > 0)
+
   var today = Day(@day_number, is_strict: @is_strict or @launches.is_empty())
   today.advance(opening_time)
   for launch in @launches {
@@ -43,16 +48,23 @@ pub fn Logbook.replay(self) -> Day {
     }
   }
 
+  if @is_called_off { today.call_it_a_day() }
   today
 }
 
-// Call this after each release.
-pub fn Logbook.with_flights_of(self, today: Day) -> Logbook {
+// Call this after each release, and after calling it a day.
+pub fn Logbook.with_moves_of(self, today: Day) -> Logbook {
   claim result.launches == today.launches() and result.is_strict == (today.round.tank is not none)
+  claim result.is_called_off == today.is_called_off
   claim (result.day_number, result.earlier_stars, result.best_stars)
     == (@day_number, @earlier_stars, @best_stars)
 
-  Logbook { ..self, launches: today.launches(), is_strict: today.round.tank is not none }
+  Logbook {
+    ..self,
+    launches: today.launches(),
+    is_strict: today.round.tank is not none,
+    is_called_off: today.is_called_off,
+  }
 }
 
 // A day counts once, for the best of its finished tries. `today` is the try that's being played.
@@ -73,18 +85,19 @@ pub fn Logbook.total_stars(self, today: Day) -> Int {
 
 pub fn Logbook.for_another_try(self, today: Day) -> Logbook {
   claim result.day_number == @day_number and result.launches.is_empty()
-  claim result.earlier_stars == @earlier_stars
+  claim result.earlier_stars == @earlier_stars and not result.is_called_off
   claim result.earlier_stars + result.best_stars == @total_stars(today)
 
   // However the new try goes, no star is lost.
   claim every later: Day { result.total_stars(later) >= @total_stars(today) }
 
-  Logbook { ..self, launches: [], best_stars: @stars_today(today) }
+  Logbook { ..self, launches: [], best_stars: @stars_today(today), is_called_off: false }
 }
 
 pub fn Logbook.for_next_day(self, today: Day) -> Logbook {
   claim result.day_number == @day_number + 1 and result.launches.is_empty()
   claim result.earlier_stars == @total_stars(today) and result.best_stars == 0
+  claim not result.is_called_off
 
   // However the new day goes, no star is lost.
   claim every later: Day { result.total_stars(later) >= @total_stars(today) }

@@ -6,6 +6,7 @@ test "a day that's replayed from its logbook has the same flights and the same c
   day_number: DayNumber,
   attempts: List<(Settings, u8)>,
   is_older_save: Bool,
+  calls_it_a_day: Bool,
 ) {
   set_time_limit(120s)
   book = Logbook { day_number }
@@ -23,13 +24,15 @@ test "a day that's replayed from its logbook has the same flights and the same c
     played.advance(10_000)
   }
 
-  saved = json.encode(book.with_flights_of(played))
+  if calls_it_a_day { played.call_it_a_day() }
+  saved = json.encode(book.with_moves_of(played))
   var replayed = json.decode<Logbook>(saved).replay()
   expect replayed.landed().map(it => it.track) == played.landed().map(it => it.track)
   replayed.advance(10_000)
   expect replayed.chart() == played.chart() and replayed.waiting() == played.waiting()
   expect replayed.round == played.round and replayed.gas_left() == played.gas_left()
   expect replayed.landed().map(it => it.outcome()) == played.landed().map(it => it.outcome())
+  expect replayed.is_over() == played.is_over() and replayed.is_called_off == played.is_called_off
 }
 
 test "launches that the rules would refuse are left out" {
@@ -53,4 +56,36 @@ test "an older save gets marks and a tank at its next try or day, or at once if 
   expect today.gas_left() is none and today.round.mark_on(:gull_quay) is none
   expect older.for_another_try(today).replay().gas_left() == 39
   expect older.for_next_day(today).replay().gas_left() == 41
+}
+
+test "a try that was ended with its last possible balloon up comes back as it was ended" {
+  (day_number, lifts) = each((1, List.filled(8, 9)), (13, [9, 6]))
+  book = Logbook { day_number }
+  var played = book.replay()
+  for lift in lifts {
+    played.advance(10_000)
+    expect played.release(Launch {
+      address: :gull_quay,
+      settings: Settings { ..hop, lift: balloon.Lift(lift) },
+    })
+  }
+
+  played.call_it_a_day()
+  replayed = book.with_moves_of(played).replay()
+  expect replayed.is_called_off and not replayed.ran_out_of_gas()
+}
+
+test "the next try or day isn't called off, and nor is a save that has no flights" {
+  ended = Logbook { launches: [Launch { address: :gull_quay, settings: hop }], is_called_off: true }
+  today = ended.replay()
+  expect today.is_over()
+  for book in [
+    ended.for_another_try(today),
+    ended.for_next_day(today),
+    Logbook { is_called_off: true },
+  ] {
+    var next = book.replay()
+    expect next.release(ended.launches[0])
+    expect book.with_moves_of(next).replay().is_under_way()
+  }
 }
