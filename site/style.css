@@ -37,6 +37,8 @@
 
 .records { grid-area: records }
 .desk { grid-area: desk }
+.quiet-buttons { display: flex; flex-wrap: wrap; gap: 0.3rem; margin-top: auto }
+.quiet-buttons > button { flex: 1 }
 
 .panel h2 { margin: 0 0 0.3rem; font: 700 1.25rem var(--font-heading) }
 .hint { margin: 0 0 0.45rem; color: var(--faded-ink); font-size: 0.78rem; line-height: 1.35 }

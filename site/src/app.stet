@@ -1,3 +1,4 @@
+import icons { Icon }
 import widgets/tooltips
 import ./game
 import ./picture/lettering { CanvasLettering, Lettering }
@@ -18,7 +19,14 @@ view Page() {
     <div class="panel desk">
       <Mailbag/>
       if game.is_over { <DayReport/> } else { <LaunchPad/> }
-      <Help/>
+      <div class="quiet-buttons">
+        <Help/>
+        if game.is_under_way {
+          <button class="ghost" on.click={game.call_it_a_day()}>
+            <Icon name={icons.sunset}/>"Call it a day"
+          </button>
+        }
+      </div>
     </div>
     <div class="panel records"><WindChart/><Ledger/></div>
     <tooltips.Tooltips/>

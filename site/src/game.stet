@@ -40,6 +40,7 @@ pub live waiting = @today.waiting()
 pub live landed = @today.landed()
 pub live is_flying = @today.is_flying()
 pub live is_over = @today.is_over()
+pub live is_under_way = @today.is_under_way()
 pub live gas_left = @today.gas_left()
 pub live has_enough_gas = @today.has_gas_for(@settings.lift)
 pub live stars = @saved.value.total_stars(@today)
@@ -92,6 +93,12 @@ pub fn release() {
   expected = @today.forecast(@settings)
   if not @today.release(Launch { address: village, settings: @settings }) { return }
   @promised = expected
+  save(@saved.value.with_moves_of(@today))
+}
+
+pub fn call_it_a_day() {
+  if catch_up() or not @is_under_way { return }
+  @today.call_it_a_day()
   save(@saved.value.with_moves_of(@today))
 }
 

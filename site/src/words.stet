@@ -114,7 +114,7 @@ pub fn summary(today: Day) -> Text {
   if spoiled > 0 { parts.push(amount(spoiled, "spoiled")) }
   if astray > 0 { parts.push(amount(astray, "astray")) }
   if lost > 0 { parts.push(amount(lost, "lost")) }
-  "{today.balloons_used()} balloons flown: {parts.join(", ")}."
+  "{today.balloons_used().with_noun("balloon", "balloons")} flown: {parts.join(", ")}."
 }
 
 // What's going on, in a sentence.

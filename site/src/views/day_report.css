@@ -10,7 +10,7 @@ section {
 
 section h2, section p { margin: 0 }
 .best { color: var(--amber); font-size: 0.86rem; font-weight: 600 }
-.ran-out { color: var(--post-red); font-size: 0.86rem; font-weight: 600 }
+.ran-out, .called-off { color: var(--post-red); font-size: 0.86rem; font-weight: 600 }
 .summary { font: italic 1rem / 1.3 var(--font-heading) }
 
 .stars { display: flex; justify-content: center; gap: 0.3rem }

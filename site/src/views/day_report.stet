@@ -25,6 +25,7 @@ pub view DayReport() {
     if game.best_stars > @stars { <p class="best">"Your best today: ★ {game.best_stars}"</p> }
     <p class="summary">{words.summary(game.today)}</p>
     if game.today.ran_out_of_gas() { <p class="ran-out">"The gas ran out."</p> }
+    if game.today.is_called_off { <p class="called-off">"You called it a day."</p> }
     if not @missed.is_empty() {
       <p class="hint">"The old postmistress would have tried:"</p>
       <ul>

@@ -1,4 +1,3 @@
-.help { flex: none; margin-top: auto }
 h2 { outline: none }
 p, ol { margin: 0.6rem 0; font-size: 0.9rem; line-height: 1.4 }
 ol { padding-left: 1.2rem }

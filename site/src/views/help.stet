@@ -9,7 +9,7 @@ import ../words
 pub view Help() {
   var is_open = false
 
-  <button class="ghost help" on.click={@is_open = true}>
+  <button class="ghost" on.click={@is_open = true}>
     <Icon name={icons.book_open}/>"How to play"
   </button>
   if @is_open {

@@ -1,0 +1,155 @@
+// Ending a try early, as the player sees it.
+import json
+import test_tabs { BrowserTab, css, role, wait }
+import ./playing {
+  four_deliveries, open_day, open_game, open_saved, send, set_balloon, short_hop, text_of,
+}
+import ./rules/logbook { Logbook }
+
+with test_tabs
+
+const button = "Call it a day"
+
+fn expect_report(tab: BrowserTab, stars: Int, summary: Str) {
+  expect tab.is_visible(role(:img, "{stars} of 3 stars")) and text_of(tab, ".summary") == summary
+  expect tab.is_visible("You called it a day.") and not tab.is_visible("The gas ran out.")
+  expect not tab.is_visible(button) and tab.count(css(".launch-pad, dialog")) == 0
+}
+
+fn expect_new_try(tab: BrowserTab, gas: Int) {
+  expect text_of(tab, ".gas, .supply") == "{gas} kg of gas | 8 left" and not tab.is_visible(button)
+}
+
+test "the button comes with the first release, and ends the try with no question asked" {
+  set_time_limit(120s)
+  tab = open_game()
+  expect not tab.is_visible(button)
+  send(tab, "Pumice Green", 1_200, 5, 4)
+  tab.click(button)
+  expect_report(tab, 0, "1 balloon flown: 0 delivered, 1 lost.")
+  expect tab.count(css(".day-report li")) == 5
+}
+
+test "an ended try earns its star and its hints, outlasts a reload and leads to the next day" {
+  set_time_limit(180s)
+  tab = open_day(1)
+  send(tab, "Pumice Green", 1_500, 5, 6)
+  send(tab, "Gull Quay", 2_100, 3, 9)
+  send(tab, "Great Kettle", 2_400, 6, 5)
+  tab.click(button)
+  for _ in 0..2 {
+    expect_report(tab, 1, "3 balloons flown: 3 delivered.")
+    expect text_of(tab, ".day-report li")
+      == "Saltmarsh 900 m · 5 kg · 6 m² | Windlass 2,700 m · 3 kg · 5 m²"
+    expect text_of(tab, ".total-stars") == "★ 1"
+    tab.reload()
+  }
+
+  tab.click("Start Day 2")
+  expect_new_try(tab, 39)
+  expect text_of(tab, ".total-stars") == "★ 1"
+}
+
+fn make_two_bad_flights(tab: BrowserTab) {
+  send(tab, "Pumice Green", 1_200, 5, 8)
+  send(tab, "Pumice Green", 3_000, 8, 1)
+  expect text_of(tab, ".gas") == "2 kg of gas"
+}
+
+test "the next try starts with a full tank, and its report gives its own ending" {
+  set_time_limit(180s)
+  tab = open_day(13)
+  make_two_bad_flights(tab)
+  tab.click(button)
+  expect_report(tab, 0, "2 balloons flown: 0 delivered, 1 spoiled, 1 lost.")
+
+  tab.click("Try this day again")
+  expect_new_try(tab, 15)
+  tab.reload()
+  expect_new_try(tab, 15)
+  make_two_bad_flights(tab)
+  send(tab, "Gull Quay", 900, 2, 7)
+  expect tab.is_visible("The gas ran out.") and not tab.is_visible("You called it a day.")
+  expect not tab.is_visible(button)
+}
+
+test "ending a poorer try leaves the day's best in the total" {
+  set_time_limit(180s)
+  tab = open_game()
+  tab.store(:local, "logbook", `{"day_number":2,"earlier_stars":3,"best_stars":2}`)
+  tab.reload()
+  expect text_of(tab, ".total-stars") == "★ 5"
+  tab.click("Fast flights")
+  send(tab, "Pumice Green", 1_500, 1, 1)
+  send(tab, "Saltmarsh", 1_200, 2, 1)
+  send(tab, "Lantern Head", 900, 1, 5)
+  tab.click(button)
+  expect_report(tab, 1, "3 balloons flown: 3 delivered.")
+  expect text_of(tab, ".total-stars, .best") == "★ 5 | Your best today: ★ 2"
+  tab.click("Start Day 3")
+  expect text_of(tab, ".mailbag h2, .total-stars") == "Day 3 | ★ 5"
+}
+
+test "an older save's try, which has no tank, can be ended for two tabs at once" {
+  set_time_limit(120s)
+  first = open_game()
+  first.store(
+    :local,
+    "logbook",
+    `{"day_number":2,"launches":[{"address":"gull_quay","settings":{"lift":5,"release":8,"parachute":5}}],"earlier_stars":3,"best_stars":0}`,
+  )
+  first.reload()
+  second = open_game()
+  expect text_of(first, ".gas, .supply") == "7 left" and first.is_visible(button)
+  second.click(button)
+  for tab in [first, second] {
+    expect_report(tab, 0, "1 balloon flown: 1 delivered.")
+    expect text_of(tab, ".total-stars") == "★ 3"
+  }
+}
+
+test "a balloon that's up lands at once and counts, whichever tab ends the try" {
+  set_time_limit(120s)
+  tabs = [open_saved(Logbook { launches: four_deliveries[..2] }), open_game()]
+  set_balloon(tabs[0], 2_400, 6, 5)
+  tabs[0].click("Release for Great Kettle")
+  wait(1s)
+  expect tabs[0].is_visible("In the air…")
+  tabs[each(0, 1)].click(button)
+  for tab in tabs {
+    expect_report(tab, 1, "3 balloons flown: 3 delivered.")
+    expect text_of(tab, ".total-stars") == "★ 1" and text_of(tab, ".news").starts_with("Delivered!")
+  }
+}
+
+test "a tab that slept through the end of a try can't release another balloon in it" {
+  tab = open_saved(Logbook { launches: [short_hop] })
+  ended = json.encode(Logbook { launches: [short_hop], is_called_off: true })
+  tab.store(:local, "logbook", ended, is_heard: false)
+  tab.click("Release for Pumice Green")
+  expect_report(tab, 0, "1 balloon flown: 0 delivered, 1 lost.")
+  expect tab.stored(:local, "logbook") == ended
+}
+
+test "a tab that slept through another's play catches up, and doesn't end the newer try" {
+  tab = open_saved(Logbook { launches: [short_hop] })
+  later = json.encode(Logbook { launches: four_deliveries, best_stars: 2 })
+  tab.store(:local, "logbook", later, is_heard: false)
+  tab.click(button)
+  expect tab.stored(:local, "logbook") == later
+  expect text_of(tab, ".total-stars, .supply") == "★ 2 | 4 left"
+}
+
+test "a try can be ended when the browser can't save, and the player is told that it wasn't saved" {
+  tab = open_saved(Logbook { launches: four_deliveries })
+  tab.set_storage_full(true)
+  tab.click(button)
+  expect_report(tab, 1, "4 balloons flown: 4 delivered.")
+  expect tab.is_visible("This game isn't being saved.")
+
+  tab.set_storage_full(false)
+  tab.click("Start Day 2")
+  tab.reload()
+  expect_new_try(tab, 39)
+  expect text_of(tab, ".total-stars") == "★ 1"
+}
