@@ -4,6 +4,7 @@ import ./game
 import ./picture/lettering { CanvasLettering, Lettering }
 import ./speaker { BrowserSpeaker, Speaker }
 import ./views/day_report { DayReport }
+import ./views/double_press
 import ./views/help { Help }
 import ./views/launch_pad { LaunchPad }
 import ./views/ledger { Ledger }
@@ -14,7 +15,7 @@ import ./views/wind_chart { WindChart }
 with Lettering = CanvasLettering {}, Speaker = BrowserSpeaker {}
 
 view Page() {
-  <main class="game light">
+  <main class="game light" on.mousedown={if double_press.is_second_half(event) { event.prevent_default() }}>
     <Stage/>
     <div class="panel desk">
       <Mailbag/>
@@ -22,7 +23,7 @@ view Page() {
       <div class="quiet-buttons">
         <Help/>
         if game.is_under_way {
-          <button class="ghost" on.click={game.call_it_a_day()}>
+          <button class="ghost" on.pointerup={double_press.begin(event)} on.click={game.call_it_a_day()}>
             <Icon name={icons.sunset}/>"Call it a day"
           </button>
         }

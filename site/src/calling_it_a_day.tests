@@ -2,7 +2,8 @@
 import json
 import test_tabs { BrowserTab, css, role, wait }
 import ./playing {
-  four_deliveries, open_day, open_game, open_saved, send, set_balloon, short_hop, text_of,
+  four_deliveries, hold, launch, open_day, open_game, open_saved, send, set_balloon, short_hop,
+  text_of,
 }
 import ./rules/logbook { Logbook }
 
@@ -152,4 +153,82 @@ test "a try can be ended when the browser can't save, and the player is told tha
   tab.reload()
   expect_new_try(tab, 39)
   expect text_of(tab, ".total-stars") == "★ 1"
+}
+
+const windows = [(1_366, 768), (390, 800), (844, 390)]
+
+// With five hints and a better try before it, this one has a long report.
+const two_bad_flights = Logbook {
+  day_number: 13,
+  launches: [launch(:pumice_green, 1_200, 5, 8), launch(:pumice_green, 3_000, 8, 1)],
+  best_stars: 1,
+  is_strict: true,
+}
+
+// On an upright phone, whatever scrolls up goes behind the island.
+fn expect_in_sight(tab: BrowserTab, window_height: Int, selector: Str) {
+  (boxes, stage) = (tab.bounding_boxes(css(selector)), tab.bounding_box(css(".stage")))
+  expect not boxes.is_empty()
+  for box in boxes {
+    expect 0.0 <= box.y and box.y + box.height <= F64(window_height) and not box.overlaps(stage)
+  }
+}
+
+test "the controls, then the whole report and then the next try's controls need no scrolling" {
+  set_time_limit(180s)
+  (width, height) = each(windows)
+  tab = open_day(13)
+  tab.resize(width, height)
+  make_two_bad_flights(tab)
+  expect_in_sight(tab, height, ".mailbag h2, [type=range], .release, .quiet-buttons button")
+  expect tab.bounding_box(button).y == tab.bounding_box("How to play").y
+  tab.click(button)
+  expect_in_sight(tab, height, ".day-report > *")
+  tab.click("Try this day again")
+  expect_in_sight(tab, height, ".gas, [type=range], .release")
+}
+
+type Repeat = double_click | double_tap | held_enter
+
+// Both taps are at one place in the window, though the first may scroll the page.
+fn tap_twice(tab: BrowserTab, x: F64, y: F64) {
+  for _ in 0..2 {
+    page = tab.bounding_box(css("main"))
+    tab.finger_down(css("main"), x - page.x, y - page.y)
+    tab.finger_up()
+    wait(250ms)
+  }
+}
+
+test "a double click, a double tap or a held Enter ends the try, and does no more" {
+  set_time_limit(180s)
+  (width, height) = each(windows)
+  press = each(Repeat.all)
+  tab = open_game()
+  tab.resize(width, height)
+
+  // The fewer the hints, the shorter the report, so other controls take the button's place.
+  for book in [
+    two_bad_flights,
+    Logbook { launches: four_deliveries[..2] },
+    Logbook { launches: four_deliveries },
+  ] {
+    tab.store(:local, "logbook", json.encode(book))
+    tab.scroll_by(css("canvas"), 0.0, -2_000.0)
+    wait(1s)
+    box = tab.bounding_box(button)
+    match press {
+      :double_click => tab.double_click(button)
+      :double_tap => tap_twice(tab, box.x + box.width / 2.0, box.y + box.height / 2.0)
+      :held_enter => {
+        tab.focus(button)
+        hold(tab, "enter")
+      }
+    }
+
+    expect tab.stored(:local, "logbook") == json.encode(Logbook { ..book, is_called_off: true })
+    expect text_of(tab, ".mailbag h2") == "Day {book.day_number}" and tab.count(css("dialog")) == 0
+    expect_in_sight(tab, height, ".day-report > *")
+    expect tab.is_focused("Start Day {book.day_number + 1}")
+  }
 }

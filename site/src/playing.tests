@@ -70,4 +70,15 @@ pub fn send(tab: BrowserTab, village: Str, meters: Int, lift: Int, parachute: In
   wait_for_landing(tab)
 }
 
+// Holds a key down for long enough that a fast flight lands, and another could.
+pub fn hold(tab: BrowserTab, key: Str) {
+  tab.key_down(key)
+  for _ in 0..10 {
+    wait(500ms)
+    tab.key_repeat(key)
+  }
+
+  tab.key_up(key)
+}
+
 pub fn text_of(tab: BrowserTab, selector: Str) -> Text { tab.texts(css(selector)).join(" | ") }

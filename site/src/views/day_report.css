@@ -24,4 +24,9 @@ ul { margin: 0; padding: 0; list-style: none; font-size: 0.76rem }
 li { display: flex; justify-content: space-between; margin: 0 }
 .primary { min-height: 2.7rem; margin-top: 0.4rem; font: 700 1.05rem var(--font-heading) }
 
+/* On a phone, even the longest report has to fit under the island or beside it. */
+@media (width < 660px), (height < 500px) {
+  section { gap: 0.15rem; padding-block: 0.4rem 0.2rem }
+}
+
 @keyframes shine { from { scale: 0; rotate: -90deg } }

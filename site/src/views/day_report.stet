@@ -15,7 +15,12 @@ pub view DayReport() {
   live stars = game.today.stars()
   live missed = game.today.hints()
 
-  <section class="day-report" on.pointerup={double_press.begin(event)}>
+  // On a phone, the focus alone would scroll the stars out of sight.
+  <section
+    id="day-report"
+    class="day-report"
+    on.mount={if game.today.is_called_off { Window.scroll_into_view("day-report") }}
+  >
     <div class="stars" role="img" aria-label="{@stars} of 3 stars">
       for i in 0..3 {
         <span class.earned={i < @stars}><Icon name={icons.star}/></span>
@@ -36,9 +41,16 @@ pub view DayReport() {
     } else if @stars < 3 {
       <p class="hint">"Miss no more than once for a third star."</p>
     }
-    <button class="primary" autofocus on.click={game.start_next_day()}>
+    <button
+      class="primary"
+      autofocus
+      on.pointerup={double_press.begin(event)}
+      on.click={game.start_next_day()}
+    >
       "Start Day {game.day_number + 1}"
     </button>
-    <button class="ghost" on.click={game.repeat_day()}>"Try this day again"</button>
+    <button class="ghost" on.pointerup={double_press.begin(event)} on.click={game.repeat_day()}>
+      "Try this day again"
+    </button>
   </section>
 }

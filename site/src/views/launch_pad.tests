@@ -1,6 +1,6 @@
 import test_tabs { BrowserTab, css, wait }
 import ../playing {
-  launch, open_game, open_saved, send, set_balloon, short_hop, text_of, wait_for_landing,
+  hold, launch, open_game, open_saved, send, set_balloon, short_hop, text_of, wait_for_landing,
 }
 import ../rules/logbook { Logbook }
 
@@ -57,17 +57,6 @@ test "the pencil goes by the chart, and doesn't give away where a parcel will re
   expect text_of(tab, ".outlook p").ends_with("each way.") and tab.count(css(".readdress")) == 0
   send(tab, "Pumice Green", 900, 5, 6)
   expect text_of(tab, ".ledger .fate") == "Went to Saltmarsh"
-}
-
-// Holds a key down for long enough that a fast flight lands, and another could.
-fn hold(tab: BrowserTab, key: Str) {
-  tab.key_down(key)
-  for _ in 0..10 {
-    wait(500ms)
-    tab.key_repeat(key)
-  }
-
-  tab.key_up(key)
 }
 
 test "Enter releases the next balloon once a parcel has landed, and only one if it's held down" {
