@@ -15,7 +15,10 @@ import ./views/wind_chart { WindChart }
 with Lettering = CanvasLettering {}, Speaker = BrowserSpeaker {}
 
 view Page() {
-  <main class="game light" on.mousedown={if double_press.is_second_half(event) { event.prevent_default() }}>
+  <main
+    class="game light"
+    on.mousedown={if double_press.is_second_half(event) { event.prevent_default() }}
+  >
     <Stage/>
     <div class="panel desk">
       <Mailbag/>
@@ -23,7 +26,11 @@ view Page() {
       <div class="quiet-buttons">
         <Help/>
         if game.is_under_way {
-          <button class="ghost" on.pointerup={double_press.begin(event)} on.click={game.call_it_a_day()}>
+          <button
+            class="ghost"
+            on.pointerup={double_press.begin(event)}
+            on.click={game.call_it_a_day()}
+          >
             <Icon name={icons.sunset}/>"Call it a day"
           </button>
         }

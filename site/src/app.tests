@@ -142,6 +142,12 @@ test "the help explains marks and gas" {
   }
 }
 
+test "the help mentions calling it a day" {
+  tab = open_game()
+  tab.click("How to play")
+  expect tab.has_text(css("dialog"), "Call it a day. Once you've released a balloon")
+}
+
 test "aiming at another waiting village offers to send its mail instead" {
   tab = open_game()
   expect tab.count(css(".readdress")) == 0

@@ -48,6 +48,10 @@ pub view Help() {
         "From Day 2, each try starts with a full tank, and each release uses its lift in gas. The tank holds enough to deliver every parcel on the least lift that can, and a spare that shrinks each day until Day 13. The day ends if the gas runs out."
       </p>
       <p>
+        <b>"Call it a day. "</b>
+        "Once you've released a balloon, this button ends the try early. A parcel that's in the air lands first. You get the stars for your deliveries and hints for the rest, and can try again or start the next day."
+      </p>
+      <p>
         "Drag the island to turn it, or Tab to it and press ← or →. Tap a village to address the parcel. The ★ beside the day counts the stars that you've earned so far, and each day counts once, for its best try."
       </p>
       <footer>
