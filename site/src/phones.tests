@@ -3,7 +3,7 @@ import json
 import test_tabs { BoundingBox, BrowserTab, css, wait }
 import ./looking { Reader, Words, read_picture }
 import ./picture/lettering { Lettering }
-import ./playing { launch, open_game, set_balloon, text_of }
+import ./playing { launch, open_game, open_saved, set_balloon, text_of }
 import ./rules/logbook { Logbook }
 import ./rules/villages { Village }
 
@@ -35,10 +35,23 @@ fn board(sign: Words, canvas: BoundingBox) -> BoundingBox {
   box_round(sign, canvas, 4.5 * F64(sign.text.char_count()) + 12.0, 17.0)
 }
 
-fn overlapping_signs(tab: BrowserTab) -> List<Text> {
-  canvas = tab.bounding_box(css("canvas"))
+fn read_signs() -> List<Words> {
   signs = read_picture().filter(it => Village.all.any(village => it.text.ends_with(village.title)))
   expect signs.size == 8
+  signs
+}
+
+fn heights_on_signs(tab: BrowserTab) -> List<Text> {
+  (canvas, signs) = (tab.bounding_box(css("canvas")), read_signs())
+  heights()
+    .filter(
+      it => signs.any(sign => board(sign, canvas).overlaps(box_round(it, canvas, 38.0, 14.0)))
+    )
+    .map(it => it.text)
+}
+
+fn overlapping_signs(tab: BrowserTab) -> List<Text> {
+  (canvas, signs) = (tab.bounding_box(css("canvas")), read_signs())
   signs
     .filter(sign => signs.count(it => board(it, canvas).overlaps(board(sign, canvas))) > 1)
     .map(it => it.text)
@@ -70,6 +83,26 @@ test "on a phone, Day 1's top height is written, and isn't under a button" {
 test "on a phone, the Kettles' signs stand apart on Day 1" {
   (width, height) = each(phones)
   expect overlapping_signs(open_phone(width, height)) == []
+}
+
+test "on Day 13, no height runs into a sign, however the island is turned" {
+  set_time_limit(180s)
+  (width, height) = each((1_366, 768), (390, 800))
+  tab = open_saved(Logbook { day_number: 13 })
+  tab.resize(width, height)
+  set_balloon(tab, 1_200, 5, 8)
+  wait(6s)
+  expect heights_on_signs(tab) == []
+  expect heights().map(it => it.text) == ["600", "900", "1,200", "1,500", "1,800", "2,100"]
+  for _ in 0..8 {
+    for _ in 0..3 { tab.press_in("Face north", "right") }
+    wait(500ms)
+    expect heights_on_signs(tab) == [] and not heights().is_empty()
+  }
+
+  tab.click("Map")
+  wait(1s)
+  expect heights_on_signs(tab) == [] and not heights().is_empty()
 }
 
 test "on a phone that's held sideways, the sliders and Release need no scrolling" {
@@ -113,7 +146,7 @@ test "on any day, and however far the camera pulls back, no signs overlap" {
   (width, height) = each(phones)
   tab = open_phone(width, height)
   look_at_many_days(tab, () => {
-    expect overlapping_signs(tab) == []
+    expect overlapping_signs(tab) == [] and heights_on_signs(tab) == []
     canvas = tab.bounding_box(css("canvas"))
     for words in read_picture().filter(it => not it.text[0].is_digit() and it.text != "?") {
       expect 8.0 < words.y < canvas.height - 8.0

@@ -51,10 +51,11 @@ pub fn Easel.paint(edit self, today: Day, scene: Scene) -> List<Sign> {
     mail.draw_faded_trail(painter, flight)
   }
 
-  steam.draw(painter, today.first_ring(), scene.now, scene.buttons)
-  painted = signs.draw_signs(painter, today, scene.address)
+  placed = signs.place_signs(painter, today, scene.address)
+  steam.draw(painter, today.first_ring(), scene.now, scene.buttons, placed.map(it => it.board))
+  signs.draw_signs(painter, placed, today, scene.address)
   draw_post(painter, today, scene)
-  painted
+  placed
 }
 
 fn draw_ground_marks(painter: Brush, today: Day, scene: Scene) {

@@ -48,14 +48,15 @@ fn sign_place(lens: Lens, village: Village) -> Pixel {
 // A sign's board, as it's painted.
 pub data Sign { village: Village, board: Patch }
 
-pub fn draw_signs(brush: Brush, today: Day, address: Village?) -> List<Sign> {
+pub fn place_signs(brush: Brush, today: Day, address: Village?) -> List<Sign> {
   wanted = Village.all.map(it => measure_sign(brush, it, standing_of(it, today, address)))
-  painted = spread_out(wanted, brush.lens.height)
-  for sign in painted {
+  spread_out(wanted, brush.lens.height)
+}
+
+pub fn draw_signs(brush: Brush, placed: [Sign], today: Day, address: Village?) {
+  for sign in placed {
     draw_sign(brush, sign, standing_of(sign.village, today, address))
   }
-
-  painted
 }
 
 fn letter_size(lens: Lens, standing: Standing) -> F64 {

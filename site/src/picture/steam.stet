@@ -24,7 +24,7 @@ pub fn draw_shadows(brush: Brush, ring: Sighting, now: F64) {
   }
 }
 
-pub fn draw(brush: Brush, ring: Sighting, now: F64, buttons: [Patch]) {
+pub fn draw(brush: Brush, ring: Sighting, now: F64, buttons: [Patch], signs: [Patch]) {
   thread = route.traveled(ring.stretches, now)
   for segment in thread {
     brush.line([segment.from, segment.to], color.layer_colors[segment.layer], 2.2, dashes: [
@@ -33,18 +33,21 @@ pub fn draw(brush: Brush, ring: Sighting, now: F64, buttons: [Patch]) {
   }
 
   for steam in rings_aloft(ring, now) { draw_ring(brush, steam, now) }
-  draw_heights(brush, thread[..ring.stretches.count(it => F64(it.ends_at) <= now)], buttons)
+  draw_heights(brush, thread[..ring.stretches.count(it => F64(it.ends_at) <= now)], buttons, signs)
 }
 
-// Marks the top of each layer. A height that would run into an earlier one is left out.
-fn draw_heights(brush: Brush, climbed: [route.Segment], buttons: [Patch]) {
+// Marks the top of each layer. A height is written just above its dot, or just below if a sign is
+// in the way. It's left out if it would still run into a sign, or into an earlier height.
+fn draw_heights(brush: Brush, climbed: [route.Segment], buttons: [Patch], signs: [Patch]) {
   var taken = List<Pixel>()
   for segment in climbed {
     corner = brush.lens.pixel(segment.to)
     brush.dot(corner, 3.0, color.layer_colors[segment.layer])
     side = if corner.x < brush.lens.center.x { -1.0 } else { 1.0 }
-    beside = Pixel { x: corner.x + side * 22.0, y: corner.y - 7.0 }
+    var beside = Pixel { x: corner.x + side * 22.0, y: corner.y - 7.0 }
+    if runs_into(signs, beside) { beside.y = corner.y + 7.0 }
     place = clear_of(buttons, beside)
+    if runs_into(signs, place) { continue }
     if taken.any(it => (it.x - place.x).abs() < 38.0 and (it.y - place.y).abs() < 13.0) { continue }
     if place != beside {
       draw_leader(brush, corner, place, color.layer_colors[segment.layer])
@@ -55,11 +58,16 @@ fn draw_heights(brush: Brush, climbed: [route.Segment], buttons: [Patch]) {
   }
 }
 
+// Whether a height that's written at this place would touch any of them.
+fn runs_into(patches: [Patch], place: Pixel) -> Bool {
+  patches.any(it => it.overlaps(Patch { middle: place, width: 42.0, height: 16.0 }))
+}
+
 // The buttons are in the top right corner, so a height slides left to get out from under them.
 fn clear_of(buttons: [Patch], place: Pixel) -> Pixel {
-  var writing = Patch { middle: place, width: 42.0, height: 16.0 }
-  while buttons.any(it => it.overlaps(writing)) { writing.middle.x -= 1.0 }
-  writing.middle
+  var moved = place
+  while runs_into(buttons, moved) { moved.x -= 1.0 }
+  moved
 }
 
 // Underlines a height that has been moved, and ties it to its dot.
