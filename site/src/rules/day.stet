@@ -357,6 +357,11 @@ fn played_perfectly(fresh: Day) -> Day {
     today.advance(balloon.fly(fresh.round.sky, order.solution).seconds)
   }
 
+  prove every j, order in fresh.round.orders {
+    today.flights[j].launch.address == order.village
+      and has_had_mail(order.village, today.flights, today.now)
+  }
+
   today
 }
 

@@ -39,10 +39,22 @@ pub fn Logbook.replay(self) -> Day {
 
   // A try that the player ended comes back ended, and no other does.
   claim result.is_called_off == (@is_called_off and result.balloons_used() > 0)
+  claim if @is_called_off and @launches.first() is some(first) {
+    result.is_over() or not result.round.villages().has(first.address)
+  }
 
   var today = Day(@day_number, is_strict: @is_strict or @launches.is_empty())
   today.advance(opening_time)
-  for launch in @launches {
+  spec fresh = today
+  prove fresh.has_gas_for(9)
+  for i, launch in @launches {
+    invariant today.round == fresh.round and not today.is_called_off
+    invariant if i == 0 {
+      identical(today, fresh)
+    } else {
+      today.balloons_used() > 0 or not fresh.can_release(@launches[0].address)
+    }
+
     if today.release(launch) and today.aloft() is some(flight) {
       today.advance(flight.seen.seconds + pause)
     }
@@ -81,6 +93,15 @@ pub fn Logbook.total_stars(self, today: Day) -> Int {
   claim 0 <= added <= 3
 
   @earlier_stars + @stars_today(today)
+}
+
+// Calling it a day never lowers the total. The game never calls this, which is here for its proof.
+fn Logbook.total_after_calling_it_a_day(self, today: Day) -> Int {
+  claim result >= @total_stars(today)
+
+  var ended = copy today
+  ended.call_it_a_day()
+  @with_moves_of(ended).total_stars(ended)
 }
 
 pub fn Logbook.for_another_try(self, today: Day) -> Logbook {

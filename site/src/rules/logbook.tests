@@ -89,3 +89,11 @@ test "the next try or day isn't called off, and nor is a save that has no flight
     expect book.with_moves_of(next).replay().is_under_way()
   }
 }
+
+test "calling it a day adds this try's star, unless an earlier try earned as many" {
+  (best_stars, total) = each((0, 11), (1, 11), (3, 13))
+  launches =
+    Day(1).round.orders[..3].map(it => Launch { address: it.village, settings: it.solution })
+  book = Logbook { launches, earlier_stars: 10, best_stars: Stars(best_stars) }
+  expect book.total_after_calling_it_a_day(book.replay()) == total
+}
