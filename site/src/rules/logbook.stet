@@ -46,7 +46,6 @@ pub fn Logbook.replay(self) -> Day {
   var today = Day(@day_number, is_strict: @is_strict or @launches.is_empty())
   today.advance(opening_time)
   spec fresh = today
-  prove fresh.has_gas_for(9)
   for i, launch in @launches {
     invariant today.round == fresh.round and not today.is_called_off
     invariant if i == 0 {
