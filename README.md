@@ -60,6 +60,7 @@ It's written in Stet, whose pages are experimental. It has only been tried in Ch
 4. Release. Each flight sharpens the chart, and three flights through a layer make it exact.
 5. From Day 2, meet the mark on a fragile or urgent envelope, and watch the gas. Each release uses
    its lift.
+6. If a try goes wrong, press Call it a day to go straight to the report.
 
 Turn the island with a drag, or Tab to it and press ← or →. Press Map to look from above. All five
 deliveries earn two stars, or three if you missed no more than once. Three or four deliveries earn
@@ -78,7 +79,8 @@ one.
   air has landed, the address is the first village that's waiting, and the rings may take a few
   seconds to chart the upper layers again. A reload also resets the three settings.
 - Signs move up or down to keep apart. A height slides out from under the buttons, with a line back
-  to its dot.
+  to its dot. One that would run into a sign goes just below its dot, and is left out if there's no
+  room there either.
 - A tap picks the village whose sign it's on, or else the one that would get a parcel there, or else
   one that it only just missed.
 - On a phone, a marked envelope has a tag that says Fragile or Urgent. The pad gives the chosen one's
@@ -91,7 +93,8 @@ one.
 - The last trail comes back after a reload. The camera doesn't stay back for it, so one that runs far
   out to sea can leave the picture.
 - A save says whether its try has marks and a tank. A build from before them drops that when it
-  saves, and that try then goes on without them.
+  saves, and that try then goes on without them. Likewise, a tab that still runs a build from before
+  Call it a day doesn't know that a try was ended, and a release there reopens it.
 
 ## The rules that it keeps
 
@@ -154,10 +157,19 @@ its proof stops.
 - **A try has marks and a tank exactly when it's Day 2 or later,** unless its save has flights and
   doesn't say that they were made with them. The save for a release says which kind of try it's in.
   - That the page writes this save, and that an older one reads as not saying so, are only tested.
-- **A balloon can go exactly when** none is up, fewer than eight have flown, its village is waiting
-  and any tank has gas for its lift. A village is served exactly when it has picked up an unspoiled
-  parcel with its own address. The day ends when the mail, the balloons or the gas run out and no
-  balloon is up, and earns the stars that How to play gives.
+- **A balloon can go exactly when** none is up, fewer than eight have flown, its village is waiting,
+  any tank has gas for its lift and the player hasn't called it a day. A village is served exactly
+  when it has picked up an unspoiled parcel with its own address. A try ends when the player calls it
+  a day, or when the mail, the balloons or the gas run out and no balloon is up. It earns the stars
+  that How to play gives.
+- **Calling it a day ends any try that has had a release, and does nothing before one.** It leaves no
+  balloon up, loses no delivery and never lowers the total of stars. No balloon goes after it.
+  - When the button shows, and what the report says, are only tested.
+- **A try that the player ended comes back ended.** Its save says that it was, and the save for the
+  next try or day doesn't. A save that says so opens as a finished try, if its first launch is for a
+  village that has mail that day.
+  - That a real save's first launch is such a one, that the page writes the save, and that a reload
+    or another tab reads it, are only tested.
 - **No move lowers the total of stars, and no day adds more than three.** A day adds the best of its
   finished tries. A try that's over keeps its stars, and trying again or starting the next day
   carries the total over exactly.
@@ -170,10 +182,10 @@ time don't run out.
 ### Kept by the compiler
 
 No view or picture can read the real wind, a solution or the rest of a journey that's under way,
-since those fields are private to the rules. Nor can one try a launch on a copy of the day, since
-package.stet lets only game.stet and the rules play one. In game.stet itself, nothing but the page
-tests would notice that. A view could still work out a layer's exact wind from a ring or a balloon
-that it has been shown there.
+since those fields are private to the rules. Nor can one try a launch on a copy of the day, or end a
+copy to read its hints, since package.stet lets only game.stet and the rules play one. In game.stet
+itself, nothing but the page tests would notice that. A view could still work out a layer's exact
+wind from a ring or a balloon that it has been shown there.
 
 ### Checked as it runs
 
@@ -192,17 +204,21 @@ the largest possible day or star count fails one when that day ends or is left.
   or without.
 - Marks, hints and tanks match a slow model, on Days 2 to 20 and on random later ones.
 - A saved day comes back the same, and two tabs share one, with one tank. A tab that has missed the
-  other's moves catches up at its next release or new day, and drops that click. Changing one
-  preference there leaves the others as they were saved.
+  other's moves catches up at its own next move, and drops that click. Changing one preference
+  there leaves the others as they were saved.
 - A damaged save is reported, and so is each kind of move that couldn't be saved.
 - The signs can be read in windows of twelve shapes, from 320 by 480 up, and a tap picks the right
   village from any angle.
 - At 390 by 800, 320 by 568 and 844 by 390, on six days and at three settings, no height lies under
-  a button and no signs overlap. At 844 by 390, the sliders and Release need no scrolling.
+  a button or a sign, and no signs overlap. At 844 by 390, the sliders and Release need no scrolling.
+- At 1366 by 768 and 390 by 800, no height runs into a sign on Day 13, from nine angles and from above.
 - At 390 by 800 and 844 by 390, Day 13's tags, limit, gas and warning are in sight with the sliders
   and Release.
 - A number is tied to its unit in the pencil's note, the news, the marks and the hints.
 - A double click or tap on either of the report's buttons acts as one.
+- At 1366 by 768, 390 by 800 and 844 by 390, a double click, a double tap or a held Enter on Call it
+  a day acts as one press, and leaves the whole report in sight. The sliders and Release need no
+  scrolling before it, or in the next try.
 - Tab reaches every control, and the arrow keys turn the island. Release keeps the focus through a
   flight, and Enter that's held down releases one balloon.
 - All that the page shows. Page tests read back the chart, the forecast, the ledger and the day's
