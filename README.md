@@ -79,8 +79,8 @@ one.
   air has landed, the address is the first village that's waiting, and the rings may take a few
   seconds to chart the upper layers again. A reload also resets the three settings.
 - Signs move up or down to keep apart. A height slides out from under the buttons, with a line back
-  to its dot. One that would run into a sign goes just below its dot, and is left out if there's no
-  room there either.
+  to its dot. One that would run into a sign goes just below its dot, or else slides in the same
+  way. It's left out if it would slide off the picture or run into a lower height.
 - A tap picks the village whose sign it's on, or else the one that would get a parcel there, or else
   one that it only just missed.
 - On a phone, a marked envelope has a tag that says Fragile or Urgent. The pad gives the chosen one's

@@ -36,18 +36,20 @@ pub fn draw(brush: Brush, ring: Sighting, now: F64, buttons: [Patch], signs: [Pa
   draw_heights(brush, thread[..ring.stretches.count(it => F64(it.ends_at) <= now)], buttons, signs)
 }
 
-// Marks the top of each layer. A height is written just above its dot, or just below if a sign is
-// in the way. It's left out if it would still run into a sign, or into an earlier height.
+// Marks the top of each layer. A height that a sign is in the way of goes below its dot, or else
+// slides clear. One that would slide off the canvas, or run into an earlier one, is left out.
 fn draw_heights(brush: Brush, climbed: [route.Segment], buttons: [Patch], signs: [Patch]) {
+  obstacles = buttons + signs
   var taken = List<Pixel>()
   for segment in climbed {
     corner = brush.lens.pixel(segment.to)
     brush.dot(corner, 3.0, color.layer_colors[segment.layer])
     side = if corner.x < brush.lens.center.x { -1.0 } else { 1.0 }
-    var beside = Pixel { x: corner.x + side * 22.0, y: corner.y - 7.0 }
-    if runs_into(signs, beside) { beside.y = corner.y + 7.0 }
-    place = clear_of(buttons, beside)
-    if runs_into(signs, place) { continue }
+    above = Pixel { x: corner.x + side * 22.0, y: corner.y - 7.0 }
+    below = Pixel { ..above, y: corner.y + 7.0 }
+    beside = if runs_into(signs, above) and not runs_into(obstacles, below) { below } else { above }
+    place = clear_of(obstacles, beside)
+    if place != beside and place.x < 21.0 { continue }
     if taken.any(it => (it.x - place.x).abs() < 38.0 and (it.y - place.y).abs() < 13.0) { continue }
     if place != beside {
       draw_leader(brush, corner, place, color.layer_colors[segment.layer])
@@ -63,10 +65,10 @@ fn runs_into(patches: [Patch], place: Pixel) -> Bool {
   patches.any(it => it.overlaps(Patch { middle: place, width: 42.0, height: 16.0 }))
 }
 
-// The buttons are in the top right corner, so a height slides left to get out from under them.
-fn clear_of(buttons: [Patch], place: Pixel) -> Pixel {
+// The buttons are in the top right corner, so a height always slides left.
+fn clear_of(obstacles: [Patch], place: Pixel) -> Pixel {
   var moved = place
-  while runs_into(buttons, moved) { moved.x -= 1.0 }
+  while runs_into(obstacles, moved) { moved.x -= 1.0 }
   moved
 }
 
