@@ -100,84 +100,89 @@ one.
 
 ### Proved
 
-The proofs are about the code in site/src/rules, and none reaches the page. Under each rule is where
-its proof stops.
+The proofs are about the rules, in site/src/rules. Three things that many of them rely on are only
+tested:
 
-- **Rings and balloons feel the same wind.** In each layer, each moves by just that layer's wind for
-  the time that it spends there.
-  - How long that time is, and where they're painted, are only tested.
-- **The wind stays fixed for the day.** Nothing that can be done to a day changes its wind, or a
-  flight that has been released.
-  - A reload or another tab's move rebuilds the day. That's proved to have the same number, and to
-    be dealt from that number in the one way that all days are. Adding the marks and the tank changes
-    neither its wind nor its villages. That its flights come back, and that the dealing is still the
-    one that was published, are only tested.
-- **The chart shows only heights that something has passed through.** A layer has a reading exactly
-  when a ring or a balloon has risen right through it. The reading is within 0.7 m/s each way from
-  the rings, 0.2 after one flight and 0.1 after two, and is exact after three. Working out the chart
-  never panics.
-  - This is about the chart's values. Its rows, arrows and words are only tested.
-- **Every flight adds measurements.** By the time it lands, it has been counted in every layer below
-  its release.
-- **A parcel goes to the nearest village within 400 m, and is lost exactly when there's none.** A
-  tie goes to the one that's listed first. This holds for any landing at all, and never panics.
-  - The proof takes the villages' places as given. Those, and what the ledger, the news and the pins
-    say, are only tested.
-- **A parcel lands inside the square that was forecast for it.** The forecast's route rides the
-  chart's wind, and its square is just as wide as the chart's errors add up to.
-  - That the page draws this forecast, and holds it still during the flight, is only tested.
-- **When the chart is sure, the pencil warns exactly when the parcel goes astray,** and names the
-  village that gets it. By any chart, it names whichever other village would get a parcel at the ✕,
-  unless the parcel could land anywhere.
-  - How wide a square has to be to count as anywhere is only tested, and so are the note's words and
-    the offer.
-- **The page is told nothing early.** It gets a journey only as far as the layer that it's in, a
-  landing once it has happened, and a solution once the day is over.
-  - The present layer is given whole, so that things can glide. That the picture and the camera
-    don't run ahead within it is only tested.
+- **The page.** No proof says that a button makes the right move, or that the picture, the words and
+  the tunes match what the rules have worked out.
+- **Saving.** No proof says that the page writes a save, that the save holds every flight, or that a
+  reload or another tab brings those flights back. So it's only tested that deliveries, used gas and
+  stars outlast a reload. A move that couldn't be saved is lost then, and the player is warned of it.
+- **The island's own figures:** where the villages are, how fast things rise and fall, which goods
+  each day has and which of them need care.
+
+Where a proof stops short in some other way, that's said under its rule.
+
+#### The wind and the chart
+
+- **Rings and balloons feel the same wind.** In each layer, they move by just that layer's wind for
+  the time that they spend there.
+- **The wind stays fixed for the day.** No move changes it, or a flight that has been released. A
+  day's wind and villages depend only on its number, with marks and a tank or without.
+  - That each number still gives the day that was published is only tested.
 - **The rings melt 300 m lower each day,** from 2,700 m to 1,500 m, and then that starts over.
-- **A day has mail for five different villages, and each delivery can be made** with some setting.
-  - This is for a day that has been dealt. Nothing proves that the search for its wind ends, and it
-    would panic after 400 tries, of which about one in eight works.
-- **Each limit is the strictest that's met by at least half of the settings that reach its village,**
-  and on a day with a tank, mail has a mark exactly when its goods need care.
-  - Which goods need care, which day has which goods, and the envelopes' words are only tested.
-- **A parcel is spoiled exactly when it reaches its own village without meeting its mark.** It's broken
-  if its parachute is under the limit, and late if its flight is a second or more over. The rules can
-  tell which before the release, and are never wrong about a parcel that gets there.
-  - The pad's warning, the news, the ledger, the pin and the tune are only tested.
-- **A tank holds the least lift that delivers each parcel unspoiled, and the day's spare.** With a
-  tank, each hint delivers its parcel unspoiled, and no setting with less lift would.
-- **Every day can earn three stars.** On a new try, the five solutions are all released in turn, and
-  all are delivered unspoiled.
-  - This is for a player who knows them. It doesn't say that the chart is enough to find them.
-- **The gas that's left is the tank less the lifts released in this try,** and is never below zero.
-  - That no reload gives any back is only tested. A release that couldn't be saved is lost at a
-    reload, with its gas, and the player is told that the game isn't being saved.
-- **A try has marks and a tank exactly when it's Day 2 or later,** unless its save has flights and
-  doesn't say that they were made with them. The save for a release says which kind of try it's in.
-  - That the page writes this save, and that an older one reads as not saying so, are only tested.
-- **A balloon can go exactly when** none is up, fewer than eight have flown, its village is waiting,
-  any tank has gas for its lift and the player hasn't called it a day. A village is served exactly
-  when it has picked up an unspoiled parcel with its own address. A try ends when the player calls it
-  a day, or when the mail, the balloons or the gas run out and no balloon is up. It earns the stars
-  that How to play gives.
-- **Calling it a day ends any try that has had a release, and does nothing before one.** It leaves no
-  balloon up, loses no delivery and never lowers the total of stars. No balloon goes after it.
-  - When the button shows, and what the report says, are only tested.
-- **A try that the player ended comes back ended.** Its save says that it was, and the save for the
-  next try or day doesn't. A save that says so opens as a finished try, if its first launch is for a
-  village that has mail that day.
-  - That a real save's first launch is such a one, that the page writes the save, and that a reload
-    or another tab reads it, are only tested.
-- **No move lowers the total of stars, and no day adds more than three.** A day adds the best of its
-  finished tries. A try that's over keeps its stars, and trying again or starting the next day
-  carries the total over exactly.
-  - That the page's buttons make these moves, and that the total survives a reload or another tab,
-    are only tested.
+- **The chart shows only heights that something has passed through.** A layer has a reading exactly
+  when a ring or a balloon has risen right through it.
+- **Every flight adds measurements.** By the time it lands, it has measured every layer below the
+  height where it let go.
+- **A reading is close to the real wind.** East to west and north to south, it's within 0.7 m/s from
+  the rings, 0.2 after one flight and 0.1 after two. It's exact after three.
+- **A parcel lands inside the square that was forecast for it.** The forecast follows the chart's
+  wind, and its square is just as wide as the chart's errors add up to.
+- **The pencil warns when the wrong village would get a parcel at the ✕,** and names that village,
+  unless the parcel could land anywhere. When the chart is sure, the warning comes exactly when the
+  parcel will go astray.
+  - How wide a square has to be to count as "anywhere" is only tested.
+- **The rules give nothing away early.** They tell the page of a journey only as far as the layer
+  that it's in, of a parcel's fate once it has landed, and of hints once the try is over.
+  - The page gets all of that one layer, so that things can glide. That it doesn't show what's ahead
+    there is only tested.
 
-`stet prove -v` lists what the proofs assume: the claims of Stet's own libraries, and that memory and
-time don't run out.
+#### The mail and the gas
+
+- **A parcel goes to the nearest village within 400 m, and is lost exactly when there's none.** A
+  tie goes to the one that's listed first.
+- **A village stops waiting exactly when it gets its own parcel unspoiled.**
+- **A day has mail for five different villages, and can earn three stars.** Some five launches
+  deliver it all unspoiled, on the gas that there is.
+  - Nothing proves that the chart is enough for a player to find them.
+  - Nor is it proved that every day can be made. The game searches for a wind that reaches five
+    villages. About one in eight does, and it would stop with an error after 400 that don't.
+- **A try has marks and a tank from Day 2,** unless it comes from an older save that already had
+  flights. In a try with marks, mail has one exactly when its goods need care.
+  - That an older save is recognized as one is only tested.
+- **A mark's limit is the strictest that's met by at least half of the settings that reach its
+  village.**
+- **A parcel is spoiled exactly when it reaches its own village without meeting its mark.** It's
+  broken if its parachute is under the limit, and late if its flight is a second or more over. The
+  rules can tell which before the release.
+- **A tank holds the least lift that delivers each parcel unspoiled, plus the day's spare.**
+- **The gas that's left is the tank less the lifts released in this try,** and is never below zero.
+- **Each hint would have delivered its parcel unspoiled in the try that has just ended.** With a
+  tank, no setting could do that on less lift.
+  - After an older save's try, the hints ignore marks and gas. So in the next try they can spoil a
+    parcel, or need more gas than there is.
+
+#### Tries and stars
+
+- **A balloon can go exactly when** none is up, fewer than eight have flown, its village is waiting,
+  any tank has gas for its lift and the player hasn't called it a day.
+- **A try ends** when the player calls it a day, or when the mail, the balloons or the gas run out
+  and no balloon is up.
+- **Calling it a day ends any try that has had a release, and does nothing before one.** It leaves no
+  balloon up, loses no delivery and never lowers the total of stars.
+- **An ended try's save says that the player ended it,** and the save for the next try or day
+  doesn't. Such a save opens as a finished try, so long as its first flight was for a village that
+  has mail that day.
+  - Since that relies on saving, it's only tested that a try stays ended after a reload or in
+    another tab.
+- **Three or four deliveries earn one star, and all five earn two,** or three with no more than one
+  miss.
+- **No move lowers the total of stars.** A day adds the best of its finished tries, which is at most
+  three. Trying again or starting the next day carries the total over exactly.
+
+The proofs don't rule out the errors that are under "Checked as it runs". `stet prove -v` lists what
+they assume: the claims of Stet's own libraries, and that memory and time don't run out.
 
 ### Kept by the compiler
 
