@@ -9,6 +9,7 @@ It's written in Stet, whose pages are experimental. It has only been tried in Ch
     stet run --watch    # serves it at http://127.0.0.1:8080, and needs Node 22.15 or later
     stet prove          # proves the claims
     stet test           # runs the tests, most of the page's in Chromium
+    stet test --scripts # also runs site/test, which drives the built site in Chromium
     stet release        # writes the site to site/dist
 
 ## The owner's rules
@@ -50,6 +51,8 @@ It's written in Stet, whose pages are experimental. It has only been tried in Ch
   game is being saved.
 - **Calling it a day never lowers the total of stars.**
 - **A height never runs into a sign.** It's moved clear, or left out.
+- **Scrolling never changes the settings.** A touch that scrolls the page leaves each as it was
+  before that touch. A tap, a sideways drag, the mouse and the keys set a slider.
 
 ## How to play
 
@@ -83,6 +86,8 @@ one.
   way. It's left out if it would slide off the picture or run into a lower height.
 - A tap picks the village whose sign it's on, or else the one that would get a parcel there, or else
   one that it only just missed.
+- A slider follows a finger as soon as it lands, and goes back once that finger starts to scroll. A
+  finger that stops a gliding page counts as scrolling.
 - On a phone, a marked envelope has a tag that says Fragile or Urgent. The pad gives the chosen one's
   limit on any screen.
 - "The gas ran out." is also said when the eighth balloon empties the tank. The report counts spoiled
@@ -220,6 +225,8 @@ the largest possible day or star count fails one when that day ends or is left.
 - At 390 by 800 and 844 by 390, Day 13's tags, limit, gas and warning are in sight with the sliders
   and Release.
 - A number is tied to its unit in the pencil's note, the news, the marks and the hints.
+- At 390 by 664, no swipe, second finger, wheel or finger that stops a glide changes a setting, in
+  among taps, drags, clicks and keys that do.
 - A double click or tap on either of the report's buttons acts as one.
 - At 1366 by 768, 390 by 800 and 844 by 390, a double click, a double tap or a held Enter on Call it
   a day acts as one press, and leaves the whole report in sight. The sliders and Release need no

@@ -1,4 +1,5 @@
 // The balloon's three settings, and the button that releases it.
+import browser
 import ../game
 import ../preferences
 import ../rules/balloon { Lift, Parachute, Release, Settings, largest_size, lowest_release }
@@ -97,7 +98,28 @@ pub view LaunchPad() {
   </section>
 }
 
+fn touch_of(handle: EventHandle) -> TouchEvent {
+  browser.event_of(handle)?.as<TouchEvent>() else panic("only a touch's handler asks for its event")
+}
+
+// A browser moves a slider as soon as a finger lands on it, even one that goes on to scroll. So a
+// finger counts only while the page has its pointer. To scroll, the browser cancels that pointer,
+// and it gives none for a finger that joins in.
 view Dial(name: Str, setting: Int, shown: Str, low: Int, high: Int, on.set: Int, children: view()) {
+  var before_touch: Int? = none
+  var has_pointer = false
+
+  fn begin_touch(touch: TouchEvent) {
+    if @before_touch is none { @before_touch = setting }
+
+    // A touch that can't be prevented has caught the page while it was still gliding.
+    if not touch.cancelable { @has_pointer = false }
+  }
+
+  fn end_touch(touch: TouchEvent) {
+    if not touch.touches.any(finger => finger.target == touch.target) { @before_touch = none }
+  }
+
   <label>
     <span class="reading"><span>{name}</span><b>{shown}</b></span>
     <input
@@ -108,7 +130,16 @@ view Dial(name: Str, setting: Int, shown: Str, low: Int, high: Int, on.set: Int,
       max={high}
       value={setting}
       disabled={game.is_flying}
-      on.input={on.set(value)}
+      on.pointerdown={@has_pointer = true}
+      on.pointerup={@has_pointer = false}
+      on.pointercancel={
+        @has_pointer = false
+        if @before_touch is some(before) { on.set(before) }
+      }
+      on.touchstart={begin_touch(touch_of(event.handle))}
+      on.touchend={end_touch(touch_of(event.handle))}
+      on.touchcancel={end_touch(touch_of(event.handle))}
+      on.input={if @has_pointer or @before_touch is none { on.set(value) }}
     />
     <small>children()</small>
   </label>
