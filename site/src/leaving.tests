@@ -1,6 +1,9 @@
 // Which presses can take the player away from a report.
+import json
 import test_tabs { BrowserTab, becomes_true, css, wait }
-import ./playing { open_day, send, set_balloon, text_of }
+import ./playing { launch, open_day, send, set_balloon, text_of }
+import ./rules/flight { Launch }
+import ./rules/logbook { Logbook }
 
 with test_tabs
 
@@ -43,4 +46,143 @@ test "an Enter or a click that's meant for Release, as the last parcel lands, le
 
   expect text_of(tab, ".summary, .ran-out")
     == "3 balloons flown: 1 delivered, 1 spoiled, 1 lost. | The gas ran out."
+}
+
+// Every way that a report can come.
+type Ending =
+  | called_off
+  | out_of_gas
+  | out_of_balloons
+  | all_delivered
+  | elsewhere
+  | reload
+  | catch_up
+
+const cheap_miss = launch(:pumice_green, 600, 1, 1)
+const dear_miss = launch(:pumice_green, 600, 9, 1)
+
+const all_but_lantern_head: List<Launch> = [
+  launch(:pumice_green, 1_200, 1, 4),
+  launch(:gull_quay, 900, 2, 7),
+  launch(:great_kettle, 600, 1, 8),
+  launch(:saltmarsh, 1_500, 1, 7),
+]
+
+fn day_13(launches: List<Launch>, is_called_off: Bool = false) -> Text {
+  json.encode(Logbook { day_number: 13, launches, is_called_off, is_strict: true })
+}
+
+fn fly_last(tab: BrowserTab, earlier: List<Launch>, meters: Int, lift: Int, parachute: Int) {
+  tab.store(:local, "logbook", day_13(earlier))
+  set_balloon(tab, meters, lift, parachute)
+  tab.press_in(css(".release"), "enter")
+  wait_for_report(tab)
+}
+
+// Returns at the moment that the report appears.
+fn end_day_13(tab: BrowserTab, ending: Ending) {
+  ended = day_13([dear_miss], is_called_off: true)
+  match ending {
+    :called_off => {
+      tab.store(:local, "logbook", day_13([dear_miss]))
+      tab.press_in("Call it a day", "enter")
+    }
+    :out_of_gas => fly_last(tab, [dear_miss], 600, 6, 1)
+    :out_of_balloons => fly_last(tab, List.filled(7, cheap_miss), 600, 8, 1)
+    :all_delivered => fly_last(tab, all_but_lantern_head, 2_700, 2, 1)
+    :elsewhere => tab.store(:local, "logbook", ended)
+    :reload => {
+      tab.store(:local, "logbook", ended)
+      wait(1s)
+      tab.reload()
+    }
+
+    // A tab that has slept catches up at its next press, which puts one report in another's place.
+    :catch_up => {
+      tab.store(:local, "logbook", day_13([cheap_miss], is_called_off: true))
+      wait(1s)
+      tab.store(:local, "logbook", ended, is_heard: false)
+      tab.press("enter")
+    }
+  }
+}
+
+type Presser = enter | space | mouse | finger
+
+fn press_down(tab: BrowserTab, presser: Presser, button: Str) {
+  match presser {
+    :enter | :space => {
+      tab.focus(button)
+      tab.key_down(presser.name)
+    }
+    :mouse => {
+      tab.hover(button)
+      tab.pointer_down()
+    }
+    :finger => tab.finger_down(button, 40.0, 15.0)
+  }
+}
+
+fn let_go(tab: BrowserTab, presser: Presser) {
+  match presser {
+    :enter | :space => tab.key_up(presser.name)
+    :mouse => tab.pointer_up()
+    :finger => tab.finger_up()
+  }
+}
+
+fn press(tab: BrowserTab, presser: Presser, button: Str) {
+  press_down(tab, presser, button)
+  let_go(tab, presser)
+}
+
+test "however a report comes, no press in its first half second leaves it, and the next one does" {
+  set_time_limit(300s)
+  (tab, ending) = (open_day(13), each(Ending.all))
+  for i, presser in Presser.all {
+    end_day_13(tab, ending)
+    saved = tab.stored(:local, "logbook")
+    for pause in [0ms, 450ms] {
+      wait(pause)
+      for button in [same_day, next_day] { press(tab, presser, button) }
+      expect tab.stored(:local, "logbook") == saved
+    }
+
+    // This one begins in time to be ignored, and ends too late.
+    is_key = presser is :enter | :space
+    press_down(tab, presser, if is_key { next_day } else { same_day })
+    wait(100ms)
+    if is_key { tab.key_repeat(presser.name) }
+    let_go(tab, presser)
+    expect tab.stored(:local, "logbook") == saved and tab.is_focused(next_day)
+
+    (button, title) = [(next_day, "Day 14"), (same_day, "Day 13")][(i + Int(ending)) % 2]
+    press(tab, presser, button)
+    expect text_of(tab, ".mailbag h2, .supply") == "{title} | 8 left"
+    wait(1s)
+  }
+}
+
+test "a key or a finger that was already down when the report came doesn't leave it" {
+  set_time_limit(120s)
+  (tab, presser) = (open_day(13), each(Presser.all))
+  ended = day_13([dear_miss], is_called_off: true)
+  tab.store(:local, "logbook", ended)
+  (page, box) = (css("main"), tab.bounding_box(next_day))
+  tab.store(:local, "logbook", day_13([dear_miss]))
+  tab.focus(css("canvas"))
+  match presser {
+    :enter | :space => tab.key_down(presser.name)
+    :mouse => {
+      tab.point_at(page, box.x + 40.0, box.y + 15.0)
+      tab.pointer_down()
+    }
+    :finger => tab.finger_down(page, box.x + 40.0, box.y + 15.0)
+  }
+
+  tab.store(:local, "logbook", ended)
+  wait(600ms)
+  if presser is :enter | :space { tab.key_repeat(presser.name) }
+  let_go(tab, presser)
+  expect tab.stored(:local, "logbook") == ended and tab.is_focused(next_day)
 }
