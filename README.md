@@ -53,6 +53,8 @@ It's written in Stet, whose pages are experimental. It has only been tried in Ch
 - **A height never runs into a sign.** It's moved clear, or left out.
 - **Scrolling never changes the settings.** A touch that scrolls the page leaves each as it was
   before that touch. A tap, a sideways drag, the mouse and the keys set a slider.
+- **No press in a report's first half second leaves it,** however the try ended. Its two buttons
+  ignore the keys, the mouse and fingers until then, and Start Day keeps the focus.
 
 ## How to play
 
@@ -95,6 +97,8 @@ one.
 - Calling it a day with a balloon in the air lands it at once, as a reload does, and its parcel
   counts. The report then says "You called it a day.", even if that flight would have ended the try,
   and doesn't say that the gas ran out.
+- A press is judged by when it began, so one that's held past a report's first half second is still
+  ignored. A report that comes with a reload or from another tab has its half second too.
 - The last trail comes back after a reload. The camera doesn't stay back for it, so one that runs far
   out to sea can leave the picture.
 - A save says whether its try has marks and a tank. A build from before them drops that when it
@@ -227,6 +231,8 @@ the largest possible day or star count fails one when that day ends or is left.
 - A number is tied to its unit in the pencil's note, the news, the marks and the hints.
 - At 390 by 664, no swipe, second finger, wheel or finger that stops a glide changes a setting, in
   among taps, drags, clicks and keys that do.
+- However a report comes, Enter, Space, the mouse and a finger do nothing to its buttons for half a
+  second, and then work.
 - A double click or tap on either of the report's buttons acts as one.
 - At 1366 by 768, 390 by 800 and 844 by 390, a double click, a double tap or a held Enter on Call it
   a day acts as one press, and leaves the whole report in sight. The sliders and Release need no

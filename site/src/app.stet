@@ -22,7 +22,7 @@ view Page() {
     <Stage/>
     <div class="panel desk">
       <Mailbag/>
-      if game.is_over { <DayReport/> } else { <LaunchPad/> }
+      if game.is_over { <DayReport key={game.tries_begun}/> } else { <LaunchPad/> }
       <div class="quiet-buttons">
         <Help/>
         if game.is_under_way {

@@ -2,8 +2,8 @@
 import json
 import test_tabs { BrowserTab, css, role, wait }
 import ./playing {
-  four_deliveries, hold, launch, open_day, open_game, open_saved, send, set_balloon, short_hop,
-  text_of,
+  four_deliveries, hold, launch, leave_report, open_day, open_game, open_saved, send, set_balloon,
+  short_hop, text_of,
 }
 import ./rules/logbook { Logbook }
 
@@ -46,7 +46,7 @@ test "an ended try earns its star and its hints, outlasts a reload and leads to 
     tab.reload()
   }
 
-  tab.click("Start Day 2")
+  leave_report(tab, "Start Day 2")
   expect_new_try(tab, 39)
   expect text_of(tab, ".total-stars") == "★ 1"
 }
@@ -64,7 +64,7 @@ test "the next try starts with a full tank, and its report gives its own ending"
   tab.click(button)
   expect_report(tab, 0, "2 balloons flown: 0 delivered, 1 spoiled, 1 lost.")
 
-  tab.click("Try this day again")
+  leave_report(tab, "Try this day again")
   expect_new_try(tab, 15)
   tab.reload()
   expect_new_try(tab, 15)
@@ -87,7 +87,7 @@ test "ending a poorer try leaves the day's best in the total" {
   tab.click(button)
   expect_report(tab, 1, "3 balloons flown: 3 delivered.")
   expect text_of(tab, ".total-stars, .best") == "★ 5 | Your best today: ★ 2"
-  tab.click("Start Day 3")
+  leave_report(tab, "Start Day 3")
   expect text_of(tab, ".mailbag h2, .total-stars") == "Day 3 | ★ 5"
 }
 
@@ -149,7 +149,7 @@ test "a try can be ended when the browser can't save, and the player is told tha
   expect tab.is_visible("This game isn't being saved.")
 
   tab.set_storage_full(false)
-  tab.click("Start Day 2")
+  leave_report(tab, "Start Day 2")
   tab.reload()
   expect_new_try(tab, 39)
   expect text_of(tab, ".total-stars") == "★ 1"
@@ -184,7 +184,7 @@ test "the controls, then the whole report and then the next try's controls need 
   expect tab.bounding_box(button).y == tab.bounding_box("How to play").y
   tab.click(button)
   expect_in_sight(tab, height, ".day-report > *")
-  tab.click("Try this day again")
+  leave_report(tab, "Try this day again")
   expect_in_sight(tab, height, ".gas, [type=range], .release")
 }
 

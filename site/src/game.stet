@@ -21,6 +21,9 @@ live saved = storage.slot(logbook_key, Logbook {}, shows_notice: false, on.outsi
 pub var today = @saved.value.replay()
 pub var settings = first_settings
 
+// How many times `today` has become a different try, here or by another tab's doing.
+pub var tries_begun = 0
+
 // The wind that's blowing is that of the day that's shown and saved.
 tested claim @today.round.number == @day_number
 
@@ -135,8 +138,17 @@ fn catch_up() -> Bool {
 }
 
 fn resume() {
+  if not is_try_going_on_in(@saved.value) { @tries_begun += 1 }
   @today = @saved.value.replay()
   @picked = none
+}
+
+fn is_try_going_on_in(book: Logbook) -> Bool {
+  flown = @today.launches()
+  not @is_over
+    and book.day_number == @today.round.number
+    and flown.size <= book.launches.size
+    and book.launches[..flown.size] == flown
 }
 
 task keep_time {

@@ -2,8 +2,8 @@
 import json
 import test_tabs { BrowserTab, css, role, wait }
 import ./playing {
-  chart_column, five_deliveries, four_deliveries, launch, open_game, open_saved, send, set_balloon,
-  short_hop, text_of, wait_for_landing,
+  chart_column, five_deliveries, four_deliveries, launch, leave_report, open_game, open_saved, send,
+  set_balloon, short_hop, text_of, wait_for_landing,
 }
 
 with test_tabs
@@ -20,7 +20,7 @@ test "the last delivery ends the day, and the next has new wind, new mail and a 
   expect tab.count(css(".earned")) == 3
 
   first_mail = text_of(tab, ".mailbag strong")
-  tab.click("Start Day 2")
+  leave_report(tab, "Start Day 2")
   expect text_of(tab, ".mailbag strong") != first_mail
   tab.reload()
   expect text_of(tab, ".mailbag h2") == "Day 2" and text_of(tab, ".total-stars") == "★ 7"
@@ -41,7 +41,7 @@ test "a day that runs out of balloons gives a hint that works, and can be tried 
   expect text_of(tab, ".day-report li") == "Saltmarsh 900 m · 5 kg · 6 m²"
   expect tab.is_disabled("Mail for Saltmarsh") and tab.count(css(".earned")) == 1
 
-  tab.click("Try this day again")
+  leave_report(tab, "Try this day again")
   expect text_of(tab, ".mailbag h2") == "Day 1" and text_of(tab, ".total-stars") == "★ 1"
   tab.click("Fast flights")
   send(tab, "Saltmarsh", 900, 5, 6)
@@ -60,7 +60,7 @@ test "three stars outlast another try, a reload and a try that earns none" {
   set_time_limit(300s)
   tab = open_saved(Logbook { launches: five_deliveries })
   tab.click("Fast flights")
-  tab.click("Try this day again")
+  leave_report(tab, "Try this day again")
   expect text_of(tab, ".supply") == "8 left" and text_of(tab, ".total-stars") == "★ 3"
   tab.reload()
   expect text_of(tab, ".supply") == "8 left" and text_of(tab, ".total-stars") == "★ 3"
@@ -71,7 +71,7 @@ test "three stars outlast another try, a reload and a try that earns none" {
 
   expect tab.is_visible(role(:img, "0 of 3 stars")) and tab.count(css(".earned")) == 0
   expect tab.is_visible("Your best today: ★ 3")
-  tab.click("Start Day 2")
+  leave_report(tab, "Start Day 2")
   expect text_of(tab, ".mailbag h2") == "Day 2" and text_of(tab, ".total-stars") == "★ 3"
 }
 
@@ -80,13 +80,13 @@ test "a day that earns three stars twice counts once" {
   tab = open_saved(Logbook { launches: List.filled(8, short_hop) })
   tab.click("Fast flights")
   for _ in 0..2 {
-    tab.click("Try this day again")
+    leave_report(tab, "Try this day again")
     deliver_all(tab)
     expect text_of(tab, ".total-stars") == "★ 3"
     expect not tab.has_text(css(".day-report"), "Your best")
   }
 
-  tab.click("Start Day 2")
+  leave_report(tab, "Start Day 2")
   expect text_of(tab, ".total-stars") == "★ 3"
 }
 
@@ -110,7 +110,7 @@ test "whatever its tries earn, a day adds the best of them to the total, and no 
   tab = open_saved(Logbook { earlier_stars: 10 })
   var best = 0
   for i, stars in tries {
-    if i > 0 { tab.click("Try this day again") }
+    if i > 0 { leave_report(tab, "Try this day again") }
     expect text_of(tab, ".total-stars") == "★ {10 + best}"
     fly_elsewhere(tab, tries_by_stars[stars])
     expect tab.is_visible(role(:img, "{stars} of 3 stars"))
@@ -120,7 +120,7 @@ test "whatever its tries earn, a day adds the best of them to the total, and no 
   }
 
   // The next day starts with no best of its own.
-  tab.click("Start Day 2")
+  leave_report(tab, "Start Day 2")
   expect text_of(tab, ".total-stars") == "★ {10 + best}"
   fly_elsewhere(tab, List.filled(8, short_hop))
   expect tab.is_visible(role(:img, "0 of 3 stars")) and text_of(tab, ".best") == ""
@@ -130,7 +130,7 @@ test "whatever its tries earn, a day adds the best of them to the total, and no 
 test "a day starts over with its first village, whichever was picked last" {
   tab = open_saved(Logbook { launches: List.filled(7, short_hop) })
   send(tab, "Windlass", 600, 9, 1)
-  tab.click("Try this day again")
+  leave_report(tab, "Try this day again")
   expect tab.is_enabled("Release for Pumice Green")
 }
 
@@ -202,6 +202,7 @@ test "a tab that slept through another's play catches up, and doesn't save over 
   tab = open_saved(Logbook { launches })
   later = json.encode(Logbook { day_number: 5, earlier_stars: 9 })
   tab.store(:local, "logbook", later, is_heard: false)
+  wait(500ms)
   tab.click(button)
   expect tab.stored(:local, "logbook") == later
   expect text_of(tab, ".mailbag h2") == "Day 5" and text_of(tab, ".total-stars") == "★ 9"
@@ -220,7 +221,7 @@ test "play goes on when the browser can't save" {
   tab = open_saved(Logbook { launches: List.filled(8, short_hop) })
   expect tab.is_visible(role(:img, "0 of 3 stars"))
   tab.set_storage_full(true)
-  tab.click("Start Day 2")
+  leave_report(tab, "Start Day 2")
   expect text_of(tab, ".mailbag h2") == "Day 2" and text_of(tab, ".supply") == "8 left"
   for _ in 0..2 { send(tab, "Pumice Green", 600, 9, 1) }
   expect text_of(tab, ".mailbag h2") == "Day 2" and text_of(tab, ".supply") == "6 left"
@@ -281,7 +282,7 @@ test "any save that can't be read is reported, until a release and never after i
     expect alerts(tab) == unsaved
   }
 
-  tab.click("Try this day again")
+  leave_report(tab, "Try this day again")
   expect alerts(tab) == unsaved
 }
 
@@ -294,6 +295,7 @@ test "after any move, the player is warned just when that move wasn't saved" {
   for i, button in [release_button, each("Try this day again", "Start Day 2"), release_button] {
     earlier = tab.stored(:local, "logbook")
     tab.set_storage_full(refusals[i])
+    wait(500ms)
     tab.click(button)
     wait_for_landing(tab)
     expect (tab.stored(:local, "logbook") == earlier) == refusals[i]
@@ -311,6 +313,7 @@ test "a tab that couldn't save doesn't later save over the stars that another ha
   send(tab, "Saltmarsh", 600, 9, 1)
   tab.set_storage_full(false)
   tab.store(:local, "logbook", json.encode(Logbook { day_number: 5, earlier_stars: 9 }))
+  wait(500ms)
   tab.click(button)
   warning = alerts(tab)
   tab.reload()

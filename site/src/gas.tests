@@ -2,7 +2,8 @@
 import json
 import test_tabs { css, role, wait }
 import ./playing {
-  launch, open_day, open_game, open_saved, send, set_balloon, text_of, wait_for_landing,
+  launch, leave_report, open_day, open_game, open_saved, send, set_balloon, text_of,
+  wait_for_landing,
 }
 import ./rules/logbook { Logbook }
 
@@ -49,7 +50,7 @@ test "a lift that there's no gas for isn't released, and the day ends when the t
     "Windlass 3,000 m · 2 kg · 1 m²",
   ]
 
-  tab.click("Try this day again")
+  leave_report(tab, "Try this day again")
   expect text_of(tab, ".gas") == "39 kg of gas"
   expect text_of(tab, ".mailbag .mark") == "Fragile: 6 m² or more | Urgent: 35 min"
 }
@@ -81,7 +82,7 @@ test "a day that the gas cuts short keeps the star that it has earned" {
 
   tab = open_saved(Logbook { day_number: 13, launches, is_strict: true })
   expect tab.is_visible("The gas ran out.") and tab.is_visible(role(:img, "1 of 3 stars"))
-  tab.click("Start Day 14")
+  leave_report(tab, "Start Day 14")
   expect text_of(tab, ".total-stars") == "★ 1"
 }
 

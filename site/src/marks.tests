@@ -1,7 +1,7 @@
 // Mail that needs care, as the player sees it.
 import json
 import test_tabs { BrowserTab, css, role }
-import ./playing { chart_column, open_day, open_game, send, set_balloon, text_of }
+import ./playing { chart_column, leave_report, open_day, open_game, send, set_balloon, text_of }
 import ./rules/logbook { Logbook }
 
 with test_tabs
@@ -138,7 +138,7 @@ test "an older save's try goes on with no marks and no tank, and the next try ha
   deliver_unmarked_mail(tab)
   expect text_of(tab, ".total-stars") == "★ 6"
 
-  tab.click("Try this day again")
+  leave_report(tab, "Try this day again")
   expect marked_mail(tab) == day_2_marks and text_of(tab, ".gas") == "39 kg of gas"
   expect text_of(tab, ".total-stars") == "★ 6"
   send(tab, "Gull Quay", 2_400, 5, 5)

@@ -70,6 +70,12 @@ pub fn send(tab: BrowserTab, village: Str, meters: Int, lift: Int, parachute: In
   wait_for_landing(tab)
 }
 
+// A report takes no press for its first half second.
+pub fn leave_report(tab: BrowserTab, button: Str) {
+  wait(500ms)
+  tab.click(button)
+}
+
 // Holds a key down for long enough that a fast flight lands, and another could.
 pub fn hold(tab: BrowserTab, key: Str) {
   tab.key_down(key)

@@ -1,12 +1,13 @@
 import json
 import test_tabs { BrowserTab, css, wait }
-import ../playing { five_deliveries, open_game, open_saved, short_hop, text_of }
+import ../playing { five_deliveries, leave_report, open_game, open_saved, short_hop, text_of }
 import ../rules/logbook { Logbook }
 
 with test_tabs
 
 test "a double click on Try this day again leaves the settings as a day starts with them" {
   tab = open_saved(Logbook { launches: five_deliveries })
+  wait(500ms)
   tab.double_click("Try this day again")
   expect text_of(tab, ".reading b") == "1,200 m | 5 kg | 4 m²"
   expect text_of(tab, ".supply") == "8 left" and text_of(tab, ".total-stars") == "★ 3"
@@ -49,7 +50,7 @@ test "a double click or tap anywhere on the report's buttons starts the day, and
 
 test "a slider takes the next press after the report's, and both halves of its own double click" {
   tab = open_saved(Logbook { launches: five_deliveries })
-  tab.click("Try this day again")
+  leave_report(tab, "Try this day again")
   tab.point_at("Lift", 2.0, 10.0)
   tab.pointer_down()
   tab.pointer_up()
