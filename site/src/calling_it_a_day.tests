@@ -3,7 +3,7 @@ import json
 import test_tabs { BrowserTab, css, role, wait }
 import ./playing {
   four_deliveries, hold, launch, leave_report, open_day, open_game, open_saved, send, set_balloon,
-  short_hop, text_of,
+  short_hop, tap_twice, text_of,
 }
 import ./rules/logbook { Logbook }
 
@@ -189,16 +189,6 @@ test "the controls, then the whole report and then the next try's controls need 
 }
 
 type Repeat = double_click | double_tap | held_enter
-
-// Both taps are at one place in the window, though the first may scroll the page.
-fn tap_twice(tab: BrowserTab, x: F64, y: F64) {
-  for _ in 0..2 {
-    page = tab.bounding_box(css("main"))
-    tab.finger_down(css("main"), x - page.x, y - page.y)
-    tab.finger_up()
-    wait(250ms)
-  }
-}
 
 test "a double click, a double tap or a held Enter ends the try, and does no more" {
   set_time_limit(180s)

@@ -87,4 +87,14 @@ pub fn hold(tab: BrowserTab, key: Str) {
   tab.key_up(key)
 }
 
+// Both taps are at one place in the window, though the first may scroll the page.
+pub fn tap_twice(tab: BrowserTab, x: F64, y: F64) {
+  for _ in 0..2 {
+    page = tab.bounding_box(css("main"))
+    tab.finger_down(css("main"), x - page.x, y - page.y)
+    tab.finger_up()
+    wait(250ms)
+  }
+}
+
 pub fn text_of(tab: BrowserTab, selector: Str) -> Text { tab.texts(css(selector)).join(" | ") }

@@ -1,6 +1,7 @@
 // What's in sight as a new try or day starts.
+import json
 import test_tabs { BrowserTab, css, wait }
-import ./playing { open_saved, send, text_of }
+import ./playing { launch, open_game, open_saved, send, tap_twice, text_of }
 import ./rules/logbook { Logbook }
 
 with test_tabs
@@ -30,4 +31,105 @@ test "after two flights on Day 13 and either ending, Day 14 starts with its mail
   wait(500ms)
   tab.tap("Start Day 14")
   expect_mail_in_sight(tab, width, height, "Day 14")
+}
+
+const two_bad_flights = Logbook {
+  day_number: 13,
+  launches: [launch(:pumice_green, 1_200, 5, 8), launch(:pumice_green, 3_000, 8, 1)],
+  best_stars: 1,
+  is_strict: true,
+}
+
+const called_off = Logbook { ..two_bad_flights, is_called_off: true }
+
+const out_of_gas = Logbook {
+  ..two_bad_flights,
+  launches: two_bad_flights.launches + [launch(:gull_quay, 900, 2, 7)],
+}
+
+fn show(tab: BrowserTab, book: Logbook) {
+  tab.store(:local, "logbook", json.encode(book))
+  wait(500ms)
+}
+
+// In a wide window the panel scrolls, and otherwise the page does.
+fn scroll_to_end(tab: BrowserTab) { tab.scroll_by(css(".quiet-buttons"), 2_000.0, 2_000.0) }
+
+test "in any window, however far it's scrolled, a try that starts here or elsewhere shows its mail" {
+  set_time_limit(300s)
+  (width, height) = each(
+    (320, 480),
+    (390, 800),
+    (568, 320),
+    (844, 390),
+    (700, 500),
+    (768, 1_024),
+    (1_280, 300),
+    (1_280, 585),
+  )
+  tab = open_game()
+  tab.resize(width, height)
+  for (book, button, title) in [
+    (called_off, "Start Day 14", "Day 14"),
+    (out_of_gas, "Try this day again", "Day 13"),
+  ] {
+    show(tab, book)
+    tab.focus(button)
+    scroll_to_end(tab)
+    tab.press("enter")
+    expect_mail_in_sight(tab, width, height, title)
+  }
+
+  // Another tab may have ended the try too, with no report here in between.
+  for (book, day_number) in [(called_off, 14), (two_bad_flights, 13), (Logbook {}, 15)] {
+    show(tab, book)
+    scroll_to_end(tab)
+    show(tab, Logbook { day_number })
+    expect_mail_in_sight(tab, width, height, "Day {day_number}")
+  }
+}
+
+test "a move in the same try, here or elsewhere, leaves the page where it was scrolled to" {
+  set_time_limit(120s)
+  tab = open_saved(Logbook { day_number: 13 })
+  tab.resize(390, 664)
+  tab.focus(css(".release"))
+  top = tab.bounding_box(css("main")).y
+  expect top < 0.0
+  tab.press("enter")
+  show(tab, Logbook {
+    ..two_bad_flights,
+    launches: [launch(:pumice_green, 1_200, 5, 4), launch(:pumice_green, 600, 1, 1)],
+  })
+
+  expect text_of(tab, ".supply") == "6 left" and tab.bounding_box(css("main")).y == top
+}
+
+test "a double click or tap acts as one, though its first half scrolls the page" {
+  set_time_limit(300s)
+  (width, height, book) = each(
+    (390, 800, called_off),
+    (844, 390, called_off),
+    (390, 664, out_of_gas),
+    (1_280, 585, out_of_gas),
+  )
+  tab = open_game()
+  tab.resize(width, height)
+  for (button, title) in [("Start Day 14", "Day 14"), ("Try this day again", "Day 13")] {
+    for is_touch in [true, false] {
+      show(tab, book)
+      tab.hover(button)
+      box = tab.bounding_box(button)
+      if is_touch {
+        tap_twice(tab, box.x + box.width * 0.9, box.y + box.height / 2.0)
+      } else {
+        tab.double_click(button)
+      }
+
+      expect_mail_in_sight(tab, width, height, title)
+      expect text_of(tab, ".reading b") == "1,200 m | 5 kg | 4 m²"
+      expect tab.is_checked("Pencil in the route") and tab.count(css("dialog")) == 0
+      expect tab.is_enabled("Release for Pumice Green")
+    }
+  }
 }
