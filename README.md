@@ -55,6 +55,8 @@ It's written in Stet, whose pages are experimental. It has only been tried in Ch
   before that touch. A tap, a sideways drag, the mouse and the keys set a slider.
 - **No press in a report's first half second leaves it,** however the try ended. Its two buttons
   ignore the keys, the mouse and fingers until then, and Start Day keeps the focus.
+- **Every new try or day starts with its number and all five envelopes in sight,** in any window,
+  however the last try ended and wherever the page was scrolled.
 
 ## How to play
 
@@ -99,6 +101,7 @@ one.
   and doesn't say that the gas ran out.
 - A press is judged by when it began, so one that's held past a report's first half second is still
   ignored. A report that comes with a reload or from another tab has its half second too.
+- A try that another tab starts scrolls this one to the top too.
 - The last trail comes back after a reload. The camera doesn't stay back for it, so one that runs far
   out to sea can leave the picture.
 - A save says whether its try has marks and a tank. A build from before them drops that when it
@@ -233,7 +236,8 @@ the largest possible day or star count fails one when that day ends or is left.
   among taps, drags, clicks and keys that do.
 - However a report comes, Enter, Space, the mouse and a finger do nothing to its buttons for half a
   second, and then work.
-- A double click or tap on either of the report's buttons acts as one.
+- A double click or tap on either of the report's buttons acts as one, even when the page scrolls.
+- In ten windows, from 280 by 653 to 1280 by 585, a new try starts with its mail in sight.
 - At 1366 by 768, 390 by 800 and 844 by 390, a double click, a double tap or a held Enter on Call it
   a day acts as one press, and leaves the whole report in sight. The sliders and Release need no
   scrolling before it, or in the next try.

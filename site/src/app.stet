@@ -14,13 +14,22 @@ import ./views/wind_chart { WindChart }
 
 with Lettering = CanvasLettering {}, Speaker = BrowserSpeaker {}
 
+// A try starts with its mail in sight. In a wide window it's the desk that scrolls, and not the
+// page.
+task show_the_mail {
+  restart on game.tries_begun
+
+  if game.tries_begun == 0 or game.is_over { return }
+  for id in ["html", "desk"] { Window.scroll(id, 0, 0) }
+}
+
 view Page() {
   <main
     class="game light"
     on.mousedown={if double_press.is_second_half(event) { event.prevent_default() }}
   >
     <Stage/>
-    <div class="panel desk">
+    <div id="desk" class="panel desk">
       <Mailbag/>
       if game.is_over { <DayReport key={game.tries_begun}/> } else { <LaunchPad/> }
       <div class="quiet-buttons">

@@ -88,12 +88,12 @@ pub fn hold(tab: BrowserTab, key: Str) {
 }
 
 // Both taps are at one place in the window, though the first may scroll the page.
-pub fn tap_twice(tab: BrowserTab, x: F64, y: F64) {
+pub fn tap_twice(tab: BrowserTab, x: F64, y: F64, gap: Duration = 250ms) {
   for _ in 0..2 {
     page = tab.bounding_box(css("main"))
     tab.finger_down(css("main"), x - page.x, y - page.y)
     tab.finger_up()
-    wait(250ms)
+    wait(gap)
   }
 }
 

@@ -1,6 +1,8 @@
 import json
 import test_tabs { BrowserTab, css, wait }
-import ../playing { five_deliveries, leave_report, open_game, open_saved, short_hop, text_of }
+import ../playing {
+  five_deliveries, leave_report, open_game, open_saved, short_hop, tap_twice, text_of,
+}
 import ../rules/logbook { Logbook }
 
 with test_tabs
@@ -17,11 +19,8 @@ test "a double click on Try this day again leaves the settings as a day starts w
 fn press_twice(tab: BrowserTab, button: Str, x: F64, y: F64, is_touch: Bool) {
   tab.point_at(button, x, y)
   if not is_touch { return tab.double_click(button) }
-  (box, page) = (tab.bounding_box(button), tab.bounding_box(css("main")))
-  for _ in 0..2 {
-    tab.finger_down(css("main"), box.x + x - page.x, box.y + y - page.y)
-    tab.finger_up()
-  }
+  box = tab.bounding_box(button)
+  tap_twice(tab, box.x + x, box.y + y, gap: 0ms)
 }
 
 test "a double click or tap anywhere on the report's buttons starts the day, and does no more" {

@@ -81,3 +81,8 @@ small { display: block; color: var(--faded-ink); font-size: 0.72rem }
   .served strong { color: var(--post-green) }
   .served strong::after { content: " ✓" }
 }
+
+/* In the narrowest windows, one row of five would run off the side. */
+@media (width < 320px) {
+  ul { grid-template-columns: repeat(3, 1fr); row-gap: 0.7rem }
+}
