@@ -33,7 +33,7 @@ async function catchOnSlider(tab, pixelsAhead) {
   })
   await flick(tab)
   await sleep(30)
-  const lift = await tab.run(() => document.querySelector("[aria-label=Lift]").getBoundingClientRect().toJSON())
+  const [lift] = await tab.boxes("[aria-label=Lift]")
   await touch(tab, "touchStart", [{ x: lift.right - 4, y: lift.y + lift.height / 2 - pixelsAhead }])
   await touch(tab, "touchEnd", [])
   await sleep(300)

@@ -78,11 +78,64 @@ class Tab {
     return reply.result.value
   }
 
-  async until(condition, ...args) {
+  async until(condition) {
     const deadline = Date.now() + 60_000
-    while (!await this.run(condition, ...args)) {
+
+    // A call can fail while the page is loading.
+    while (!await this.run(condition).catch(() => false)) {
       if (Date.now() > deadline) throw new Error(`this never came true: ${condition}`)
       await sleep(50)
     }
+  }
+
+  async press(label) {
+    await this.run(label => {
+      const buttons = [...document.querySelectorAll("button")]
+      buttons.find(button => (button.ariaLabel ?? button.textContent.trim()) === label).click()
+    }, label)
+  }
+
+  async setBalloon(meters, lift, parachute) {
+    for (const setting of [["Let go at", meters / 300], ["Lift", lift], ["Parachute", parachute]]) {
+      await this.run((name, value) => {
+        const slider = document.querySelector(`[aria-label="${name}"]`)
+        slider.value = value
+        for (const type of ["input", "change"]) slider.dispatchEvent(new Event(type, { bubbles: true }))
+      }, ...setting)
+    }
+  }
+
+  async sendParcel(village, meters, lift, parachute) {
+    await this.press(`Mail for ${village}`)
+    await this.setBalloon(meters, lift, parachute)
+    await this.press(`Release for ${village}`)
+    await this.until(() => document.querySelector(".release")?.textContent !== "In the air…")
+  }
+
+  // What's on the screen, as [red, green, blue], at each of these [x, y] in the window.
+  async colorsAt(points) {
+    const { data } = await this.send("Page.captureScreenshot")
+    return this.run(async (png, points) => {
+      const picture = await createImageBitmap(new Blob([Uint8Array.from(atob(png), it => it.charCodeAt(0))]))
+      const pen = new OffscreenCanvas(picture.width, picture.height).getContext("2d", { willReadFrequently: true })
+      pen.drawImage(picture, 0, 0)
+      return points.map(([x, y]) => [...pen.getImageData(x, y, 1, 1).data.slice(0, 3)])
+    }, data, points)
+  }
+
+  boxes(selector) {
+    return this.run(
+      selector => [...document.querySelectorAll(selector)].map(it => it.getBoundingClientRect().toJSON()),
+      selector,
+    )
+  }
+
+  async openSave(logbook) {
+    await this.run(text => {
+      localStorage.logbook = text
+      window.isOld = true
+    }, JSON.stringify(logbook))
+    await this.send("Page.reload")
+    await this.until(() => !window.isOld && document.querySelector("canvas")?.width > 300)
   }
 }
