@@ -50,11 +50,45 @@ async function playDayOne(tab) {
   assert.deepEqual(await readStars(tab), ["solid", "solid", "solid"])
 }
 
+function launch(address, meters, lift, parachute) {
+  return { address, settings: { release: meters / 300, lift, parachute } }
+}
+
+const miss = launch("saltmarsh", 600, 9, 1)
+const deliveries = [
+  launch("pumice_green", 1500, 5, 6), launch("gull_quay", 2100, 3, 9), launch("great_kettle", 2400, 6, 5),
+  launch("windlass", 2700, 3, 5), launch("saltmarsh", 900, 5, 6),
+]
+const triesByStars = [[miss], deliveries.slice(0, 4), [miss, miss, ...deliveries], deliveries]
+
+function solidFirst(count, outOf) {
+  return Array.from({ length: outOf }, (_, i) => i < count ? "solid" : "outline")
+}
+
+// The ordinary look gives each of these by color alone.
+async function readEveryCount(tab) {
+  for (const [stars, launches] of triesByStars.entries()) {
+    await tab.openSave({ launches, best_stars: 2, is_called_off: true })
+    assert.deepEqual(await readStars(tab), solidFirst(stars, 3))
+  }
+
+  for (const flown of [7, 3, 0]) {
+    await tab.openSave({ launches: Array(flown).fill(miss) })
+    assert.deepEqual(await readShapes(tab, ".supply i"), solidFirst(8 - flown, 8))
+  }
+
+  for (let rows = 2; rows <= 10; rows++) {
+    await tab.setBalloon(300 * rows, 5, 4)
+    assert.deepEqual(await readBar(tab), Array.from({ length: 10 }, (_, row) => row < rows))
+  }
+}
+
 for (const scheme of ["light", "dark"]) {
   await withGame({ width: 1366, height: 768 }, async tab => {
     await tab.send("Emulation.setEmulatedMedia", {
       features: [{ name: "forced-colors", value: "active" }, { name: "prefers-color-scheme", value: scheme }],
     })
     await playDayOne(tab)
+    await readEveryCount(tab)
   })
 }
