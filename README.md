@@ -57,6 +57,8 @@ It's written in Stet, whose pages are experimental. It has only been tried in Ch
   ignore the keys, the mouse and fingers until then, and Start Day keeps the focus.
 - **Every new try or day starts with its number and all five envelopes in sight,** in any window,
   however the last try ended and wherever the page was scrolled.
+- **A report shows just the stars that the try earned, in any colors.** With the browser's forced
+  colors on, an earned star is solid and any other is an outline, and the chart's bar still shows.
 
 ## How to play
 
@@ -231,6 +233,8 @@ the largest possible day or star count fails one when that day ends or is left.
 - At 1366 by 768 and 390 by 800, no height runs into a sign on Day 13, from nine angles and from above.
 - At 390 by 800 and 844 by 390, Day 13's tags, limit, gas and warning are in sight with the sliders
   and Release.
+- With forced colors, light and dark, the screen shows the stars, the chart's bar and the balloons
+  that are left.
 - A number is tied to its unit in the pencil's note, the news, the marks and the hints.
 - At 390 by 664, no swipe, second finger, wheel or finger that stops a glide changes a setting, in
   among taps, drags, clicks and keys that do.

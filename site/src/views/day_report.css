@@ -29,4 +29,9 @@ li { display: flex; justify-content: space-between; margin: 0 }
   section { gap: 0.15rem; padding-block: 0.4rem 0.2rem }
 }
 
+/* Forced colors paint every star alike, so its shape has to tell. */
+@media (forced-colors: active) {
+  .stars span:not(.earned) :global(svg) { fill: none }
+}
+
 @keyframes shine { from { scale: 0; rotate: -90deg } }

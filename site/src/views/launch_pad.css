@@ -59,3 +59,8 @@ input[type="range"] { width: 100%; height: 1.4rem; min-height: 0; margin: 0 }
   input[type="range"] { height: 1.7rem }
   section:has(.gas) input[type="range"] { height: 1.5rem }
 }
+
+@media (forced-colors: active) {
+  .supply i { border: 1px solid; background: CanvasText }
+  .supply i.used { background: none }
+}

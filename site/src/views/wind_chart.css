@@ -29,6 +29,11 @@ svg.rough circle { opacity: 0.55 }
 path { fill: none; stroke: var(--ink); stroke-width: 2.2; stroke-linecap: round; stroke-linejoin: round }
 svg.rough path { stroke-width: 1.3 }
 
+/* Forced colors wipe out any background that isn't one of their own. */
+@media (forced-colors: active) {
+  li.ridden::before { background: CanvasText }
+}
+
 @keyframes arrive { from { scale: 2; opacity: 0 } }
 
 p.key { margin: 0.35rem 0 0; font-size: 0.7rem }
