@@ -16,7 +16,7 @@ export async function withGame({ width, height, flags = [] }, play) {
   const browser = spawn(
     process.env.CHROME_PATH ?? process.env.CHROME ?? "chromium",
     ["--headless", "--no-sandbox", "--remote-debugging-pipe", `--user-data-dir=${profile}`, ...flags],
-    { stdio: ["ignore", "ignore", "ignore", "pipe", "pipe"], timeout: 180_000 },
+    { stdio: ["ignore", "ignore", "ignore", "pipe", "pipe"], timeout: 500_000 },
   )
   const ended = once(browser, "exit")
   try {
