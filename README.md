@@ -59,6 +59,8 @@ It's written in Stet, whose pages are experimental. It has only been tried in Ch
   however the last try ended and wherever the page was scrolled.
 - **A report shows just the stars that the try earned, in any colors.** With the browser's forced
   colors on, an earned star is solid and any other is an outline, and the chart's bar still shows.
+- **The whole picture comes back after the browser resets its graphics,** within a second of the
+  canvas and with no press.
 
 ## How to play
 
@@ -257,6 +259,7 @@ the largest possible day or star count fails one when that day ends or is left.
     parcel, and how far the camera pulls back.
   - What's written, and where: the heights, the signs, the pins' numbers and the question marks.
 - On Day 2, after Day 1 and with no reload: the rings, their shadows and their heights.
+- After Chromium's graphics process is crashed, the picture is the same as before.
 - The notes that each flight asks for, which tell its outcome, and that Mute asks for none.
 
 The scenery has next to no tests, and nothing listens to what the browser makes of a note.

@@ -3,13 +3,20 @@ import browser
 import ./brush { Brush }
 import ./camera { Lens }
 
-pub type Sheet { canvas: HTMLCanvasElement, painted_for: (Lens, F64)? = none }
+// When the browser resets its graphics, it gives each canvas back blank, and each in its own time.
+var wipes = 0
 
-pub fn Sheet.new() -> Sheet { Sheet { canvas: document.create_element("canvas") } }
+pub type Sheet { canvas: HTMLCanvasElement, painted_for: (Lens, F64, Int)? = none }
+
+pub fn Sheet.new() -> Sheet {
+  canvas = document.create_element("canvas")
+  canvas.on_contextrestored(_ => @wipes += 1)
+  Sheet { canvas }
+}
 
 // Copies the sheet to the picture, first painting it if it's out of date.
 pub fn Sheet.show(edit self, onto: Brush, paint: fn(Brush)) {
-  wanted = (onto.lens, brush.pixel_ratio())
+  wanted = (onto.lens, brush.pixel_ratio(), sheet.wipes)
   if @painted_for != wanted {
     own = brush.for_canvas(@canvas, onto.lens) else return
     own.pen.clear_rect(0, 0, onto.lens.width, onto.lens.height)
