@@ -92,8 +92,8 @@ one.
 - Signs move up or down to keep apart. A height slides out from under the buttons, with a line back
   to its dot. One that would run into a sign goes just below its dot, or else slides in the same
   way. It's left out if it would slide off the picture or run into a lower height.
-- A tap picks the village whose sign it's on, or else the one that would get a parcel there, or else
-  one that it only just missed.
+- A tap that reaches the picture picks the village whose sign it's on, or else the one that would get
+  a parcel there, or else one that it only just missed.
 - A slider follows a finger as soon as it lands, and goes back once that finger starts to scroll. A
   finger that stops a gliding page counts as scrolling.
 - On a phone, a marked envelope has a tag that says Fragile or Urgent. The pad gives the chosen one's
@@ -110,7 +110,27 @@ one.
   out to sea can leave the picture.
 - A save says whether its try has marks and a tank. A build from before them drops that when it
   saves, and that try then goes on without them. Likewise, a tab that still runs a build from before
-  Call it a day doesn't know that a try was ended, and a release there reopens it.
+  Call it a day doesn't know that a try was ended, and a release there may reopen it.
+
+## Known limits
+
+The owner has asked for no change to these. REVIEWS.md says how to see each.
+
+- On a phone, the game's title can cover a height.
+- On a small phone, two lines of news can hide a sign, even the chosen village's.
+- On a small phone's map, the buttons can lie over signs, and take their taps.
+- A parcel that's lost far out to sea can be drawn landing in the sky, above the horizon.
+- With Fast flights at 600 m, a slow double click on Release can send two balloons, and use gas for both.
+- In a short window, such as 390 by 664 or 1280 by 585, Release has to be scrolled to.
+- On a phone, Call it a day is just below Release, moves as the pencil's note changes and can't be undone.
+- Once a report's half second is over, one press of Start Day leaves the day for good, with no question.
+- A report that comes with a landing isn't scrolled into view, so on a phone some of it can be out of sight.
+- The hints for an older save's try ignore the marks and the tank that the next try has.
+- One launch that can't be read makes the whole save unreadable, which costs its day and every star.
+- A tab that has stopped saving doesn't say that only a reload helps, and that loses its unsaved play.
+- When a preference can't be saved, a toast says so, which on a phone covers Release and takes its taps.
+- A pinch can zoom in until the island fills the screen, and no pinch or sideways swipe on it leads back.
+- At 768 by 1024, a delivery's postmark can leave the page too wide until another envelope is picked.
 
 ## The rules that it keeps
 
@@ -228,8 +248,9 @@ the largest possible day or star count fails one when that day ends or is left.
   other's moves catches up at its own next move, and drops that click. Changing one preference
   there leaves the others as they were saved.
 - A damaged save is reported, and so is each kind of move that couldn't be saved.
-- The signs can be read in windows of twelve shapes, from 320 by 480 up, and a tap picks the right
-  village from any angle.
+- In windows of twelve shapes, from 320 by 480 up, the picture has room for the signs, though the
+  news or a button may lie over one. A tap that reaches the picture picks the right village from any
+  angle.
 - At 390 by 800, 320 by 568 and 844 by 390, on six days and at three settings, no height lies under
   a button or a sign, and no signs overlap. At 844 by 390, the sliders and Release need no scrolling.
 - At 1366 by 768 and 390 by 800, no height runs into a sign on Day 13, from nine angles and from above.
@@ -275,9 +296,13 @@ The scenery has next to no tests, and nothing listens to what the browser makes 
 | speaker.stet | The port that every note goes through, so that tests can hear it |
 | playing.tests, looking.tests | Helpers that play the page and read its canvas |
 
+The scripts in site/test do what a page test can't: force the colors, reset the graphics and flick
+the page. The last two skip themselves on a machine that has no accelerated canvas, or is too slow
+to catch a glide.
+
 The ledger is Stet's extra/data_table, turning is extra/gestures, the help is widgets/dialog and the
 tips are widgets/tooltips. The wind chart is a plain list and not a data table, since it's a picture
 of the sky whose rows must never move. A landing is reported in a line over the picture and not in a
-toast, because it has to stay until the next flight. Nor is trouble with a save a toast, since a
-toast can be dismissed and the game can't take one back. extra/zoomable isn't used, since the island
-is turned and not panned.
+toast, because it has to stay until the next flight. Nor is trouble with the logbook a toast, since
+a toast can be dismissed and the game can't take one back. extra/zoomable isn't used, since the
+island is turned and not panned.
