@@ -294,7 +294,7 @@ The scenery has next to no tests, and nothing listens to what the browser makes 
 | picture/ | What's painted on the canvas. Its writing goes through a port, so that tests can read it |
 | views/, words.stet, sound.stet | The panels, their sentences and the tunes |
 | speaker.stet | The port that every note goes through, so that tests can hear it |
-| playing.tests, looking.tests | Helpers that play the page and read its canvas |
+| test_helpers/ | Helpers that play the page and read its canvas |
 
 The scripts in site/test do what a page test can't: force the colors, reset the graphics and flick
 the page. The last two skip themselves on a machine that has no accelerated canvas, or is too slow

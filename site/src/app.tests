@@ -1,5 +1,7 @@
 import test_tabs { css, wait }
-import ./playing { chart_column, open_game, send, set_balloon, text_of, wait_for_landing }
+import ./test_helpers/playing {
+  chart_column, open_game, send, set_balloon, text_of, wait_for_landing,
+}
 
 with test_tabs
 

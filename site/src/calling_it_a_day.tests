@@ -1,11 +1,11 @@
 // Ending a try early, as the player sees it.
 import json
 import test_tabs { BrowserTab, css, role, wait }
-import ./playing {
+import ./rules/logbook { Logbook }
+import ./test_helpers/playing {
   four_deliveries, hold, launch, leave_report, open_day, open_game, open_saved, send, set_balloon,
   short_hop, tap_twice, text_of,
 }
-import ./rules/logbook { Logbook }
 
 with test_tabs
 

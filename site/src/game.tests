@@ -1,7 +1,7 @@
 // Whole days, and what's kept between visits.
 import json
 import test_tabs { BrowserTab, css, role, wait }
-import ./playing {
+import ./test_helpers/playing {
   chart_column, five_deliveries, four_deliveries, launch, leave_report, open_game, open_saved, send,
   set_balloon, short_hop, text_of, wait_for_landing,
 }

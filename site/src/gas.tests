@@ -1,11 +1,11 @@
 // The tank, as the player sees it.
 import json
 import test_tabs { css, role, wait }
-import ./playing {
+import ./rules/logbook { Logbook }
+import ./test_helpers/playing {
   launch, leave_report, open_day, open_game, open_saved, send, set_balloon, text_of,
   wait_for_landing,
 }
-import ./rules/logbook { Logbook }
 
 with test_tabs
 

@@ -1,9 +1,9 @@
 // Which presses can take the player away from a report.
 import json
 import test_tabs { BrowserTab, becomes_true, css, wait }
-import ./playing { launch, open_day, send, set_balloon, text_of }
 import ./rules/flight { Launch }
 import ./rules/logbook { Logbook }
+import ./test_helpers/playing { launch, open_day, send, set_balloon, text_of }
 
 with test_tabs
 

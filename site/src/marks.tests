@@ -1,8 +1,10 @@
 // Mail that needs care, as the player sees it.
 import json
 import test_tabs { BrowserTab, css, role }
-import ./playing { chart_column, leave_report, open_day, open_game, send, set_balloon, text_of }
 import ./rules/logbook { Logbook }
+import ./test_helpers/playing {
+  chart_column, leave_report, open_day, open_game, send, set_balloon, text_of,
+}
 
 with test_tabs
 

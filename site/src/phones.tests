@@ -1,11 +1,11 @@
 // What has to fit, and stay clear of what, on a phone.
 import json
 import test_tabs { BoundingBox, BrowserTab, css, wait }
-import ./looking { Reader, Words, read_picture }
 import ./picture/lettering { Lettering }
-import ./playing { launch, open_game, open_saved, set_balloon, text_of }
 import ./rules/logbook { Logbook }
 import ./rules/villages { Village }
+import ./test_helpers/looking { Reader, Words, read_picture }
+import ./test_helpers/playing { launch, open_game, open_saved, set_balloon, text_of }
 
 with test_tabs, Lettering = Reader {}
 

@@ -1,5 +1,5 @@
 import test_tabs
-import ./playing { open_day, open_game, send, text_of, wait_for_landing }
+import ./test_helpers/playing { open_day, open_game, send, text_of, wait_for_landing }
 
 data Listener {}
 

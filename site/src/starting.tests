@@ -1,8 +1,8 @@
 // What's in sight as a new try or day starts.
 import json
 import test_tabs { BrowserTab, css, wait }
-import ./playing { launch, open_game, open_saved, send, tap_twice, text_of }
 import ./rules/logbook { Logbook }
+import ./test_helpers/playing { launch, open_game, open_saved, send, tap_twice, text_of }
 
 with test_tabs
 

@@ -1,8 +1,8 @@
 // What a finger does to the sliders, on a phone whose page has to be scrolled.
 import random
 import test_tabs { BrowserTab, css }
-import ./playing { open_saved, text_of }
 import ./rules/logbook { Logbook }
+import ./test_helpers/playing { open_saved, text_of }
 
 with test_tabs
 

@@ -1,8 +1,8 @@
 import test_tabs { BoundingBox, css, wait }
-import ./looking { Look, Place, Reader, look_from, read_picture }
 import ./picture/lettering { Lettering }
-import ./playing { open_game, set_balloon }
 import ./rules/villages { Village }
+import ./test_helpers/looking { Look, Place, Reader, look_from, read_picture }
+import ./test_helpers/playing { open_game, set_balloon }
 
 with test_tabs, Lettering = Reader {}
 

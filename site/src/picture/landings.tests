@@ -1,8 +1,8 @@
 import json
 import test_tabs { TestColor }
-import ../looking { Place, Reader, look_from, read_picture }
-import ../playing { launch, set_balloon }
 import ../rules/logbook { Logbook }
+import ../test_helpers/looking { Place, Reader, look_from, read_picture }
+import ../test_helpers/playing { launch, set_balloon }
 import ./lettering { Lettering }
 
 with test_tabs, Lettering = Reader {}

@@ -1,10 +1,10 @@
 import json
 import test_tabs { TestColor }
-import ../looking {
+import ../rules/logbook { Logbook }
+import ../test_helpers/looking {
   Angle, Look, Place, first_balloon, is_red, look_from, parcel_at, post_office, real_winds,
 }
-import ../playing { launch, set_balloon, short_hop }
-import ../rules/logbook { Logbook }
+import ../test_helpers/playing { launch, set_balloon, short_hop }
 
 with test_tabs
 

@@ -1,8 +1,9 @@
 import test_tabs { wait }
-import ../looking {
-  Angle, Look, Place, Reader, first_balloon, is_ink, look_from, parcel_at, read_picture, real_winds,
+import ../test_helpers/looking {
+  Angle, Look, Place, Reader, first_balloon, is_ink, look_from, parcel_at, post_office,
+  read_picture, real_winds,
 }
-import ../playing { set_balloon }
+import ../test_helpers/playing { set_balloon }
 import ./lettering { Lettering }
 
 with test_tabs, Lettering = Reader {}
@@ -41,7 +42,7 @@ test "the route goes straight up through each uncharted layer, past a question m
 
   // The first ring has now been through 1,800 m, but not 2,100 m.
   [low, high] = read_picture().filter(it => it.text == "?") else panic("two layers are uncharted")
-  expect look.pixels_between(low, Place { ..looking.post_office, up: 600.0 }) < 2.0
+  expect look.pixels_between(low, Place { ..post_office, up: 600.0 }) < 2.0
 
   // By the rings' readings, it has drifted 44, 46, 48, 50 and 52 seconds in the layers between.
   expect look.pixels_between(high, Place { east: -184.0, north: -1_430.0, up: 3_272.5 }) < 2.0

@@ -1,9 +1,9 @@
 import test_tabs { TestColor, css }
-import ../looking { Angle, Look, Place, Reader, Words, look_from, read_picture }
 import ../rules/balloon { Settings }
 import ../rules/flight { Launch }
 import ../rules/logbook { Logbook }
-import ../playing { set_balloon, text_of }
+import ../test_helpers/looking { Angle, Look, Place, Reader, Words, look_from, read_picture }
+import ../test_helpers/playing { set_balloon, text_of }
 import ./camera { Camera }
 import ./lettering { Lettering }
 

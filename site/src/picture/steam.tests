@@ -1,13 +1,13 @@
 import json
 import math { tau }
-import test_tabs { TestColor, wait }
-import ../looking {
-  Angle, Look, Place, Reader, look_from, read_picture, ring_at, real_winds, second_day_winds,
-}
-import ../playing { five_deliveries }
+import test_tabs { TestColor }
 import ../rules/helpers { sample_sky }
 import ../rules/logbook { Logbook }
 import ../rules/rings
+import ../test_helpers/looking {
+  Angle, Look, Place, Reader, look_from, read_picture, real_winds, ring_at, second_day_winds,
+}
+import ../test_helpers/playing { five_deliveries }
 import ./lettering { Lettering }
 
 test "each ring follows the one before it, and is gone once it reaches the top" {

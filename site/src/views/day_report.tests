@@ -1,9 +1,9 @@
 import json
 import test_tabs { BrowserTab, css, wait }
-import ../playing {
+import ../rules/logbook { Logbook }
+import ../test_helpers/playing {
   five_deliveries, leave_report, open_game, open_saved, short_hop, tap_twice, text_of,
 }
-import ../rules/logbook { Logbook }
 
 with test_tabs
 

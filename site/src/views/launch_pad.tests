@@ -1,8 +1,8 @@
-import test_tabs { BrowserTab, css, wait }
-import ../playing {
+import test_tabs { css, wait }
+import ../rules/logbook { Logbook }
+import ../test_helpers/playing {
   hold, launch, open_game, open_saved, send, set_balloon, short_hop, text_of, wait_for_landing,
 }
-import ../rules/logbook { Logbook }
 
 with test_tabs
 

@@ -1,8 +1,8 @@
 // These tests read the canvas. From above, at the default size, the crater is at its middle and a
 // pixel is a little over 10 m.
 import test_tabs { BrowserTab, TestColor, css, role, wait }
-import ../looking { is_ink, is_red }
-import ../playing { open_game, set_balloon, wait_for_landing }
+import ../test_helpers/looking { is_ink, is_red }
+import ../test_helpers/playing { open_game }
 
 with test_tabs
 

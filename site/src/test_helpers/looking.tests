@@ -2,7 +2,7 @@
 // on Days 1 and 2, and share no code with the rules or the picture.
 import browser
 import test_tabs { BrowserTab, TestColor, css, wait }
-import ./picture/lettering { Lettering }
+import ../picture/lettering { Lettering }
 import ./playing { open_game }
 
 // In meters from the foot of the crater. `up` is the height at which it's drawn.

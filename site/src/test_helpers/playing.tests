@@ -4,10 +4,10 @@
 //     (-11, -14) (-48, 52) (-69, 16) (3, -91) (76, -17) (52, -71) (36, 64) (81, 32) (0, 111) (-78, -28)
 import json
 import test_tabs { BrowserTab, css, open_tab, wait }
-import ./rules/balloon { Settings }
-import ./rules/flight { Launch }
-import ./rules/logbook { Logbook }
-import ./rules/villages { Village }
+import ../rules/balloon { Settings }
+import ../rules/flight { Launch }
+import ../rules/logbook { Logbook }
+import ../rules/villages { Village }
 
 pub fn open_game() -> BrowserTab {
   tab = open_tab("/")
