@@ -3,9 +3,10 @@ import json
 import test_tabs { BrowserTab, css, role, wait }
 import ./rules/logbook { Logbook }
 import ./test_helpers/playing {
-  four_deliveries, hold, launch, leave_report, open_day, open_game, open_saved, send, set_balloon,
-  short_hop, tap_twice, text_of,
+  four_deliveries, hold, launch, leave_report, open_day, open_game, open_saved, open_saved_text,
+  send, set_balloon, short_hop, tap_twice, text_of,
 }
+import ./test_helpers/saves { store_save, store_text, stored_text }
 
 with test_tabs
 
@@ -76,9 +77,7 @@ test "the next try starts with a full tank, and its report gives its own ending"
 
 test "ending a poorer try leaves the day's best in the total" {
   set_time_limit(180s)
-  tab = open_game()
-  tab.store(:local, "logbook", `{"day_number":2,"earlier_stars":3,"best_stars":2}`)
-  tab.reload()
+  tab = open_saved_text(`{"day_number":2,"earlier_stars":3,"best_stars":2}`)
   expect text_of(tab, ".total-stars") == "★ 5"
   tab.click("Fast flights")
   send(tab, "Pumice Green", 1_500, 1, 1)
@@ -93,13 +92,9 @@ test "ending a poorer try leaves the day's best in the total" {
 
 test "an older save's try, which has no tank, can be ended for two tabs at once" {
   set_time_limit(120s)
-  first = open_game()
-  first.store(
-    :local,
-    "logbook",
-    `{"day_number":2,"launches":[{"address":"gull_quay","settings":{"lift":5,"release":8,"parachute":5}}],"earlier_stars":3,"best_stars":0}`,
+  first = open_saved_text(
+    `{"day_number":2,"launches":[{"address":"gull_quay","settings":{"lift":5,"release":8,"parachute":5}}],"earlier_stars":3,"best_stars":0}`
   )
-  first.reload()
   second = open_game()
   expect text_of(first, ".gas, .supply") == "7 left" and first.is_visible(button)
   second.click(button)
@@ -126,18 +121,18 @@ test "a balloon that's up lands at once and counts, whichever tab ends the try" 
 test "a tab that slept through the end of a try can't release another balloon in it" {
   tab = open_saved(Logbook { launches: [short_hop] })
   ended = json.encode(Logbook { launches: [short_hop], is_called_off: true })
-  tab.store(:local, "logbook", ended, is_heard: false)
+  store_text(tab, ended, is_heard: false)
   tab.click("Release for Pumice Green")
   expect_report(tab, 0, "1 balloon flown: 0 delivered, 1 lost.")
-  expect tab.stored(:local, "logbook") == ended
+  expect stored_text(tab) == ended
 }
 
 test "a tab that slept through another's play catches up, and doesn't end the newer try" {
   tab = open_saved(Logbook { launches: [short_hop] })
   later = json.encode(Logbook { launches: four_deliveries, best_stars: 2 })
-  tab.store(:local, "logbook", later, is_heard: false)
+  store_text(tab, later, is_heard: false)
   tab.click(button)
-  expect tab.stored(:local, "logbook") == later
+  expect stored_text(tab) == later
   expect text_of(tab, ".total-stars, .supply") == "★ 2 | 4 left"
 }
 
@@ -203,7 +198,7 @@ test "a double click, a double tap or a held Enter ends the try, and does no mor
     Logbook { launches: four_deliveries[..2] },
     Logbook { launches: four_deliveries },
   ] {
-    tab.store(:local, "logbook", json.encode(book))
+    store_save(tab, book)
     tab.scroll_by(css("canvas"), 0.0, -2_000.0)
     wait(1s)
     box = tab.bounding_box(button)
@@ -216,7 +211,7 @@ test "a double click, a double tap or a held Enter ends the try, and does no mor
       }
     }
 
-    expect tab.stored(:local, "logbook") == json.encode(Logbook { ..book, is_called_off: true })
+    expect stored_text(tab) == json.encode(Logbook { ..book, is_called_off: true })
     expect text_of(tab, ".mailbag h2") == "Day {book.day_number}" and tab.count(css("dialog")) == 0
     expect_in_sight(tab, height, ".day-report > *")
     expect tab.is_focused("Start Day {book.day_number + 1}")

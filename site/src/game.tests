@@ -2,9 +2,10 @@
 import json
 import test_tabs { BrowserTab, css, role, wait }
 import ./test_helpers/playing {
-  chart_column, five_deliveries, four_deliveries, launch, leave_report, open_game, open_saved, send,
-  set_balloon, short_hop, text_of, wait_for_landing,
+  chart_column, five_deliveries, four_deliveries, launch, leave_report, open_game, open_saved,
+  open_saved_text, send, set_balloon, short_hop, text_of, wait_for_landing,
 }
+import ./test_helpers/saves { store_save, store_text, stored_text }
 
 with test_tabs
 
@@ -100,8 +101,8 @@ const tries_by_stars: List<List<Launch>> = [
 
 // Adds flights to whatever the page has saved, which is far quicker than flying them.
 fn fly_elsewhere(tab: BrowserTab, launches: List<Launch>) {
-  book = json.decode<Logbook>(tab.stored(:local, "logbook") else panic("the game has been saved"))
-  tab.store(:local, "logbook", json.encode(Logbook { ..book, launches }))
+  book = json.decode<Logbook>(stored_text(tab) else panic("the game has been saved"))
+  store_save(tab, Logbook { ..book, launches })
 }
 
 test "whatever its tries earn, a day adds the best of them to the total, and no press lowers it" {
@@ -143,19 +144,15 @@ test "a reload doesn't call back a balloon" {
 }
 
 test "a Day 13 that the first release saved comes back as it was played" {
-  tab = open_game()
   launches = [
     `{"address":"pumice_green","settings":{"lift":3,"release":4,"parachute":9}}`,
     `{"address":"great_kettle","settings":{"lift":5,"release":3,"parachute":8}}`,
     `{"address":"lantern_head","settings":{"lift":3,"release":9,"parachute":6}}`,
   ]
 
-  tab.store(
-    :local,
-    "logbook",
-    `{"day_number":13,"earlier_stars":20,"launches":[` + launches.join(",") + "]}",
+  tab = open_saved_text(
+    `{"day_number":13,"earlier_stars":20,"launches":[` + launches.join(",") + "]}"
   )
-  tab.reload()
   expect text_of(tab, ".mailbag h2") == "Day 13" and text_of(tab, ".total-stars") == "★ 20"
   expect tab.is_visible("Crisp air. The rings melt at 2,100\u{a0}m.")
   expect text_of(tab, ".mailbag strong")
@@ -172,9 +169,7 @@ test "a save that has no best try opens with the same day, flights and stars" {
     ("\{\"launches\":{json.encode(five_deliveries)},\"earlier_stars\":4}", "Day 1", "", "★ 7"),
   )
 
-  tab = open_game()
-  tab.store(:local, "logbook", text)
-  tab.reload()
+  tab = open_saved_text(text)
   expect text_of(tab, ".mailbag h2") == title and text_of(tab, ".total-stars") == total
   expect text_of(tab, ".supply") == supply and alerts(tab) == ""
 }
@@ -201,18 +196,16 @@ test "a tab that slept through another's play catches up, and doesn't save over 
 
   tab = open_saved(Logbook { launches })
   later = json.encode(Logbook { day_number: 5, earlier_stars: 9 })
-  tab.store(:local, "logbook", later, is_heard: false)
+  store_text(tab, later, is_heard: false)
   wait(500ms)
   tab.click(button)
-  expect tab.stored(:local, "logbook") == later
+  expect stored_text(tab) == later
   expect text_of(tab, ".mailbag h2") == "Day 5" and text_of(tab, ".total-stars") == "★ 9"
   expect text_of(tab, ".supply") == "8 left"
 }
 
 test "a logbook that can't be read starts Day 1" {
-  tab = open_game()
-  tab.store(:local, "logbook", `{"day_number": 0}`)
-  tab.reload()
+  tab = open_saved_text(`{"day_number": 0}`)
   expect text_of(tab, ".mailbag h2") == "Day 1" and tab.is_enabled("Release for Pumice Green")
 }
 
@@ -237,7 +230,7 @@ test "the player is told of a save that's cut short, and then of a storage that'
   tab = open_game()
   tab.click("Fast flights")
   expect alerts(tab) == ""
-  tab.store(:local, "logbook", `{"day_number": 12, "earlier_stars": 30, "launch`)
+  store_text(tab, `{"day_number": 12, "earlier_stars": 30, "launch`)
   tab.reload()
   expect text_of(tab, ".mailbag h2") == "Day 1" and alerts(tab) == unreadable
   for (is_full, alert) in [(false, ""), (true, unsaved), (false, "")] {
@@ -266,7 +259,7 @@ test "any save that can't be read is reported, until a release and never after i
     `{"best_stars": 4}`,
     `{"launches": [{"address": "atlantis"}]}`,
   ] {
-    tab.store(:local, "logbook", damaged)
+    store_text(tab, damaged)
     tab.reload()
     expect text_of(tab, ".mailbag h2") == "Day 1" and alerts(tab) == unreadable
   }
@@ -293,12 +286,12 @@ test "after any move, the player is warned just when that move wasn't saved" {
   tab = open_saved(Logbook { launches: List.filled(7, short_hop) })
   tab.click("Fast flights")
   for i, button in [release_button, each("Try this day again", "Start Day 2"), release_button] {
-    earlier = tab.stored(:local, "logbook")
+    earlier = stored_text(tab)
     tab.set_storage_full(refusals[i])
     wait(500ms)
     tab.click(button)
     wait_for_landing(tab)
-    expect (tab.stored(:local, "logbook") == earlier) == refusals[i]
+    expect (stored_text(tab) == earlier) == refusals[i]
     expect alerts(tab) == (if refusals[i] { unsaved } else { "" })
   }
 }
@@ -312,7 +305,7 @@ test "a tab that couldn't save doesn't later save over the stars that another ha
   tab.set_storage_full(true)
   send(tab, "Saltmarsh", 600, 9, 1)
   tab.set_storage_full(false)
-  tab.store(:local, "logbook", json.encode(Logbook { day_number: 5, earlier_stars: 9 }))
+  store_save(tab, Logbook { day_number: 5, earlier_stars: 9 })
   wait(500ms)
   tab.click(button)
   warning = alerts(tab)
@@ -323,15 +316,13 @@ test "a tab that couldn't save doesn't later save over the stars that another ha
 
 test "saving works again once there's room, whatever was left in the storage" {
   set_time_limit(120s)
-  tab = open_game()
-  tab.store(:local, "logbook", each(`{"day_number": 1}`, "damaged"))
-  tab.reload()
+  tab = open_saved_text(each(`{"day_number": 1}`, "damaged"))
   tab.set_storage_full(true)
   send(tab, "Saltmarsh", 600, 9, 1)
   tab.set_storage_full(false)
 
   // Room may have been made by clearing the site's data.
-  if each(false, true) { tab.store(:local, "logbook", none) }
+  if each(false, true) { store_text(tab, none) }
   send(tab, "Saltmarsh", 600, 9, 1)
   expect alerts(tab) == ""
   tab.reload()

@@ -1,11 +1,11 @@
 // The tank, as the player sees it.
-import json
 import test_tabs { css, role, wait }
 import ./rules/logbook { Logbook }
 import ./test_helpers/playing {
   launch, leave_report, open_day, open_game, open_saved, send, set_balloon, text_of,
   wait_for_landing,
 }
+import ./test_helpers/saves { store_save }
 
 with test_tabs
 
@@ -13,7 +13,7 @@ test "the pad shows a full tank from Day 2, and no gas on Day 1" {
   tab = open_game()
   expect tab.count(css(".gas")) == 0
   for (day_number, gas) in [(2, 39), (3, 41), (12, 23), (13, 15), (50, 20)] {
-    tab.store(:local, "logbook", json.encode(Logbook { day_number }))
+    store_save(tab, Logbook { day_number })
     expect text_of(tab, ".gas") == "{gas} kg of gas"
   }
 }
@@ -102,7 +102,7 @@ test "a tab that slept through another's release can't spend the same gas" {
   tab = open_saved(Logbook { day_number: 13 })
   spent = Logbook { day_number: 13, launches: [launch(:gull_quay, 600, 9, 1)], is_strict: true }
   tab.type("Lift", "7")
-  tab.store(:local, "logbook", json.encode(spent), is_heard: false)
+  store_save(tab, spent, is_heard: false)
   tab.click("Release for Pumice Green")
   expect text_of(tab, ".gas") == "6 kg of gas" and tab.is_disabled("Not enough gas")
 }

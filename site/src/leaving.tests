@@ -4,6 +4,7 @@ import test_tabs { BrowserTab, becomes_true, css, wait }
 import ./rules/flight { Launch }
 import ./rules/logbook { Logbook }
 import ./test_helpers/playing { launch, open_day, send, set_balloon, text_of }
+import ./test_helpers/saves { store_text, stored_text }
 
 with test_tabs
 
@@ -73,7 +74,7 @@ fn day_13(launches: List<Launch>, is_called_off: Bool = false) -> Text {
 }
 
 fn fly_last(tab: BrowserTab, earlier: List<Launch>, meters: Int, lift: Int, parachute: Int) {
-  tab.store(:local, "logbook", day_13(earlier))
+  store_text(tab, day_13(earlier))
   set_balloon(tab, meters, lift, parachute)
   tab.press_in(css(".release"), "enter")
   wait_for_report(tab)
@@ -84,24 +85,24 @@ fn end_day_13(tab: BrowserTab, ending: Ending) {
   ended = day_13([dear_miss], is_called_off: true)
   match ending {
     :called_off => {
-      tab.store(:local, "logbook", day_13([dear_miss]))
+      store_text(tab, day_13([dear_miss]))
       tab.press_in("Call it a day", "enter")
     }
     :out_of_gas => fly_last(tab, [dear_miss], 600, 6, 1)
     :out_of_balloons => fly_last(tab, List.filled(7, cheap_miss), 600, 8, 1)
     :all_delivered => fly_last(tab, all_but_lantern_head, 2_700, 2, 1)
-    :elsewhere => tab.store(:local, "logbook", ended)
+    :elsewhere => store_text(tab, ended)
     :reload => {
-      tab.store(:local, "logbook", ended)
+      store_text(tab, ended)
       wait(1s)
       tab.reload()
     }
 
     // A tab that has slept catches up at its next press, which puts one report in another's place.
     :catch_up => {
-      tab.store(:local, "logbook", day_13([cheap_miss], is_called_off: true))
+      store_text(tab, day_13([cheap_miss], is_called_off: true))
       wait(1s)
-      tab.store(:local, "logbook", ended, is_heard: false)
+      store_text(tab, ended, is_heard: false)
       tab.press("enter")
     }
   }
@@ -141,11 +142,11 @@ test "however a report comes, no press in its first half second leaves it, and t
   (tab, ending) = (open_day(13), each(Ending.all))
   for i, presser in Presser.all {
     end_day_13(tab, ending)
-    saved = tab.stored(:local, "logbook")
+    saved = stored_text(tab)
     for pause in [0ms, 450ms] {
       wait(pause)
       for button in [same_day, next_day] { press(tab, presser, button) }
-      expect tab.stored(:local, "logbook") == saved
+      expect stored_text(tab) == saved
     }
 
     // This one begins in time to be ignored, and ends too late.
@@ -154,7 +155,7 @@ test "however a report comes, no press in its first half second leaves it, and t
     wait(100ms)
     if is_key { tab.key_repeat(presser.name) }
     let_go(tab, presser)
-    expect tab.stored(:local, "logbook") == saved and tab.is_focused(next_day)
+    expect stored_text(tab) == saved and tab.is_focused(next_day)
 
     (button, title) = [(next_day, "Day 14"), (same_day, "Day 13")][(i + Int(ending)) % 2]
     press(tab, presser, button)
@@ -167,9 +168,9 @@ test "a key or a finger that was already down when the report came doesn't leave
   set_time_limit(120s)
   (tab, presser) = (open_day(13), each(Presser.all))
   ended = day_13([dear_miss], is_called_off: true)
-  tab.store(:local, "logbook", ended)
+  store_text(tab, ended)
   (page, box) = (css("main"), tab.bounding_box(next_day))
-  tab.store(:local, "logbook", day_13([dear_miss]))
+  store_text(tab, day_13([dear_miss]))
   tab.focus(css("canvas"))
   match presser {
     :enter | :space => tab.key_down(presser.name)
@@ -180,9 +181,9 @@ test "a key or a finger that was already down when the report came doesn't leave
     :finger => tab.finger_down(page, box.x + 40.0, box.y + 15.0)
   }
 
-  tab.store(:local, "logbook", ended)
+  store_text(tab, ended)
   wait(600ms)
   if presser is :enter | :space { tab.key_repeat(presser.name) }
   let_go(tab, presser)
-  expect tab.stored(:local, "logbook") == ended and tab.is_focused(next_day)
+  expect stored_text(tab) == ended and tab.is_focused(next_day)
 }

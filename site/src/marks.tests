@@ -1,10 +1,10 @@
 // Mail that needs care, as the player sees it.
-import json
 import test_tabs { BrowserTab, css, role }
 import ./rules/logbook { Logbook }
 import ./test_helpers/playing {
   chart_column, leave_report, open_day, open_game, send, set_balloon, text_of,
 }
+import ./test_helpers/saves { store_save, store_text }
 
 with test_tabs
 
@@ -45,7 +45,7 @@ test "from Day 2, the envelopes of mail that needs care give its limit" {
   ]
 
   for (day_number, marked) in days {
-    tab.store(:local, "logbook", json.encode(Logbook { day_number }))
+    store_save(tab, Logbook { day_number })
     expect marked_mail(tab) == marked
   }
 
@@ -125,9 +125,8 @@ test "an older save's try goes on with no marks and no tank, and the next try ha
   set_time_limit(300s)
   tab = open_game()
   tab.click("Fast flights")
-  tab.store(
-    :local,
-    "logbook",
+  store_text(
+    tab,
     `{"day_number":2,"launches":[{"address":"gull_quay","settings":{"lift":5,"release":8,"parachute":5}}],"earlier_stars":3,"best_stars":0}`,
   )
 

@@ -1,11 +1,11 @@
 // What has to fit, and stay clear of what, on a phone.
-import json
 import test_tabs { BoundingBox, BrowserTab, css, wait }
 import ./picture/lettering { Lettering }
 import ./rules/logbook { Logbook }
 import ./rules/villages { Village }
 import ./test_helpers/looking { Reader, Words, read_picture }
 import ./test_helpers/playing { launch, open_game, open_saved, set_balloon, text_of }
+import ./test_helpers/saves { store_save, store_text }
 
 with test_tabs, Lettering = Reader {}
 
@@ -113,7 +113,7 @@ test "on a phone that's held sideways, the sliders and Release need no scrolling
 // to sea, and the camera pulls back for them, which draws the signs together.
 fn look_at_many_days(tab: BrowserTab, look: fn()) {
   for day_number in [1, 2, 3, 6, 11, 16] {
-    tab.store(:local, "logbook", "\{\"day_number\":{day_number}}")
+    store_save(tab, Logbook { day_number })
     wait(6s)
     for (meters, lift, parachute) in [(1_200, 5, 4), (900, 1, 9), (3_000, 1, 9)] {
       set_balloon(tab, meters, lift, parachute)
@@ -132,7 +132,7 @@ test "on any day, no height is under a button" {
   })
 
   // Nor is one as the island turns.
-  tab.store(:local, "logbook", none)
+  store_text(tab, none)
   set_balloon(tab, 1_200, 5, 4)
   wait(8s)
   for _ in 0..26 {
@@ -158,7 +158,7 @@ test "the sliders and Release fit with the longest of notes, and with a warning 
   set_time_limit(120s)
   (width, height) = each((844, 390), (932, 430), (390, 800))
   tab = open_phone(width, height)
-  tab.store(:local, "logbook", "damaged")
+  store_text(tab, "damaged")
   wait(8s)
   set_balloon(tab, 2_400, 5, 4)
   expect text_of(tab, ".outlook p").ends_with("each way. Great Kettle would get it there.")
@@ -186,7 +186,7 @@ test "on a phone, the marks, the limit, the gas and the warning are in sight wit
   set_time_limit(120s)
   (width, height) = each((390, 800), (844, 390))
   tab = open_phone(width, height)
-  tab.store(:local, "logbook", json.encode(Logbook { day_number: 13, earlier_stars: 30 }))
+  store_save(tab, Logbook { day_number: 13, earlier_stars: 30 })
   wait(6s)
   set_balloon(tab, 1_200, 5, 8)
   expect text_of(tab, "button:has(.tag) strong") == "Pumice Green | Great Kettle | Lantern Head"
@@ -210,7 +210,7 @@ test "they stay in sight with ticks on the envelopes, the longest of notes and t
     launch(:saltmarsh, 1_500, 1, 7),
   ]
 
-  tab.store(:local, "logbook", json.encode(Logbook { day_number: 13, launches, is_strict: true }))
+  store_save(tab, Logbook { day_number: 13, launches, is_strict: true })
   wait(6s)
   tab.click("Mail for Lantern Head")
   set_balloon(tab, 1_200, 1, 4)

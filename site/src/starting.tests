@@ -1,8 +1,8 @@
 // What's in sight as a new try or day starts.
-import json
 import test_tabs { BrowserTab, css, wait }
 import ./rules/logbook { Logbook }
 import ./test_helpers/playing { launch, open_game, open_saved, send, tap_twice, text_of }
+import ./test_helpers/saves { store_save }
 
 with test_tabs
 
@@ -48,7 +48,7 @@ const out_of_gas = Logbook {
 }
 
 fn show(tab: BrowserTab, book: Logbook) {
-  tab.store(:local, "logbook", json.encode(book))
+  store_save(tab, book)
   wait(500ms)
 }
 

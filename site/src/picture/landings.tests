@@ -1,8 +1,8 @@
-import json
 import test_tabs { TestColor }
 import ../rules/logbook { Logbook }
 import ../test_helpers/looking { Place, Reader, look_from, read_picture }
 import ../test_helpers/playing { launch, set_balloon }
+import ../test_helpers/saves { store_save }
 import ./lettering { Lettering }
 
 with test_tabs, Lettering = Reader {}
@@ -43,7 +43,7 @@ test "a spoiled parcel's pin is amber" {
   var look = look_from(:overhead)
   look.tab.click("Pencil in the route")
   book = Logbook { day_number: 2, launches: [launch(:gull_quay, 2_400, 5, 5)], is_strict: true }
-  look.tab.store(:local, "logbook", json.encode(book))
+  store_save(look.tab, book)
   look.watch(1s)
   expect look.color(Place { east: 311.6, north: -2_087.9 })
     == TestColor { r: 163, g: 98, b: 10, a: 255 }

@@ -1,10 +1,10 @@
-import json
 import test_tabs { TestColor }
 import ../rules/logbook { Logbook }
 import ../test_helpers/looking {
   Angle, Look, Place, first_balloon, is_red, look_from, parcel_at, post_office, real_winds,
 }
 import ../test_helpers/playing { launch, set_balloon, short_hop }
+import ../test_helpers/saves { store_save }
 
 with test_tabs
 
@@ -88,7 +88,7 @@ test "the day's last trail stays through the report, and is gone at the next try
   var look = look_from(:side)
   look.tab.click("Pencil in the route")
   launches = List.filled(7, short_hop) + [launch(:pumice_green, 1_200, 5, 4)]
-  look.tab.store(:local, "logbook", json.encode(Logbook { launches }))
+  store_save(look.tab, Logbook { launches })
   look.watch(1s)
   expect shows_faded_trail(look)
   look.tab.click(each("Try this day again", "Start Day 2"))

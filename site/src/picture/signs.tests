@@ -4,6 +4,7 @@ import ../rules/flight { Launch }
 import ../rules/logbook { Logbook }
 import ../test_helpers/looking { Angle, Look, Place, Reader, Words, look_from, read_picture }
 import ../test_helpers/playing { set_balloon, text_of }
+import ../test_helpers/saves { store_text }
 import ./camera { Camera }
 import ./lettering { Lettering }
 
@@ -51,7 +52,7 @@ test "each sign is beside its own village, and gets its tick only once the parce
 fn look_at_day_3(angle: Angle) -> Look {
   var look = look_from(angle)
   look.tab.click("Pencil in the route")
-  look.tab.store(:local, "logbook", `{"day_number":3}`)
+  store_text(look.tab, `{"day_number":3}`)
   look.watch(2s)
   look
 }

@@ -1,4 +1,3 @@
-import json
 import math { tau }
 import test_tabs { TestColor }
 import ../rules/helpers { sample_sky }
@@ -8,6 +7,7 @@ import ../test_helpers/looking {
   Angle, Look, Place, Reader, look_from, read_picture, real_winds, ring_at, second_day_winds,
 }
 import ../test_helpers/playing { five_deliveries }
+import ../test_helpers/saves { store_save }
 import ./lettering { Lettering }
 
 test "each ring follows the one before it, and is gone once it reaches the top" {
@@ -59,7 +59,7 @@ test "when a new day starts with no reload, the rings ride its wind and melt at 
   set_time_limit(120s)
   var look = look_from(each(Angle.side, :turned))
   look.tab.click("Pencil in the route")
-  look.tab.store(:local, "logbook", json.encode(Logbook { launches: five_deliveries }))
+  store_save(look.tab, Logbook { launches: five_deliveries })
   look.watch(1s)
   expect read_picture().any(it => it.text == "2,700")
   look.tab.click("Start Day 2")

@@ -8,6 +8,7 @@ import ../rules/balloon { Settings }
 import ../rules/flight { Launch }
 import ../rules/logbook { Logbook }
 import ../rules/villages { Village }
+import ./saves { store_text }
 
 pub fn open_game() -> BrowserTab {
   tab = open_tab("/")
@@ -15,12 +16,14 @@ pub fn open_game() -> BrowserTab {
   tab
 }
 
-pub fn open_saved(book: Logbook) -> BrowserTab {
+pub fn open_saved_text(text: Str) -> BrowserTab {
   tab = open_game()
-  tab.store(:local, "logbook", json.encode(book))
+  store_text(tab, text)
   tab.reload()
   tab
 }
+
+pub fn open_saved(book: Logbook) -> BrowserTab { open_saved_text(json.encode(book)) }
 
 // A day with no flights yet, whose flights will be fast. Its first ring has melted.
 pub fn open_day(day_number: Int) -> BrowserTab {

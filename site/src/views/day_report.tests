@@ -1,9 +1,9 @@
-import json
 import test_tabs { BrowserTab, css, wait }
 import ../rules/logbook { Logbook }
 import ../test_helpers/playing {
   five_deliveries, leave_report, open_game, open_saved, short_hop, tap_twice, text_of,
 }
+import ../test_helpers/saves { store_save }
 
 with test_tabs
 
@@ -33,7 +33,7 @@ test "a double click or tap anywhere on the report's buttons starts the day, and
   for launches in [five_deliveries, List.filled(8, short_hop)] {
     for (button, title) in [("Try this day again", "Day 1"), ("Start Day 2", "Day 2")] {
       for (across, down) in [(0.1, 0.5), (0.7, 0.1), (0.9, 0.9)] {
-        tab.store(:local, "logbook", json.encode(Logbook { launches }))
+        store_save(tab, Logbook { launches })
         wait(1s)
         box = tab.bounding_box(button)
         press_twice(tab, button, box.width * across, box.height * down, is_touch)
