@@ -2,6 +2,7 @@
 import json
 import test_tabs { BrowserTab, css, role, wait }
 import ./rules/logbook { Logbook }
+import ./test_helpers/layout { expect_controls_in_sight, expect_in_sight, scroll_to_top }
 import ./test_helpers/playing {
   four_deliveries, hold, launch, leave_report, open_day, open_game, open_saved, open_saved_text,
   send, set_balloon, short_hop, tap_twice, text_of,
@@ -160,27 +161,20 @@ const two_bad_flights = Logbook {
   is_strict: true,
 }
 
-// On an upright phone, whatever scrolls up goes behind the island.
-fn expect_in_sight(tab: BrowserTab, window_height: Int, selector: Str) {
-  (boxes, stage) = (tab.bounding_boxes(css(selector)), tab.bounding_box(css(".stage")))
-  expect not boxes.is_empty()
-  for box in boxes {
-    expect 0.0 <= box.y and box.y + box.height <= F64(window_height) and not box.overlaps(stage)
-  }
-}
-
 test "the controls, then the whole report and then the next try's controls need no scrolling" {
   set_time_limit(180s)
   (width, height) = each(windows)
   tab = open_day(13)
   tab.resize(width, height)
   make_two_bad_flights(tab)
-  expect_in_sight(tab, height, ".mailbag h2, [type=range], .release, .quiet-buttons button")
+  expect_controls_in_sight(tab, width, height)
+  expect_in_sight(tab, width, height, [css(".mailbag h2"), css(".quiet-buttons button")])
   expect tab.bounding_box(button).y == tab.bounding_box("How to play").y
   tab.click(button)
-  expect_in_sight(tab, height, ".day-report > *")
+  expect_in_sight(tab, width, height, [css(".day-report > *")])
   leave_report(tab, "Try this day again")
-  expect_in_sight(tab, height, ".gas, [type=range], .release")
+  expect_controls_in_sight(tab, width, height)
+  expect_in_sight(tab, width, height, [css(".gas")])
 }
 
 type Repeat = double_click | double_tap | held_enter
@@ -199,7 +193,7 @@ test "a double click, a double tap or a held Enter ends the try, and does no mor
     Logbook { launches: four_deliveries },
   ] {
     store_save(tab, book)
-    tab.scroll_by(css("canvas"), 0.0, -2_000.0)
+    scroll_to_top(tab)
     wait(1s)
     box = tab.bounding_box(button)
     match press {
@@ -213,7 +207,7 @@ test "a double click, a double tap or a held Enter ends the try, and does no mor
 
     expect stored_text(tab) == json.encode(Logbook { ..book, is_called_off: true })
     expect text_of(tab, ".mailbag h2") == "Day {book.day_number}" and tab.count(css("dialog")) == 0
-    expect_in_sight(tab, height, ".day-report > *")
+    expect_in_sight(tab, width, height, [css(".day-report > *")])
     expect tab.is_focused("Start Day {book.day_number + 1}")
   }
 }

@@ -3,6 +3,7 @@ import test_tabs { BoundingBox, BrowserTab, css, wait }
 import ./picture/lettering { Lettering }
 import ./rules/logbook { Logbook }
 import ./rules/villages { Village }
+import ./test_helpers/layout { expect_controls_in_sight, expect_in_sight, scroll_to_top }
 import ./test_helpers/looking { Reader, Words, read_picture }
 import ./test_helpers/playing { launch, open_game, open_saved, set_balloon, text_of }
 import ./test_helpers/saves { store_save, store_text }
@@ -57,14 +58,6 @@ fn overlapping_signs(tab: BrowserTab) -> List<Text> {
     .map(it => it.text)
 }
 
-fn controls_out_of_sight(tab: BrowserTab, window_height: F64) -> List<Text> {
-  controls: List<Text> = ["Let go at", "Lift", "Parachute", css(".release")]
-  controls.filter(control => {
-    box = tab.bounding_box(control)
-    box.y < 0.0 or box.y + box.height > window_height
-  })
-}
-
 // The first ring has melted by the time that this returns.
 fn open_phone(width: Int, height: Int) -> BrowserTab {
   tab = open_game()
@@ -106,7 +99,7 @@ test "on Day 13, no height runs into a sign, however the island is turned" {
 }
 
 test "on a phone that's held sideways, the sliders and Release need no scrolling" {
-  expect controls_out_of_sight(open_phone(844, 390), 390.0) == []
+  expect_controls_in_sight(open_phone(844, 390), 844, 390)
 }
 
 // Each day has its own rings and its own mail, which makes a sign wider. The slow balloons go out
@@ -165,21 +158,19 @@ test "the sliders and Release fit with the longest of notes, and with a warning 
   expect tab.count(css(".trouble")) == 1
 
   // Typing may have scrolled the page.
-  tab.scroll_by(css("canvas"), 0.0, -2_000.0)
-  expect controls_out_of_sight(tab, F64(height)) == []
+  scroll_to_top(tab)
+  expect_controls_in_sight(tab, width, height)
 }
 
-// Everything that a selector finds has to be whole, inside the window and clear of the rest.
-fn expect_in_sight(tab: BrowserTab, width: Int, height: Int, selectors: [Str]) {
+// All that these selectors find is in sight with the controls, and none of it overlaps.
+fn expect_room_for(tab: BrowserTab, width: Int, height: Int, selectors: [Str]) {
   // Typing may have scrolled the page.
-  tab.scroll_by(css("canvas"), 0.0, -2_000.0)
-  expect controls_out_of_sight(tab, F64(height)) == []
-  boxes = selectors.flat_map(it => tab.bounding_boxes(css(it)))
-  for box in boxes {
-    expect box.width > 0.0 and 0.0 <= box.x and box.x + box.width <= F64(width)
-    expect box.height > 0.0 and 0.0 <= box.y and box.y + box.height <= F64(height)
-    expect boxes.count(it => it.overlaps(box)) == 1
-  }
+  scroll_to_top(tab)
+  expect_controls_in_sight(tab, width, height)
+  targets = selectors.map(it => css(it))
+  expect_in_sight(tab, width, height, targets)
+  boxes = targets.flat_map(it => tab.bounding_boxes(it))
+  for box in boxes { expect boxes.count(it => it.overlaps(box)) == 1 }
 }
 
 test "on a phone, the marks, the limit, the gas and the warning are in sight with the controls" {
@@ -193,12 +184,12 @@ test "on a phone, the marks, the limit, the gas and the warning are in sight wit
   expect text_of(tab, ".tag") == "Urgent | Fragile | Urgent"
   expect text_of(tab, ".gas, .limit, .risk")
     == "15 kg of gas | Urgent: 13 min | Takes 14 min. It would be late."
-  expect_in_sight(tab, width, height, [".tag", ".gas", ".limit", ".risk"])
+  expect_room_for(tab, width, height, [".tag", ".gas", ".limit", ".risk"])
 
   tab.click("Mail for Great Kettle")
   set_balloon(tab, 1_200, 5, 7)
   expect text_of(tab, ".limit, .risk") == "Fragile: 8 m² or more | It would break."
-  expect_in_sight(tab, width, height, [".tag", ".gas", ".limit", ".risk"])
+  expect_room_for(tab, width, height, [".tag", ".gas", ".limit", ".risk"])
 }
 
 test "they stay in sight with ticks on the envelopes, the longest of notes and the pencil's offer" {
@@ -215,5 +206,5 @@ test "they stay in sight with ticks on the envelopes, the longest of notes and t
   tab.click("Mail for Lantern Head")
   set_balloon(tab, 1_200, 1, 4)
   expect text_of(tab, ".outlook p").ends_with("each way. Pumice Green would get it there.")
-  expect_in_sight(tab, width, height, [".tag", ".gas", ".limit", ".risk", ".readdress"])
+  expect_room_for(tab, width, height, [".tag", ".gas", ".limit", ".risk", ".readdress"])
 }

@@ -1,22 +1,11 @@
 // What's in sight as a new try or day starts.
 import test_tabs { BrowserTab, css, wait }
 import ./rules/logbook { Logbook }
+import ./test_helpers/layout { expect_new_mail_in_sight }
 import ./test_helpers/playing { launch, open_game, open_saved, send, tap_twice, text_of }
 import ./test_helpers/saves { store_save }
 
 with test_tabs
-
-// On an upright phone, whatever scrolls up goes behind the island.
-fn expect_mail_in_sight(tab: BrowserTab, width: Int, height: Int, title: Str) {
-  expect text_of(tab, ".mailbag h2, .supply") == "{title} | 8 left"
-  (boxes, stage) =
-    (tab.bounding_boxes(css(".mailbag :is(h2, button)")), tab.bounding_box(css(".stage")))
-  expect boxes.size == 6
-  for box in boxes {
-    expect 0.0 <= box.x and box.x + box.width <= F64(width)
-    expect 0.0 <= box.y and box.y + box.height <= F64(height) and not box.overlaps(stage)
-  }
-}
 
 test "after two flights on Day 13 and either ending, Day 14 starts with its mail in sight" {
   set_time_limit(180s)
@@ -30,7 +19,7 @@ test "after two flights on Day 13 and either ending, Day 14 starts with its mail
   if is_called_off { tab.tap("Call it a day") } else { send(tab, "Gull Quay", 900, 2, 7) }
   wait(500ms)
   tab.tap("Start Day 14")
-  expect_mail_in_sight(tab, width, height, "Day 14")
+  expect_new_mail_in_sight(tab, width, height, "Day 14")
 }
 
 const two_bad_flights = Logbook {
@@ -77,7 +66,7 @@ test "in any window, however far it's scrolled, a try that starts here or elsewh
     tab.focus(button)
     scroll_to_end(tab)
     tab.press("enter")
-    expect_mail_in_sight(tab, width, height, title)
+    expect_new_mail_in_sight(tab, width, height, title)
   }
 
   // Another tab may have ended the try too, with no report here in between.
@@ -85,7 +74,7 @@ test "in any window, however far it's scrolled, a try that starts here or elsewh
     show(tab, book)
     scroll_to_end(tab)
     show(tab, Logbook { day_number })
-    expect_mail_in_sight(tab, width, height, "Day {day_number}")
+    expect_new_mail_in_sight(tab, width, height, "Day {day_number}")
   }
 }
 
@@ -126,7 +115,7 @@ test "a double click or tap acts as one, though its first half scrolls the page"
         tab.double_click(button)
       }
 
-      expect_mail_in_sight(tab, width, height, title)
+      expect_new_mail_in_sight(tab, width, height, title)
       expect text_of(tab, ".reading b") == "1,200 m | 5 kg | 4 m²"
       expect tab.is_checked("Pencil in the route") and tab.count(css("dialog")) == 0
       expect tab.is_enabled("Release for Pumice Green")

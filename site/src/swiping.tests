@@ -2,6 +2,7 @@
 import random
 import test_tabs { BrowserTab, css }
 import ./rules/logbook { Logbook }
+import ./test_helpers/layout { scroll_to_top }
 import ./test_helpers/playing { open_saved, text_of }
 
 with test_tabs
@@ -165,6 +166,6 @@ test "whatever came before, scrolling changes no setting, and any other gesture 
     (level, lift, parachute) = (notches[0] + 2, notches[1] + 1, notches[2] + 1)
     expect settings(tab)
       == "{(level * 300).with_commas()} m | {lift} kg | {parachute} m² at {level} {lift} {parachute}"
-    tab.scroll_by(css("canvas"), 0.0, -2_000.0)
+    scroll_to_top(tab)
   }
 }
