@@ -4,8 +4,8 @@ import test_tabs { BrowserTab, css, role, wait }
 import ./rules/logbook { Logbook }
 import ./test_helpers/layout { expect_controls_in_sight, expect_in_sight, scroll_to_top }
 import ./test_helpers/playing {
-  four_deliveries, hold, launch, leave_report, open_day, open_game, open_saved, open_saved_text,
-  send, set_balloon, short_hop, tap_twice, text_of,
+  four_deliveries, hold, leave_report, make_two_bad_flights, open_day, open_game, open_saved,
+  open_saved_text, send, set_balloon, short_hop, tap_twice, text_of, two_bad_flights,
 }
 import ./test_helpers/saves { store_save, store_text, stored_text }
 
@@ -51,12 +51,6 @@ test "an ended try earns its star and its hints, outlasts a reload and leads to 
   leave_report(tab, "Start Day 2")
   expect_new_try(tab, 39)
   expect text_of(tab, ".total-stars") == "★ 1"
-}
-
-fn make_two_bad_flights(tab: BrowserTab) {
-  send(tab, "Pumice Green", 1_200, 5, 8)
-  send(tab, "Pumice Green", 3_000, 8, 1)
-  expect text_of(tab, ".gas") == "2 kg of gas"
 }
 
 test "the next try starts with a full tank, and its report gives its own ending" {
@@ -152,14 +146,6 @@ test "a try can be ended when the browser can't save, and the player is told tha
 }
 
 const windows = [(1_366, 768), (390, 800), (844, 390)]
-
-// With five hints and a better try before it, this one has a long report.
-const two_bad_flights = Logbook {
-  day_number: 13,
-  launches: [launch(:pumice_green, 1_200, 5, 8), launch(:pumice_green, 3_000, 8, 1)],
-  best_stars: 1,
-  is_strict: true,
-}
 
 test "the controls, then the whole report and then the next try's controls need no scrolling" {
   set_time_limit(180s)

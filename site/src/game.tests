@@ -2,8 +2,9 @@
 import json
 import test_tabs { BrowserTab, css, role, wait }
 import ./test_helpers/playing {
-  chart_column, five_deliveries, four_deliveries, launch, leave_report, open_game, open_saved,
-  open_saved_text, send, set_balloon, short_hop, text_of, wait_for_landing,
+  chart_column, five_deliveries, four_deliveries, launch, leave_report, let_report_settle,
+  open_game, open_saved, open_saved_text, send, send_all, set_balloon, short_hop, text_of,
+  wait_for_landing,
 }
 import ./test_helpers/saves { store_save, store_text, stored_text }
 
@@ -49,14 +50,6 @@ test "a day that runs out of balloons gives a hint that works, and can be tried 
   expect text_of(tab, ".tally") == "1 of 5 delivered"
 }
 
-fn deliver_all(tab: BrowserTab) {
-  send(tab, "Pumice Green", 1_500, 5, 6)
-  send(tab, "Gull Quay", 2_100, 3, 9)
-  send(tab, "Great Kettle", 2_400, 6, 5)
-  send(tab, "Saltmarsh", 900, 5, 6)
-  send(tab, "Windlass", 2_700, 3, 5)
-}
-
 test "three stars outlast another try, a reload and a try that earns none" {
   set_time_limit(300s)
   tab = open_saved(Logbook { launches: five_deliveries })
@@ -82,7 +75,7 @@ test "a day that earns three stars twice counts once" {
   tab.click("Fast flights")
   for _ in 0..2 {
     leave_report(tab, "Try this day again")
-    deliver_all(tab)
+    send_all(tab, five_deliveries)
     expect text_of(tab, ".total-stars") == "★ 3"
     expect not tab.has_text(css(".day-report"), "Your best")
   }
@@ -197,7 +190,7 @@ test "a tab that slept through another's play catches up, and doesn't save over 
   tab = open_saved(Logbook { launches })
   later = json.encode(Logbook { day_number: 5, earlier_stars: 9 })
   store_text(tab, later, is_heard: false)
-  wait(500ms)
+  let_report_settle()
   tab.click(button)
   expect stored_text(tab) == later
   expect text_of(tab, ".mailbag h2") == "Day 5" and text_of(tab, ".total-stars") == "★ 9"
@@ -288,7 +281,7 @@ test "after any move, the player is warned just when that move wasn't saved" {
   for i, button in [release_button, each("Try this day again", "Start Day 2"), release_button] {
     earlier = stored_text(tab)
     tab.set_storage_full(refusals[i])
-    wait(500ms)
+    let_report_settle()
     tab.click(button)
     wait_for_landing(tab)
     expect (stored_text(tab) == earlier) == refusals[i]
@@ -306,7 +299,7 @@ test "a tab that couldn't save doesn't later save over the stars that another ha
   send(tab, "Saltmarsh", 600, 9, 1)
   tab.set_storage_full(false)
   store_save(tab, Logbook { day_number: 5, earlier_stars: 9 })
-  wait(500ms)
+  let_report_settle()
   tab.click(button)
   warning = alerts(tab)
   tab.reload()

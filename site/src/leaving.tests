@@ -3,7 +3,7 @@ import json
 import test_tabs { BrowserTab, becomes_true, css, wait }
 import ./rules/flight { Launch }
 import ./rules/logbook { Logbook }
-import ./test_helpers/playing { launch, open_day, send, set_balloon, text_of }
+import ./test_helpers/playing { launch, make_two_bad_flights, open_day, send, set_balloon, text_of }
 import ./test_helpers/saves { store_text, stored_text }
 
 with test_tabs
@@ -33,8 +33,7 @@ test "a second Enter on Call it a day leaves the report up, and a later one star
 test "an Enter or a click that's meant for Release, as the last parcel lands, leaves the report up" {
   set_time_limit(120s)
   tab = open_day(13)
-  send(tab, "Pumice Green", 1_200, 5, 8)
-  send(tab, "Pumice Green", 3_000, 8, 1)
+  make_two_bad_flights(tab)
   tab.click("Mail for Gull Quay")
   set_balloon(tab, 900, 2, 7)
   tab.press_in("Release for Gull Quay", "enter")

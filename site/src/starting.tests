@@ -1,8 +1,11 @@
 // What's in sight as a new try or day starts.
-import test_tabs { BrowserTab, css, wait }
+import test_tabs { BrowserTab, css }
 import ./rules/logbook { Logbook }
 import ./test_helpers/layout { expect_new_mail_in_sight }
-import ./test_helpers/playing { launch, open_game, open_saved, send, tap_twice, text_of }
+import ./test_helpers/playing {
+  launch, let_report_settle, make_two_bad_flights, open_game, open_saved, send, tap_twice, text_of,
+  two_bad_flights,
+}
 import ./test_helpers/saves { store_save }
 
 with test_tabs
@@ -14,19 +17,11 @@ test "after two flights on Day 13 and either ending, Day 14 starts with its mail
   tab = open_saved(Logbook { day_number: 13, best_stars: 1 })
   tab.resize(width, height)
   tab.click("Fast flights")
-  send(tab, "Pumice Green", 1_200, 5, 8)
-  send(tab, "Pumice Green", 3_000, 8, 1)
+  make_two_bad_flights(tab)
   if is_called_off { tab.tap("Call it a day") } else { send(tab, "Gull Quay", 900, 2, 7) }
-  wait(500ms)
+  let_report_settle()
   tab.tap("Start Day 14")
   expect_new_mail_in_sight(tab, width, height, "Day 14")
-}
-
-const two_bad_flights = Logbook {
-  day_number: 13,
-  launches: [launch(:pumice_green, 1_200, 5, 8), launch(:pumice_green, 3_000, 8, 1)],
-  best_stars: 1,
-  is_strict: true,
 }
 
 const called_off = Logbook { ..two_bad_flights, is_called_off: true }
@@ -38,7 +33,7 @@ const out_of_gas = Logbook {
 
 fn show(tab: BrowserTab, book: Logbook) {
   store_save(tab, book)
-  wait(500ms)
+  let_report_settle()
 }
 
 // In a wide window the panel scrolls, and otherwise the page does.

@@ -47,6 +47,15 @@ pub const four_deliveries: List<Launch> = [
 pub const five_deliveries: List<Launch> = four_deliveries + [launch(:saltmarsh, 900, 5, 6)]
 pub const short_hop = launch(:saltmarsh, 600, 9, 1)
 
+// On Day 13, one is late and one is lost, which leaves 2 kg of gas. With five hints and a better
+// try before it, this try has a long report.
+pub const two_bad_flights = Logbook {
+  day_number: 13,
+  launches: [launch(:pumice_green, 1_200, 5, 8), launch(:pumice_green, 3_000, 8, 1)],
+  best_stars: 1,
+  is_strict: true,
+}
+
 pub fn chart_column(tab: BrowserTab, selector: Str) -> List<Text> {
   tab.texts(css(".wind-chart li {selector}"))
 }
@@ -73,9 +82,23 @@ pub fn send(tab: BrowserTab, village: Str, meters: Int, lift: Int, parachute: In
   wait_for_landing(tab)
 }
 
+pub fn send_all(tab: BrowserTab, launches: [Launch]) {
+  for it in launches {
+    Settings { release, lift, parachute } = it.settings
+    send(tab, it.address.title, release * 300, lift, parachute)
+  }
+}
+
+pub fn make_two_bad_flights(tab: BrowserTab) {
+  send_all(tab, two_bad_flights.launches)
+  expect text_of(tab, ".gas") == "2 kg of gas"
+}
+
 // A report takes no press for its first half second.
+pub fn let_report_settle() { wait(500ms) }
+
 pub fn leave_report(tab: BrowserTab, button: Str) {
-  wait(500ms)
+  let_report_settle()
   tab.click(button)
 }
 

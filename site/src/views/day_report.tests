@@ -1,7 +1,8 @@
 import test_tabs { BrowserTab, css, wait }
 import ../rules/logbook { Logbook }
 import ../test_helpers/playing {
-  five_deliveries, leave_report, open_game, open_saved, short_hop, tap_twice, text_of,
+  five_deliveries, leave_report, let_report_settle, open_game, open_saved, short_hop, tap_twice,
+  text_of,
 }
 import ../test_helpers/saves { store_save }
 
@@ -9,7 +10,7 @@ with test_tabs
 
 test "a double click on Try this day again leaves the settings as a day starts with them" {
   tab = open_saved(Logbook { launches: five_deliveries })
-  wait(500ms)
+  let_report_settle()
   tab.double_click("Try this day again")
   expect text_of(tab, ".reading b") == "1,200 m | 5 kg | 4 m²"
   expect text_of(tab, ".supply") == "8 left" and text_of(tab, ".total-stars") == "★ 3"
