@@ -2,53 +2,12 @@
 import json
 import test_tabs { BrowserTab, css, role, wait }
 import ./test_helpers/playing {
-  chart_column, five_deliveries, four_deliveries, launch, leave_report, let_report_settle,
-  open_game, open_saved, open_saved_text, send, send_all, set_balloon, short_hop, text_of,
-  wait_for_landing,
+  five_deliveries, four_deliveries, launch, leave_report, let_report_settle, open_game, open_saved,
+  open_saved_text, send, send_all, set_balloon, short_hop, text_of, wait_for_landing,
 }
 import ./test_helpers/saves { store_save, store_text, stored_text }
 
 with test_tabs
-
-test "the last delivery ends the day, and the next has new wind, new mail and a fresh chart" {
-  set_time_limit(120s)
-  tab = open_saved(Logbook { launches: four_deliveries + [short_hop], earlier_stars: 4 })
-  expect text_of(tab, ".total-stars") == "★ 4"
-  tab.click("Fast flights")
-  send(tab, "Saltmarsh", 900, 5, 6)
-  expect tab.is_visible(role(:img, "3 of 3 stars")) and text_of(tab, ".total-stars") == "★ 7"
-  expect text_of(tab, ".summary") == "6 balloons flown: 5 delivered, 1 lost."
-
-  expect tab.count(css(".earned")) == 3
-
-  first_mail = text_of(tab, ".mailbag strong")
-  leave_report(tab, "Start Day 2")
-  expect text_of(tab, ".mailbag strong") != first_mail
-  tab.reload()
-  expect text_of(tab, ".mailbag h2") == "Day 2" and text_of(tab, ".total-stars") == "★ 7"
-  expect text_of(tab, ".supply") == "8 left" and text_of(tab, ".ledger .fate") == ""
-  expect chart_column(tab, "small") == ["rings", "rings", "rings"]
-  expect tab.is_visible("Mild air. The rings melt at 2,400\u{a0}m.")
-}
-
-test "a day that runs out of balloons gives a hint that works, and can be tried again" {
-  set_time_limit(120s)
-  astray = launch(:saltmarsh, 1_500, 5, 6)
-  tab = open_saved(Logbook {
-    launches: four_deliveries + [astray, short_hop, short_hop, short_hop],
-  })
-
-  expect tab.is_visible(role(:img, "1 of 3 stars")) and text_of(tab, ".total-stars") == "★ 1"
-  expect text_of(tab, ".summary") == "8 balloons flown: 4 delivered, 1 astray, 3 lost."
-  expect text_of(tab, ".day-report li") == "Saltmarsh 900 m · 5 kg · 6 m²"
-  expect tab.is_disabled("Mail for Saltmarsh") and tab.count(css(".earned")) == 1
-
-  leave_report(tab, "Try this day again")
-  expect text_of(tab, ".mailbag h2") == "Day 1" and text_of(tab, ".total-stars") == "★ 1"
-  tab.click("Fast flights")
-  send(tab, "Saltmarsh", 900, 5, 6)
-  expect text_of(tab, ".tally") == "1 of 5 delivered"
-}
 
 test "three stars outlast another try, a reload and a try that earns none" {
   set_time_limit(300s)

@@ -3,12 +3,12 @@
 //
 //     (-11, -14) (-48, 52) (-69, 16) (3, -91) (76, -17) (52, -71) (36, 64) (81, 32) (0, 111) (-78, -28)
 import json
-import test_tabs { BrowserTab, css, open_tab, wait }
+import test_tabs { BrowserTab, css, open_tab, role, wait }
 import ../rules/balloon { Settings }
 import ../rules/flight { Launch }
 import ../rules/logbook { Logbook }
 import ../rules/villages { Village }
-import ./saves { store_text }
+import ./saves { store_save, store_text }
 
 pub fn open_game() -> BrowserTab {
   tab = open_tab("/")
@@ -56,6 +56,13 @@ pub const two_bad_flights = Logbook {
   is_strict: true,
 }
 
+pub const called_off = Logbook { ..two_bad_flights, is_called_off: true }
+
+pub const out_of_gas = Logbook {
+  ..two_bad_flights,
+  launches: two_bad_flights.launches + [launch(:gull_quay, 900, 2, 7)],
+}
+
 pub fn chart_column(tab: BrowserTab, selector: Str) -> List<Text> {
   tab.texts(css(".wind-chart li {selector}"))
 }
@@ -97,6 +104,12 @@ pub fn make_two_bad_flights(tab: BrowserTab) {
 // A report takes no press for its first half second.
 pub fn let_report_settle() { wait(500ms) }
 
+// As if another tab had saved it. If it has a report, that's ready for a press.
+pub fn show_save(tab: BrowserTab, book: Logbook) {
+  store_save(tab, book)
+  let_report_settle()
+}
+
 pub fn leave_report(tab: BrowserTab, button: Str) {
   let_report_settle()
   tab.click(button)
@@ -124,3 +137,14 @@ pub fn tap_twice(tab: BrowserTab, x: F64, y: F64, gap: Duration = 250ms) {
 }
 
 pub fn text_of(tab: BrowserTab, selector: Str) -> Text { tab.texts(css(selector)).join(" | ") }
+
+pub fn expect_called_off(tab: BrowserTab, stars: Int, summary: Str) {
+  expect tab.is_visible(role(:img, "{stars} of 3 stars")) and text_of(tab, ".summary") == summary
+  expect tab.is_visible("You called it a day.") and not tab.is_visible("The gas ran out.")
+  expect not tab.is_visible("Call it a day") and tab.count(css(".launch-pad, dialog")) == 0
+}
+
+pub fn expect_new_try(tab: BrowserTab, gas: Int) {
+  expect text_of(tab, ".gas, .supply") == "{gas} kg of gas | 8 left"
+    and not tab.is_visible("Call it a day")
+}

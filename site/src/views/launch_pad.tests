@@ -1,7 +1,7 @@
 import test_tabs { css, wait }
 import ../rules/logbook { Logbook }
 import ../test_helpers/playing {
-  hold, launch, open_game, open_saved, send, set_balloon, short_hop, text_of, wait_for_landing,
+  hold, launch, open_game, open_saved, send, set_balloon, text_of, wait_for_landing,
 }
 
 with test_tabs
@@ -108,12 +108,4 @@ test "whatever becomes of a parcel, the focus is where the player left it" {
   tab.click(css(".mailbag h2"))
   wait_for_landing(tab)
   expect not tab.is_focused(css(".release"))
-}
-
-test "Enter that's held through the day's last flight doesn't skip the report" {
-  tab = open_saved(Logbook { launches: List.filled(7, short_hop) })
-  tab.click("Fast flights")
-  tab.focus("Release for Pumice Green")
-  hold(tab, "enter")
-  expect tab.is_focused("Start Day 2")
 }

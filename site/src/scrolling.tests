@@ -1,12 +1,11 @@
-// What's in sight as a new try or day starts.
+// Where the page is scrolled to as a try starts, and as it goes on.
 import test_tabs { BrowserTab, css }
 import ./rules/logbook { Logbook }
 import ./test_helpers/layout { expect_new_mail_in_sight }
 import ./test_helpers/playing {
-  launch, let_report_settle, make_two_bad_flights, open_game, open_saved, send, tap_twice, text_of,
-  two_bad_flights,
+  called_off, launch, let_report_settle, make_two_bad_flights, open_game, open_saved, out_of_gas,
+  send, show_save, text_of, two_bad_flights,
 }
-import ./test_helpers/saves { store_save }
 
 with test_tabs
 
@@ -22,18 +21,6 @@ test "after two flights on Day 13 and either ending, Day 14 starts with its mail
   let_report_settle()
   tab.tap("Start Day 14")
   expect_new_mail_in_sight(tab, width, height, "Day 14")
-}
-
-const called_off = Logbook { ..two_bad_flights, is_called_off: true }
-
-const out_of_gas = Logbook {
-  ..two_bad_flights,
-  launches: two_bad_flights.launches + [launch(:gull_quay, 900, 2, 7)],
-}
-
-fn show(tab: BrowserTab, book: Logbook) {
-  store_save(tab, book)
-  let_report_settle()
 }
 
 // In a wide window the panel scrolls, and otherwise the page does.
@@ -57,7 +44,7 @@ test "in any window, however far it's scrolled, a try that starts here or elsewh
     (called_off, "Start Day 14", "Day 14"),
     (out_of_gas, "Try this day again", "Day 13"),
   ] {
-    show(tab, book)
+    show_save(tab, book)
     tab.focus(button)
     scroll_to_end(tab)
     tab.press("enter")
@@ -66,9 +53,9 @@ test "in any window, however far it's scrolled, a try that starts here or elsewh
 
   // Another tab may have ended the try too, with no report here in between.
   for (book, day_number) in [(called_off, 14), (two_bad_flights, 13), (Logbook {}, 15)] {
-    show(tab, book)
+    show_save(tab, book)
     scroll_to_end(tab)
-    show(tab, Logbook { day_number })
+    show_save(tab, Logbook { day_number })
     expect_new_mail_in_sight(tab, width, height, "Day {day_number}")
   }
 }
@@ -81,39 +68,10 @@ test "a move in the same try, here or elsewhere, leaves the page where it was sc
   top = tab.bounding_box(css("main")).y
   expect top < 0.0
   tab.press("enter")
-  show(tab, Logbook {
+  show_save(tab, Logbook {
     ..two_bad_flights,
     launches: [launch(:pumice_green, 1_200, 5, 4), launch(:pumice_green, 600, 1, 1)],
   })
 
   expect text_of(tab, ".supply") == "6 left" and tab.bounding_box(css("main")).y == top
-}
-
-test "a double click or tap acts as one, though its first half scrolls the page" {
-  set_time_limit(300s)
-  (width, height, book) = each(
-    (390, 800, called_off),
-    (844, 390, called_off),
-    (390, 664, out_of_gas),
-    (1_280, 585, out_of_gas),
-  )
-  tab = open_game()
-  tab.resize(width, height)
-  for (button, title) in [("Start Day 14", "Day 14"), ("Try this day again", "Day 13")] {
-    for is_touch in [true, false] {
-      show(tab, book)
-      tab.hover(button)
-      box = tab.bounding_box(button)
-      if is_touch {
-        tap_twice(tab, box.x + box.width * 0.9, box.y + box.height / 2.0)
-      } else {
-        tab.double_click(button)
-      }
-
-      expect_new_mail_in_sight(tab, width, height, title)
-      expect text_of(tab, ".reading b") == "1,200 m | 5 kg | 4 m²"
-      expect tab.is_checked("Pencil in the route") and tab.count(css("dialog")) == 0
-      expect tab.is_enabled("Release for Pumice Green")
-    }
-  }
 }

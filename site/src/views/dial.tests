@@ -1,9 +1,9 @@
 // What a finger does to the sliders, on a phone whose page has to be scrolled.
 import random
 import test_tabs { BrowserTab, css }
-import ./rules/logbook { Logbook }
-import ./test_helpers/layout { scroll_to_top }
-import ./test_helpers/playing { open_saved, text_of }
+import ../rules/logbook { Logbook }
+import ../test_helpers/layout { scroll_to_top }
+import ../test_helpers/playing { open_saved, text_of }
 
 with test_tabs
 
