@@ -185,3 +185,8 @@ test "a slow flight through uncharted heights has no forecast, until the rings h
   wait(10s)
   expect text_of(tab, ".outlook p").starts_with("The chart says")
 }
+
+test "clicking about at random breaks nothing" {
+  set_time_limit(120s)
+  open_game().run_random_steps(40)
+}

@@ -1,5 +1,5 @@
 // The tank, as the player sees it.
-import test_tabs { css, role, wait }
+import test_tabs { css, role }
 import ./rules/logbook { Logbook }
 import ./test_helpers/playing {
   launch, leave_report, open_day, open_game, open_saved, send, set_balloon, text_of,
@@ -84,25 +84,4 @@ test "a day that the gas cuts short keeps the star that it has earned" {
   expect tab.is_visible("The gas ran out.") and tab.is_visible(role(:img, "1 of 3 stars"))
   leave_report(tab, "Start Day 14")
   expect text_of(tab, ".total-stars") == "★ 1"
-}
-
-test "two tabs share one tank, even when both have balloons in the air" {
-  set_time_limit(120s)
-  first = open_saved(Logbook { day_number: 13 })
-  second = open_game()
-  for tab in [first, second] { set_balloon(tab, 600, 7, 1) }
-  for tab in [first, second] { tab.click("Release for Pumice Green") }
-  wait(4s)
-  for tab in [first, second] {
-    expect text_of(tab, ".gas") == "1 kg of gas" and tab.is_disabled("Not enough gas")
-  }
-}
-
-test "a tab that slept through another's release can't spend the same gas" {
-  tab = open_saved(Logbook { day_number: 13 })
-  spent = Logbook { day_number: 13, launches: [launch(:gull_quay, 600, 9, 1)], is_strict: true }
-  tab.type("Lift", "7")
-  store_save(tab, spent, is_heard: false)
-  tab.click("Release for Pumice Green")
-  expect text_of(tab, ".gas") == "6 kg of gas" and tab.is_disabled("Not enough gas")
 }

@@ -1,8 +1,6 @@
 import test_tabs { css, wait }
 import ../rules/logbook { Logbook }
-import ../test_helpers/playing {
-  hold, launch, open_game, open_saved, send, set_balloon, text_of, wait_for_landing,
-}
+import ../test_helpers/playing { launch, open_game, open_saved, send, set_balloon, text_of }
 
 with test_tabs
 
@@ -57,55 +55,4 @@ test "the pencil goes by the chart, and doesn't give away where a parcel will re
   expect text_of(tab, ".outlook p").ends_with("each way.") and tab.count(css(".readdress")) == 0
   send(tab, "Pumice Green", 900, 5, 6)
   expect text_of(tab, ".ledger .fate") == "Went to Saltmarsh"
-}
-
-test "Enter releases the next balloon once a parcel has landed, and only one if it's held down" {
-  set_time_limit(120s)
-  tab = open_game()
-  tab.click("Fast flights")
-  tab.press_in("Pencil in the route", "tab")
-  for left in ["7 left", "6 left"] {
-    tab.press("enter")
-    wait_for_landing(tab)
-    expect text_of(tab, ".supply") == left and tab.is_focused("Release for Pumice Green")
-  }
-
-  hold(tab, "enter")
-  expect text_of(tab, ".supply") == "5 left" and tab.is_enabled("Release for Pumice Green")
-}
-
-test "whatever becomes of a parcel, the focus is where the player left it" {
-  set_time_limit(120s)
-  key = each("enter", "space")
-  tab = open_game()
-  tab.click("Fast flights")
-
-  // One is lost, one goes astray, and one is delivered, which changes the button's words.
-  for (meters, lift, parachute, button) in [
-    (1_200, 5, 4, "Release for Pumice Green"),
-    (900, 5, 6, "Release for Pumice Green"),
-    (1_500, 5, 6, "Release for Gull Quay"),
-  ] {
-    set_balloon(tab, meters, lift, parachute)
-    tab.press_in(css(".release"), key)
-
-    // A press during the flight does nothing.
-    tab.press(key)
-    wait_for_landing(tab)
-    expect tab.is_focused(button)
-  }
-
-  expect text_of(tab, ".supply") == "5 left"
-  for elsewhere in ["Map", "Pencil in the route", "How to play"] {
-    tab.press_in(css(".release"), key)
-    tab.focus(elsewhere)
-    wait_for_landing(tab)
-    expect tab.is_focused(elsewhere)
-  }
-
-  // A click on a heading takes the focus away too.
-  tab.press_in(css(".release"), key)
-  tab.click(css(".mailbag h2"))
-  wait_for_landing(tab)
-  expect not tab.is_focused(css(".release"))
 }

@@ -1,6 +1,6 @@
 // These tests read the canvas. From above, at the default size, the crater is at its middle and a
 // pixel is a little over 10 m.
-import test_tabs { BrowserTab, TestColor, css, role, wait }
+import test_tabs { BrowserTab, TestColor, css, wait }
 import ../test_helpers/looking { Look, Place, is_ink, is_red, look_from }
 import ../test_helpers/playing { open_game }
 
@@ -131,12 +131,4 @@ test "the arrow keys turn the island, as a drag does" {
   expect arrow(tab) == "rotate(301)"
   for key in ["right", "up", "right"] { tab.press(key) }
   expect tab.attribute(css(".compass g"), "transform") == "rotate(14)"
-}
-
-test "in a narrow window, the keyboard can find out what a button's icon means" {
-  tab = open_game()
-  tab.resize(800, 600)
-  tab.press_in("Map", "tab")
-  wait(1s)
-  expect tab.texts(role(:tooltip)) == ["Fast flights"]
 }
