@@ -98,6 +98,14 @@ test "on Day 13, no height runs into a sign, however the island is turned" {
   expect heights_on_signs(tab) == [] and not heights().is_empty()
 }
 
+test "on a phone, the island and the release button fit on one screen" {
+  tab = open_game()
+  tab.resize(390, 800)
+  button = tab.bounding_box("Release for Pumice Green")
+  expect button.y + button.height <= 800.0 and not button.overlaps(tab.bounding_box(css("canvas")))
+  expect not tab.overflows_horizontally(css("html"))
+}
+
 test "on a phone that's held sideways, the sliders and Release need no scrolling" {
   expect_controls_in_sight(open_phone(844, 390), 844, 390)
 }
