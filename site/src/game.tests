@@ -53,6 +53,19 @@ test "a parcel that misses is lost or goes astray, and its village still waits" 
     == ["1 flight", "2 flights", "4 flights", "4 flights", "4 flights"]
 }
 
+test "the village that was picked stays picked until it has its mail, and the settings stay too" {
+  set_time_limit(120s)
+  tab = open_game()
+  tab.click("Fast flights")
+  send(tab, "Great Kettle", 600, 9, 1)
+  expect text_of(tab, ".ledger .fate") == "Lost in the wilds"
+  expect text_of(tab, ".reading b, .release") == "600 m | 9 kg | 1 m² | Release for Great Kettle"
+  set_balloon(tab, 2_400, 6, 5)
+  tab.click("Release for Great Kettle")
+  wait_for_landing(tab)
+  expect text_of(tab, ".reading b, .release") == "2,400 m | 6 kg | 5 m² | Release for Pumice Green"
+}
+
 test "a day starts over with its first village, whichever was picked last" {
   tab = open_saved(Logbook { launches: List.filled(7, short_hop) })
   send(tab, "Windlass", 600, 9, 1)

@@ -2,7 +2,7 @@
 import test_tabs { BrowserTab, css, role }
 import ./rules/logbook { Logbook }
 import ./test_helpers/playing {
-  chart_column, leave_report, open_day, open_game, send, set_balloon, text_of,
+  chart_column, leave_report, open_day, open_game, open_saved_text, send, set_balloon, text_of,
 }
 import ./test_helpers/saves { store_save, store_text }
 
@@ -50,6 +50,21 @@ test "from Day 2, the envelopes of mail that needs care give its limit" {
   }
 
   expect tab.attribute("Mail for Great Kettle", "aria-description") == "Urgent: 24\u{a0}min"
+}
+
+test "Day 4 has its own air, tank and goods, and the two that are urgent give their limits" {
+  tab = open_saved_text(`{"day_number":4}`)
+  tab.resize(1_366, 768)
+  expect tab.is_visible("Dry air. The rings melt at 1,800\u{a0}m.")
+  expect text_of(tab, ".gas") == "37 kg of gas"
+  envelopes = List.filled_by(5, i => text_of(tab, ".mailbag li:nth-child({i + 1}) .label > *"))
+  expect envelopes == [
+    "Pumice Green | Good coffee",
+    "Gull Quay | A tax demand | Urgent: 6 min",
+    "Little Kettle | A wheel of cheese",
+    "Lantern Head | Love letters | Urgent: 35 min",
+    "Windlass | Seed potatoes",
+  ]
 }
 
 // What the pad says of these settings, which is the same with the pencil on and off.

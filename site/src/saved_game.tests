@@ -4,7 +4,7 @@ import test_tabs { BrowserTab, css, role }
 import ./rules/logbook { Logbook }
 import ./test_helpers/playing {
   expect_called_off, expect_new_try, five_deliveries, four_deliveries, launch, leave_report,
-  let_report_settle, open_game, open_saved, open_saved_text, send, short_hop, text_of,
+  let_report_settle, open_game, open_saved, open_saved_text, send, set_balloon, short_hop, text_of,
   wait_for_landing,
 }
 import ./test_helpers/saves { store_save, store_text, stored_text }
@@ -22,6 +22,29 @@ test "a reload doesn't call back a balloon" {
   tab.reload()
   expect text_of(tab, ".supply") == "7 left" and tab.count(css(".supply .used")) == 1
   expect text_of(tab, ".news") == "Lost in the wilds, 560 m WNW of Pumice Green."
+}
+
+test "a reload forgets the address, the settings and the map, and keeps the pencil off" {
+  tab = open_saved_text(`{"day_number":2}`)
+  tab.click("Mail for Windlass")
+  set_balloon(tab, 2_400, 3, 7)
+  for control in ["Map", "Pencil in the route"] { tab.click(control) }
+  expect tab.attribute("Map", "aria-pressed") == "true"
+  tab.reload()
+  expect text_of(tab, ".reading b, .release") == "1,200 m | 5 kg | 4 m² | Release for Pumice Green"
+  expect tab.attribute("Map", "aria-pressed") == "false"
+  expect text_of(tab, ".outlook p")
+    == "You're flying by eye. The rings' shadows hint at where each height leads."
+}
+
+test "a try is saved in just these words" {
+  set_time_limit(120s)
+  tab = open_saved_text(`{"day_number":2}`)
+  tab.click("Fast flights")
+  send(tab, "Gull Quay", 2_400, 5, 6)
+  tab.click("Call it a day")
+  expect stored_text(tab)
+    == `{"day_number":2,"launches":[{"address":"gull_quay","settings":{"lift":5,"release":8,"parachute":6}}],"earlier_stars":0,"best_stars":0,"is_strict":true,"is_called_off":true}`
 }
 
 test "a Day 13 that the first release saved comes back as it was played" {
@@ -58,6 +81,15 @@ test "a save that has no best try opens with the same day, flights and stars" {
 test "a logbook that can't be read starts Day 1" {
   tab = open_saved_text(`{"day_number": 0}`)
   expect text_of(tab, ".mailbag h2") == "Day 1" and tab.is_enabled("Release for Pumice Green")
+}
+
+test "a release saves over a damaged logbook, whose text is kept aside" {
+  damaged = `{"day_number": 12, "launch`
+  tab = open_saved_text(damaged)
+  tab.click("Release for Pumice Green")
+  tab.reload()
+  expect text_of(tab, ".mailbag h2, .supply") == "Day 1 | 7 left" and alerts(tab) == ""
+  expect tab.stored(:local, "logbook.unread") == damaged
 }
 
 test "play goes on when the browser can't save" {

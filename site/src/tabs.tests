@@ -24,6 +24,15 @@ test "two tabs share one day, even when both have balloons in the air" {
   }
 }
 
+test "another tab's release takes this one back to the first village, and leaves its settings" {
+  (first, second) = (open_game(), open_game())
+  first.click("Mail for Windlass")
+  set_balloon(first, 2_400, 3, 7)
+  second.click("Release for Pumice Green")
+  expect text_of(first, ".supply, .release") == "7 left | Release for Pumice Green"
+  expect text_of(first, ".reading b") == "2,400 m | 3 kg | 7 m²"
+}
+
 test "two tabs share one tank, even when both have balloons in the air" {
   set_time_limit(120s)
   first = open_saved(Logbook { day_number: 13 })

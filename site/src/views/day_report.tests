@@ -1,13 +1,40 @@
 // What the report says, and that all of it can be seen.
 import test_tabs { css, role }
+import ../rules/flight { Launch }
 import ../rules/logbook { Logbook }
 import ../test_helpers/layout { expect_controls_in_sight, expect_in_sight }
 import ../test_helpers/playing {
-  chart_column, expect_called_off, expect_new_try, four_deliveries, launch, leave_report,
-  make_two_bad_flights, open_day, open_saved, send, short_hop, text_of,
+  chart_column, expect_called_off, expect_new_try, five_deliveries, four_deliveries, launch,
+  leave_report, make_two_bad_flights, open_day, open_game, open_saved, send, send_all, short_hop,
+  text_of,
 }
 
 with test_tabs
+
+const miss = launch(:pumice_green, 600, 9, 1)
+
+test "the report's heading goes by its stars, and it gives hints, advice or neither" {
+  set_time_limit(180s)
+  hints = "The old postmistress would have tried:"
+  tries: List<(List<Launch>, Bool, Str, Str)> = [
+    ([miss], true, "The wind won today", hints),
+    (five_deliveries[..3], true, "Most of it got there", hints),
+    (
+      [miss, miss] + five_deliveries,
+      false,
+      "It all got there",
+      "Miss no more than once for a third star.",
+    ),
+    ([miss] + five_deliveries, false, "First-class post!", ""),
+  ]
+
+  (launches, calls_it_a_day, heading, advice) = each(tries)
+  tab = open_game()
+  tab.click("Fast flights")
+  send_all(tab, launches)
+  if calls_it_a_day { tab.click("Call it a day") }
+  expect text_of(tab, ".day-report h2") == heading and text_of(tab, ".day-report .hint") == advice
+}
 
 test "the last delivery ends the day, and the next has new wind, new mail and a fresh chart" {
   set_time_limit(120s)

@@ -194,6 +194,19 @@ test "a key or a finger that was already down when the report came doesn't leave
   expect stored_text(tab) == ended and tab.is_focused(next_day)
 }
 
+test "a click that comes with no press, as a screen reader's can, waits for the report too" {
+  set_time_limit(120s)
+  tab = open_game()
+  send(tab, "Pumice Green", 600, 9, 1)
+  tab.click(end_try)
+  wait(150ms)
+  tab.fire_event("Start Day 2", "click")
+  expect text_of(tab, ".mailbag h2, .called-off") == "Day 1 | You called it a day."
+  wait(1s)
+  tab.fire_event("Start Day 2", "click")
+  expect text_of(tab, ".mailbag h2, .supply") == "Day 2 | 8 left"
+}
+
 test "Enter that's held through the day's last flight doesn't skip the report" {
   tab = open_saved(Logbook { launches: List.filled(7, short_hop) })
   tab.click("Fast flights")
