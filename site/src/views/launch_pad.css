@@ -1,4 +1,4 @@
-section { display: grid; gap: 0.5rem }
+section { display: grid; gap: 0.5rem; --slider-height: 1.4rem }
 header { display: flex; flex-wrap: wrap; align-items: baseline; justify-content: space-between }
 header h2, header .hint { margin: 0 }
 header .gas { color: var(--post-blue); font-weight: 700; font-variant-numeric: tabular-nums }
@@ -18,12 +18,6 @@ header .gas { color: var(--post-blue); font-weight: 700; font-variant-numeric: t
 .supply i.used { background: var(--rule) }
 .supply span { margin-left: 0.2rem }
 
-section > label { gap: 0 }
-label small { color: var(--faded-ink); font-size: 0.68rem; font-weight: 400 }
-.reading { display: flex; justify-content: space-between; font-size: 0.86rem }
-.reading b { color: var(--post-blue); font-variant-numeric: tabular-nums }
-input[type="range"] { width: 100%; height: 1.4rem; min-height: 0; margin: 0 }
-
 .release { min-height: 2.7rem; font: 700 1.05rem var(--font-heading) }
 
 .caution { display: flex; flex-wrap: wrap; justify-content: space-between; gap: 0 0.4rem; margin: 0; font-size: 0.76rem; line-height: 1.25 }
@@ -36,28 +30,22 @@ input[type="range"] { width: 100%; height: 1.4rem; min-height: 0; margin: 0 }
 .readdress { justify-self: center; font-size: 0.78rem }
 
 @media (width < 660px), (height < 500px) {
-  section { gap: 0.3rem }
-  section > label { grid-template-columns: 8.6rem 1fr; align-items: center; column-gap: 0.7rem }
-  .reading { grid-column: 1 }
-  label small { display: none }
-  input[type="range"] { grid-column: 2; height: 2.1rem }
+  section { gap: 0.3rem; --slider-height: 2.1rem }
   .outlook { padding: 0.3rem 0.5rem }
   .outlook p { margin-top: 0.15rem; font-size: 0.86rem }
 
   /* A day with a tank may have marks, which take a line. */
-  section:has(.gas) { gap: 0.2rem }
-  section:has(.gas) input[type="range"] { height: 1.7rem }
+  section:has(.gas) { gap: 0.2rem; --slider-height: 1.7rem }
   section:has(.gas) .release { min-height: 2.4rem }
 }
 
 @media (height < 700px) {
   section { gap: 0.3rem }
-  label small { display: none }
 }
 
 @media (height < 500px) {
-  input[type="range"] { height: 1.7rem }
-  section:has(.gas) input[type="range"] { height: 1.5rem }
+  section { --slider-height: 1.7rem }
+  section:has(.gas) { --slider-height: 1.5rem }
 }
 
 @media (forced-colors: active) {

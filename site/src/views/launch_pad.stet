@@ -1,5 +1,4 @@
 // The balloon's three settings, and the button that releases it.
-import browser
 import ../game
 import ../preferences
 import ../rules/balloon { Lift, Parachute, Release, Settings, largest_size, lowest_release }
@@ -10,6 +9,7 @@ import ../rules/wind { layer_count }
 import ../rules/villages { Village }
 import ../sound
 import ../words
+import ./dial { Dial }
 import ./double_press
 
 fn set_release(level: Int) {
@@ -52,6 +52,7 @@ pub view LaunchPad() {
       shown={words.height(@settings.release)}
       low={lowest_release}
       high={layer_count}
+      is_disabled={game.is_flying}
       on.set={set_release(value)}
     >
       "Sets which winds it rides, and so which way it goes."
@@ -62,6 +63,7 @@ pub view LaunchPad() {
       shown={words.amount(@settings.lift, "kg")}
       low={1}
       high={largest_size}
+      is_disabled={game.is_flying}
       on.set={set_lift(value)}
     >
       "Less lift lingers longer, above all in the high winds."
@@ -72,6 +74,7 @@ pub view LaunchPad() {
       shown={words.amount(@settings.parachute, "m²")}
       low={1}
       high={largest_size}
+      is_disabled={game.is_flying}
       on.set={set_parachute(value)}
     >
       "A larger one lingers longer, above all in the low winds."
@@ -96,53 +99,6 @@ pub view LaunchPad() {
       if game.penciled is some(expected) { <Readdress expected={expected} village={village}/> }
     }
   </section>
-}
-
-fn touch_of(handle: EventHandle) -> TouchEvent {
-  browser.event_of(handle)?.as<TouchEvent>() else panic("only a touch's handler asks for its event")
-}
-
-// A browser moves a slider as soon as a finger lands on it, even one that goes on to scroll. So a
-// finger counts only while the page has its pointer. To scroll, the browser cancels that pointer,
-// and it gives none for a finger that joins in.
-view Dial(name: Str, setting: Int, shown: Str, low: Int, high: Int, on.set: Int, children: view()) {
-  var before_touch: Int? = none
-  var has_pointer = false
-
-  fn begin_touch(touch: TouchEvent) {
-    if @before_touch is none { @before_touch = setting }
-
-    // A touch that can't be prevented has caught the page while it was still gliding.
-    if not touch.cancelable { @has_pointer = false }
-  }
-
-  fn end_touch(touch: TouchEvent) {
-    if not touch.touches.any(finger => finger.target == touch.target) { @before_touch = none }
-  }
-
-  <label>
-    <span class="reading"><span>{name}</span><b>{shown}</b></span>
-    <input
-      type="range"
-      aria-label={name}
-      aria-valuetext={shown}
-      min={low}
-      max={high}
-      value={setting}
-      disabled={game.is_flying}
-      on.pointerdown={@has_pointer = true}
-      on.pointerup={@has_pointer = false}
-      on.pointercancel={
-        @has_pointer = false
-        if @before_touch is some(before) { on.set(before) }
-      }
-      on.touchstart={begin_touch(touch_of(event.handle))}
-      on.touchend={end_touch(touch_of(event.handle))}
-      on.touchcancel={end_touch(touch_of(event.handle))}
-      on.input={if @has_pointer or @before_touch is none { on.set(value) }}
-    />
-    <small>children()</small>
-  </label>
 }
 
 // The limit is repeated here, since a phone's envelopes have no room for it.
