@@ -4,12 +4,12 @@ import ./game
 import ./picture/lettering { CanvasLettering, Lettering }
 import ./speaker { BrowserSpeaker, Speaker }
 import ./views/day_report { DayReport }
-import ./views/double_press
 import ./views/help { Help }
 import ./views/launch_pad { LaunchPad }
 import ./views/ledger { Ledger }
 import ./views/mailbag { Mailbag }
 import ./views/stage { Stage }
+import ./views/stray_presses { GuardedPage, SwapButton }
 import ./views/wind_chart { WindChart }
 
 with Lettering = CanvasLettering {}, Speaker = BrowserSpeaker {}
@@ -24,10 +24,7 @@ task show_the_mail {
 }
 
 view Page() {
-  <main
-    class="game light"
-    on.mousedown={if double_press.is_second_half(event) { event.prevent_default() }}
-  >
+  <GuardedPage class="game light">
     <Stage/>
     <div id="desk" class="panel desk">
       <Mailbag/>
@@ -35,17 +32,13 @@ view Page() {
       <div class="quiet-buttons">
         <Help/>
         if game.is_under_way {
-          <button
-            class="ghost"
-            on.pointerup={double_press.begin(event)}
-            on.click={game.call_it_a_day()}
-          >
+          <SwapButton class="ghost" on.click={game.call_it_a_day()}>
             <Icon name={icons.sunset}/>"Call it a day"
-          </button>
+          </SwapButton>
         }
       </div>
     </div>
     <div class="panel records"><WindChart/><Ledger/></div>
     <tooltips.Tooltips/>
-  </main>
+  </GuardedPage>
 }

@@ -1,13 +1,8 @@
 // How the day went, which takes the launch pad's place at the end.
-import browser
 import icons { Icon }
 import ../game
 import ../words
-import ./double_press
-import ./latest_press
-
-// A press that comes sooner than this was meant for whatever the report has replaced.
-const settling_ms = 500.0
+import ./stray_presses { GuardedReport, ReportButton }
 
 table verdict(stars: Int) -> Str {
   3    => "First-class post!"
@@ -19,18 +14,12 @@ table verdict(stars: Int) -> Str {
 pub view DayReport() {
   live stars = game.today.stars()
   live missed = game.today.hints()
-  var shown_at = window.performance.now()
-
-  fn is_too_soon(press: PointerEvent) -> Bool {
-    latest_press.start_of(press) < @shown_at + settling_ms
-  }
 
   // On a phone, the focus alone would scroll the stars out of sight.
-  <section
+  <GuardedReport
     id="day-report"
     class="day-report"
     on.mount={if game.today.is_called_off { Window.scroll_into_view("day-report") }}
-    on.mousedown={if is_too_soon(event) { event.prevent_default() }}
   >
     <div class="stars" role="img" aria-label="{@stars} of 3 stars">
       for i in 0..3 {
@@ -52,20 +41,9 @@ pub view DayReport() {
     } else if @stars < 3 {
       <p class="hint">"Miss no more than once for a third star."</p>
     }
-    <button
-      class="primary"
-      autofocus
-      on.pointerup={double_press.begin(event)}
-      on.click={if not is_too_soon(event) { game.start_next_day() }}
-    >
+    <ReportButton class="primary" autofocus on.press={game.start_next_day()}>
       "Start Day {game.day_number + 1}"
-    </button>
-    <button
-      class="ghost"
-      on.pointerup={double_press.begin(event)}
-      on.click={if not is_too_soon(event) { game.repeat_day() }}
-    >
-      "Try this day again"
-    </button>
-  </section>
+    </ReportButton>
+    <ReportButton class="ghost" on.press={game.repeat_day()}>"Try this day again"</ReportButton>
+  </GuardedReport>
 }

@@ -10,7 +10,7 @@ import ../rules/villages { Village }
 import ../sound
 import ../words
 import ./dial { Dial }
-import ./double_press
+import ./stray_presses { GuardedPad }
 
 fn set_release(level: Int) {
   game.adjust(Settings { ..game.settings, release: Release.of(level) else return })
@@ -32,15 +32,8 @@ fn release() {
 
 pub view LaunchPad() {
   live settings = game.settings
-  var is_stray_press = false
 
-  // Preventing a pointerdown doesn't stop a slider, so the event that follows it is prevented.
-  <section
-    class="launch-pad"
-    on.pointerdown={@is_stray_press = double_press.is_second_half(event)}
-    on.mousedown={if @is_stray_press { event.prevent_default() }}
-    on.touchstart={if @is_stray_press { event.prevent_default() }}
-  >
+  <GuardedPad class="launch-pad">
     <header>
       <h2>"Balloon"</h2>
       if game.gas_left is some(gas) { <p class="hint gas">"{words.amount(gas, "kg")} of gas"</p> }
@@ -98,7 +91,7 @@ pub view LaunchPad() {
       </button>
       if game.penciled is some(expected) { <Readdress expected={expected} village={village}/> }
     }
-  </section>
+  </GuardedPad>
 }
 
 // The limit is repeated here, since a phone's envelopes have no room for it.
