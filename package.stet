@@ -11,4 +11,7 @@ limits site
   // Whatever can end a day could end a copy of it, and so read the hints or a landing early.
   only site/src/game, site/src/rules/ may use site/src/rules/day.Day.call_it_a_day
 
+  // Only the clock moves the island's time on.
+  only site/src/clock may use site/src/game.advance
+
 ui site/

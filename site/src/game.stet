@@ -1,5 +1,4 @@
 // The state of play, and all that the player can do to it.
-import storage
 import ./preferences
 import ./rules/balloon { Settings }
 import ./rules/day { balloons_a_day }
@@ -7,18 +6,14 @@ import ./rules/flight { Launch }
 import ./rules/forecast { Forecast }
 import ./rules/logbook { Logbook }
 import ./rules/villages { Village }
-
-// How many of the island's seconds pass in one real second.
-const time_scale = 80.0
-const hurried_time_scale = 400.0
+import ./saved_game
 
 const first_settings = Settings { lift: 5, release: 4, parachute: 4 }
-const logbook_key = "logbook"
 
 // Each launch is saved as it's made, so a reload can't take back a bad one.
-live saved = storage.slot(logbook_key, Logbook {}, shows_notice: false, on.outside_change: resume())
+live saved = saved_game.open(on.outside_change: resume())
 
-pub var today = @saved.value.replay()
+pub var today = @saved.book.replay()
 pub var settings = first_settings
 
 // How many times `today` has become a different try, here or by another tab's doing.
@@ -33,11 +28,7 @@ var promised: Forecast? = none
 // The village that the player last picked, which may have had its mail since.
 var picked: Village? = none
 
-// The rules count whole seconds. The picture adds this, so that things glide.
-var part_second = 0.0
-
-pub live day_number = @saved.value.day_number
-pub live now = F64(@today.now) + @part_second
+pub live day_number = @saved.book.day_number
 pub live chart = @today.chart()
 pub live waiting = @today.waiting()
 pub live landed = @today.landed()
@@ -46,20 +37,9 @@ pub live is_over = @today.is_over()
 pub live is_under_way = @today.is_under_way()
 pub live gas_left = @today.gas_left()
 pub live has_enough_gas = @today.has_gas_for(@settings.lift)
-pub live stars = @saved.value.total_stars(@today)
-pub live best_stars = @saved.value.best_stars
-
-// What's amiss with the saved game. The first release ends `unreadable`, since it either saves over
-// the damaged text or is refused.
-pub type Trouble = unreadable | unsaved
-
-pub live trouble: Trouble? = if @saved.has_failed {
-  :unsaved
-} else if @saved.is_unreadable {
-  :unreadable
-} else {
-  none
-}
+pub live stars = @saved.book.total_stars(@today)
+pub live best_stars = @saved.book.best_stars
+pub live trouble = @saved.trouble
 
 // The sun crosses the sky as the balloons are used, from 0 at the start to 1 when the day is over.
 pub live evening = if @is_over {
@@ -90,56 +70,39 @@ pub fn pick(village: Village) {
 
 pub fn adjust(changed: Settings) { @settings = changed }
 
+pub fn advance(seconds: Size) { @today.advance(seconds) }
+
+// Each move that's saved is dropped if the tab first has to catch up with another, since it was
+// meant for a day that has moved on.
 pub fn release() {
-  if catch_up() { return }
+  if @saved.catch_up() { return }
   village = @address else return
   expected = @today.forecast(@settings)
   if not @today.release(Launch { address: village, settings: @settings }) { return }
   @promised = expected
-  save(@saved.value.with_moves_of(@today))
+  @saved.write(@saved.book.with_moves_of(@today))
 }
 
 pub fn call_it_a_day() {
-  if catch_up() or not @is_under_way { return }
+  if @saved.catch_up() or not @is_under_way { return }
   @today.call_it_a_day()
-  save(@saved.value.with_moves_of(@today))
+  @saved.write(@saved.book.with_moves_of(@today))
 }
 
-pub fn start_next_day() { start(@saved.value.for_next_day(@today)) }
+pub fn start_next_day() { start(@saved.book.for_next_day(@today)) }
 
-pub fn repeat_day() { start(@saved.value.for_another_try(@today)) }
+pub fn repeat_day() { start(@saved.book.for_another_try(@today)) }
 
 fn start(fresh: Logbook) {
-  if catch_up() or not @is_over { return }
-  save(fresh)
+  if @saved.catch_up() or not @is_over { return }
+  @saved.write(fresh)
   @settings = first_settings
   resume()
 }
 
-// A tab whose last save was refused doesn't hear what the others save either, and can't catch up.
-// `change` then goes on refusing, where `set` would erase their play. It would also refuse after
-// the storage has been cleared, when there's nothing to erase.
-fn save(book: Logbook) {
-  if Storage.get(:local, logbook_key) is none {
-    @saved.set(book)
-  } else {
-    @saved.change(it => it = copy book)
-  }
-}
-
-// A frozen tab doesn't hear what the others save. Returns true if this one was behind, since what
-// the player has just asked for was then meant for a day that has moved on.
-fn catch_up() -> Bool {
-  known = copy @saved.value
-  @saved.read_again()
-  if @saved.value == known { return false }
-  resume()
-  true
-}
-
 fn resume() {
-  if not is_try_going_on_in(@saved.value) { @tries_begun += 1 }
-  @today = @saved.value.replay()
+  if not is_try_going_on_in(@saved.book) { @tries_begun += 1 }
+  @today = @saved.book.replay()
   @picked = none
 }
 
@@ -149,24 +112,4 @@ fn is_try_going_on_in(book: Logbook) -> Bool {
     and book.day_number == @today.round.number
     and flown.size <= book.launches.size
     and book.launches[..flown.size] == flown
-}
-
-task keep_time {
-  var last_frame = await Window.next_frame()
-  loop {
-    frame = await Window.next_frame()
-
-    // A hidden tab gets no frames, so a long gap counts as a short one.
-    real_seconds = min(frame - last_frame, 500.0) / 1000.0
-    last_frame = frame
-    scale = if preferences.is_hurrying and @is_flying { hurried_time_scale } else { time_scale }
-    pass_time(real_seconds * scale)
-  }
-}
-
-fn pass_time(seconds: F64) {
-  due = @part_second + seconds
-  whole = due.floor()
-  @part_second = due - whole
-  @today.advance(Size(whole.to_int_clamped()))
 }

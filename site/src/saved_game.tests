@@ -1,7 +1,6 @@
 // What's kept between visits, and what the player is told when that goes wrong.
 import json
 import test_tabs { BrowserTab, css, role }
-import ./rules/logbook { Logbook }
 import ./test_helpers/playing {
   expect_called_off, expect_new_try, five_deliveries, four_deliveries, launch, leave_report,
   let_report_settle, open_game, open_saved, open_saved_text, send, set_balloon, short_hop, text_of,

@@ -1,5 +1,6 @@
 // Where the player is looking from.
 import math { pi, tau }
+import ./clock
 import ./game
 import ./picture/camera { Camera, Point, overhead_pitch, side_pitch }
 import ./picture/route
@@ -41,7 +42,7 @@ fn points_of_interest() -> List<Point> {
   var segments = List<route.Segment>()
   if game.penciled is some(expected) { segments.append(route.whole(expected.track)) }
   if game.today.aloft() is some(flight) {
-    segments.append(route.traveled(flight.seen.stretches, game.now - F64(flight.released_at)))
+    segments.append(route.traveled(flight.seen.stretches, clock.now - F64(flight.released_at)))
   } else if game.landed.last() is some(flight)
       and flight.lands_at() + lingering_seconds > game.today.now {
     segments.append(route.whole(flight.track))

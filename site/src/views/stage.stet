@@ -2,11 +2,13 @@
 import browser
 import icons { Icon }
 import extra/gestures
-import ../game { Trouble }
+import ../clock
+import ../game
 import ../picture/camera { Patch, Pixel }
 import ../picture/scene { Easel, Scene }
 import ../picture/signs { Sign }
 import ../preferences
+import ../saved_game { Trouble }
 import ../viewpoint
 import ../words
 
@@ -28,7 +30,7 @@ fn animate(canvas: HTMLCanvasElement) {
     @painted_signs = easel.paint(game.today, Scene {
       camera: viewpoint.camera,
       evening,
-      now: game.now,
+      now: clock.now,
       seconds: last_frame / 1000.0,
       address: game.address,
       settings: game.settings,
