@@ -14,12 +14,14 @@ import ./views/wind_chart { WindChart }
 
 with Lettering = CanvasLettering {}, Speaker = BrowserSpeaker {}
 
-// A try starts with its mail in sight. In a wide window it's the desk that scrolls, and not the
-// page.
+// A try starts with its mail in sight. The try that the page opens with is left where the browser
+// has scrolled it, and a finished one shows its report instead.
 task show_the_mail {
-  restart on game.tries_begun
+  restart on game.tries_replaced
 
-  if game.tries_begun == 0 or game.is_over { return }
+  if game.tries_replaced == 0 or game.is_over { return }
+
+  // In a wide window it's the desk that scrolls, and not the page.
   for id in ["html", "desk"] { Window.scroll(id, 0, 0) }
 }
 
@@ -28,7 +30,9 @@ view Page() {
     <Stage/>
     <div id="desk" class="panel desk">
       <Mailbag/>
-      if game.is_over { <DayReport key={game.tries_begun}/> } else { <LaunchPad/> }
+      // Another tab can put one finished try in another's place. The key makes that a new report,
+      // with its own half second in which it ignores presses.
+      if game.is_over { <DayReport key={game.tries_replaced}/> } else { <LaunchPad/> }
       <div class="quiet-buttons">
         <Help/>
         if game.is_under_way {

@@ -16,8 +16,9 @@ live saved = saved_game.open(on.outside_change: resume())
 pub var today = @saved.book.replay()
 pub var settings = first_settings
 
-// How many times `today` has become a different try, here or by another tab's doing.
-pub var tries_begun = 0
+// How many times `today` has given way to another try, here or by another tab's doing. The one that
+// takes its place may be new, under way or finished.
+pub var tries_replaced = 0
 
 // The wind that's blowing is that of the day that's shown and saved.
 tested claim @today.round.number == @day_number
@@ -37,7 +38,7 @@ pub live is_over = @today.is_over()
 pub live is_under_way = @today.is_under_way()
 pub live gas_left = @today.gas_left()
 pub live has_enough_gas = @today.has_gas_for(@settings.lift)
-pub live stars = @saved.book.total_stars(@today)
+pub live total_stars = @saved.book.total_stars(@today)
 pub live best_stars = @saved.book.best_stars
 pub live trouble = @saved.trouble
 
@@ -100,16 +101,9 @@ fn start(fresh: Logbook) {
   resume()
 }
 
+// Brings `today` into line with the logbook.
 fn resume() {
-  if not is_try_going_on_in(@saved.book) { @tries_begun += 1 }
+  if not @saved.book.continues(@today) { @tries_replaced += 1 }
   @today = @saved.book.replay()
   @picked = none
-}
-
-fn is_try_going_on_in(book: Logbook) -> Bool {
-  flown = @today.launches()
-  not @is_over
-    and book.day_number == @today.round.number
-    and flown.size <= book.launches.size
-    and book.launches[..flown.size] == flown
 }

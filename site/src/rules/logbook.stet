@@ -78,6 +78,20 @@ pub fn Logbook.with_moves_of(self, today: Day) -> Logbook {
   }
 }
 
+// Whether this holds the same try as `today`, perhaps further on. A save doesn't say which try of
+// the day it holds, so that has to be told from the moves.
+pub fn Logbook.continues(self, today: Day) -> Bool {
+  // No move can follow the end of a try, so whatever is saved after that counts as another.
+  if today.is_over() { return false }
+
+  // A try belongs to one day, though another day may begin with the same launches.
+  if @day_number != today.round.number { return false }
+
+  // A try only ever adds launches, so it can't have fewer than it had, or different ones.
+  flown = today.launches()
+  flown.size <= @launches.size and @launches[..flown.size] == flown
+}
+
 // A day counts once, for the best of its finished tries. `today` is the try that's being played.
 fn Logbook.stars_today(self, today: Day) -> Stars {
   if today.is_over() { max(@best_stars, today.stars()) } else { @best_stars }

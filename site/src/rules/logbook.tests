@@ -97,3 +97,24 @@ test "calling it a day adds this try's star, unless an earlier try earned as man
   book = Logbook { launches, earlier_stars: 10, best_stars: Stars(best_stars) }
   expect book.total_after_calling_it_a_day(book.replay()) == total
 }
+
+test "a logbook continues a try only if that's unfinished, on its day and where its launches begin" {
+  (first, second) =
+    (Launch { address: :gull_quay, settings: hop }, Launch { address: :windlass, settings: hop })
+  book = Logbook { launches: [first] }
+  today = book.replay()
+  ended = Logbook { ..book, is_called_off: true }
+  for later in [book, ended, Logbook { launches: [first, second] }] {
+    expect later.continues(today)
+  }
+
+  for other in [
+    Logbook {},
+    Logbook { launches: [second, first] },
+    Logbook { ..book, day_number: 2 },
+  ] {
+    expect not other.continues(today)
+  }
+
+  expect not ended.continues(ended.replay())
+}

@@ -10,8 +10,8 @@ pub view Mailbag() {
   <section class="mailbag">
     <header>
       <h2>"Day {game.day_number}"</h2>
-      if game.stars > 0 {
-        <p class="hint total-stars" data-tip="Stars earned so far">"★ {game.stars}"</p>
+      if game.total_stars > 0 {
+        <p class="hint total-stars" data-tip="Stars earned so far">"★ {game.total_stars}"</p>
       }
       <p class="hint tally">"{game.today.served_count()} of {orders_a_day} delivered"</p>
     </header>
