@@ -80,7 +80,7 @@ test "a day that the gas cuts short keeps the star that it has earned" {
     launch(:saltmarsh, 600, 2, 1),
   ]
 
-  tab = open_saved(Logbook { day_number: 13, launches, is_strict: true })
+  tab = open_saved(Logbook { day_number: 13, launches, has_marks_and_tank: true })
   expect tab.is_visible("The gas ran out.") and tab.is_visible(role(:img, "1 of 3 stars"))
   leave_report(tab, "Start Day 14")
   expect text_of(tab, ".total-stars") == "★ 1"

@@ -209,7 +209,7 @@ test "they stay in sight with ticks on the envelopes, the longest of notes and t
     launch(:saltmarsh, 1_500, 1, 7),
   ]
 
-  store_save(tab, Logbook { day_number: 13, launches, is_strict: true })
+  store_save(tab, Logbook { day_number: 13, launches, has_marks_and_tank: true })
   wait(6s)
   tab.click("Mail for Lantern Head")
   set_balloon(tab, 1_200, 1, 4)

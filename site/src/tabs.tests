@@ -78,7 +78,12 @@ test "a tab that slept through another's play catches up, and doesn't save over 
 
 test "a tab that slept through another's release can't spend the same gas" {
   tab = open_saved(Logbook { day_number: 13 })
-  spent = Logbook { day_number: 13, launches: [launch(:gull_quay, 600, 9, 1)], is_strict: true }
+  spent = Logbook {
+    day_number: 13,
+    launches: [launch(:gull_quay, 600, 9, 1)],
+    has_marks_and_tank: true,
+  }
+
   tab.type("Lift", "7")
   store_save(tab, spent, is_heard: false)
   tab.click("Release for Pumice Green")

@@ -42,7 +42,12 @@ test "nothing marks a landing until it has happened, and then its parcel and its
 test "a spoiled parcel's pin is amber" {
   var look = look_from(:overhead)
   look.tab.click("Pencil in the route")
-  book = Logbook { day_number: 2, launches: [launch(:gull_quay, 2_400, 5, 5)], is_strict: true }
+  book = Logbook {
+    day_number: 2,
+    launches: [launch(:gull_quay, 2_400, 5, 5)],
+    has_marks_and_tank: true,
+  }
+
   store_save(look.tab, book)
   look.watch(1s)
   expect look.color(Place { east: 311.6, north: -2_087.9 })

@@ -1,5 +1,8 @@
-// A day of play. It keeps only a clock, the balloons that have been released and whether the player
-// has called it a day. The chart, the deliveries and the gas are worked out from those.
+// One try at a day's round. Trying the same day again makes a new `Day`, and it's the logbook that
+// remembers the earlier tries.
+//
+// A try keeps only a clock, the balloons that have been released and whether the player has called
+// it a day. The chart, the deliveries and the gas are worked out from those.
 import ./balloon { Lift, Settings }
 import ./chart { Chart, Reading }
 import ./flight { Aloft, Flight, Launch }
@@ -80,13 +83,26 @@ spec fn has_had_mail(village: Village, flights: [Flight], now: Int) -> Bool {
   }
 }
 
-internal fn Day.new(number: DayNumber, is_strict: Bool = false) -> Day {
+// A new try of the game that everyone plays, which has marks and a tank from Day 2.
+internal fn Day.new(number: DayNumber) -> Day {
   claim result.round.number == number and result.flights.is_empty() and result.now == 0
-  claim (result.round.tank is not none) == (is_strict and number >= 2)
+  claim result.round.has_marks_and_tank() == (number >= 2)
 
-  dealt = Round(number)
-  today = if is_strict { dealt.made_strict() } else { dealt }
-  Day { ring: rings.ring_track(today.sky, today.air.ring_top), round: today, now: 0, flights: [] }
+  begin(Round(number))
+}
+
+// The start of an older save's try, which was begun before there were marks and a tank.
+internal fn Day.without_marks_or_tank(number: DayNumber) -> Day {
+  claim result.round.number == number and result.flights.is_empty() and result.now == 0
+  claim not result.round.has_marks_and_tank()
+
+  begin(Round.without_marks_or_tank(number))
+}
+
+fn begin(take dealt: Round) -> Day {
+  claim result.round == dealt and result.flights.is_empty() and result.now == 0
+
+  Day { ring: rings.ring_track(dealt.sky, dealt.air.ring_top), round: dealt, now: 0, flights: [] }
 }
 
 pub fn Day.advance(edit self, seconds: Size) {
@@ -303,7 +319,7 @@ pub fn Day.hints(self) -> List<Order> {
   }
 
   // With a tank, no setting could deliver the parcel unspoiled on less lift.
-  claim if @round.tank is not none {
+  claim if @round.has_marks_and_tank() {
     every hint in result { hint.uses_least_lift(@round.sky) }
   }
 

@@ -1,3 +1,7 @@
+fn new_try(number: DayNumber, is_older_save: Bool) -> Day {
+  if is_older_save { Day.without_marks_or_tank(number) } else { Day(number) }
+}
+
 fn solution(day: Day, index: Int) -> Launch {
   order = day.round.orders[index]
   Launch { address: order.village, settings: order.solution }
@@ -28,7 +32,7 @@ test "the chart starts blank, and follows the first ring from the crater to wher
 }
 
 test "a balloon measures each layer as it leaves it, and none above its release" {
-  var day = Day(5)
+  var day = new_try(5, each(false, true))
   day.advance(10_000)
   settings = Settings { lift: 5, release: 7, parachute: 1 }
   expect day.release(Launch { address: day.waiting()[0], settings })
@@ -82,7 +86,7 @@ test "the day ends when the mail or the balloons run out, and misses cost stars"
   for (misses, served, stars) in [
     (0, 5, 3), (1, 5, 3), (2, 5, 2), (4, 4, 1), (5, 3, 1), (6, 2, 0),
   ] {
-    var day = Day(2)
+    var day = Day.without_marks_or_tank(2)
     for _ in 0..misses { fly(edit day, hop(day)) }
     for i in 0..served {
       expect not day.is_over() and day.hints().is_empty()
@@ -121,18 +125,19 @@ fn can_spare(day: Day, lift: Lift) -> Bool {
 }
 
 test "a careful player can deliver all the mail by the chart alone" {
-  var day = Day(each(1..=10), is_strict: each(false, true))
+  var day = new_try(each(1..=10), each(false, true))
   day.advance(10_000)
   while not day.is_over() { fly(edit day, best_guess(day)) }
   expect day.served_count() == 5
 }
 
 test "the rings chart less of the sky each day, until Day 6 starts over" {
+  is_older_save = each(false, true)
   for (number, meters) in [
     (1, 2_700), (2, 2_400), (3, 2_100), (4, 1_800), (5, 1_500), (6, 2_700), (8, 2_100), (10, 1_500),
     (11, 2_700), (1_004, 1_800),
   ] {
-    var day = Day(number)
+    var day = new_try(number, is_older_save)
     day.advance(10_000)
     expect flights_by_layer(day).find_last_where(flights => flights == 0) == meters / 300 - 1
   }
@@ -156,7 +161,7 @@ test "a parcel is spoiled only if it reaches its own village without meeting its
   ]
 
   for (number, sent, risk, outcome) in launches {
-    var day = Day(number, is_strict: true)
+    var day = Day(number)
     expect day.risk(sent) == risk
     fly(edit day, sent)
     expect day.flights[0].outcome() == outcome
@@ -166,7 +171,7 @@ test "a parcel is spoiled only if it reaches its own village without meeting its
 }
 
 test "a release takes its lift from the tank at once, and the day ends when the last of it lands" {
-  var day = Day(2, is_strict: true)
+  var day = Day(2)
   for gas in [30, 21, 12, 3] {
     expect day.release(hop(day)) and day.gas_left() == gas
     day.advance(10_000)
@@ -182,21 +187,21 @@ test "a release takes its lift from the tank at once, and the day ends when the 
 
 test "the gas has run out only if the tank is empty, whether or not the balloons have too" {
   for (last_lift, ran_out) in [(3, false), (4, true)] {
-    var day = Day(2, is_strict: true)
+    var day = Day(2)
     for lift in [5, 5, 5, 5, 5, 5, 5, last_lift] { fly(edit day, launch(:windlass, 600, lift, 1)) }
     expect day.is_over() and day.ran_out_of_gas() == ran_out
   }
 }
 
 test "the play that's proved to earn three stars runs to its end" {
-  expect played_perfectly(Day(each(1, 2, 13), is_strict: true)).stars() == 3
+  expect played_perfectly(Day(each(1, 2, 13))).stars() == 3
 }
 
 test "any day's hints earn three stars on a full tank, with the spare left over" (
   number: DayNumber,
 ) {
   set_time_limit(120s)
-  var day = Day(max(number, 2), is_strict: true)
+  var day = Day(max(number, 2))
 
   // The shortest of flights can't reach the farthest village.
   var wasted = copy day
@@ -219,7 +224,7 @@ test "calling it a day does nothing before the first release" {
 
 test "calling it a day ends the try, with stars for its deliveries and hints for the rest" {
   (served, stars) = each((1, 0), (2, 0), (3, 1), (4, 1))
-  var day = Day(2, is_strict: each(false, true))
+  var day = new_try(2, each(false, true))
   for i in 0..served { fly(edit day, solution(day, i)) }
   expect day.is_under_way()
   day.call_it_a_day()
@@ -238,7 +243,7 @@ test "calling it a day lands a balloon that's up, and its parcel counts" {
 }
 
 test "the gas hasn't run out if the player calls it a day while the last of it is up" {
-  var day = Day(13, is_strict: true)
+  var day = Day(13)
   fly(edit day, hop(day))
   expect day.release(launch(:gull_quay, 600, 6, 1)) and day.gas_left() == 0
   day.call_it_a_day()

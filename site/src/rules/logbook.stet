@@ -14,19 +14,26 @@ const pause = 300
 pub type Stars = Int where 0 <= it <= 3
 
 // `launches` are those of this try. `earlier_stars` are from the days before this one, and
-// `best_stars` is the most that an earlier try of this day earned. `is_strict` says that the
-// launches were made with marks and a tank, which those in an older save weren't. `is_called_off`
-// says that the player called it a day after them.
+// `best_stars` is the most that an earlier try of this day earned. `has_marks_and_tank` says that
+// the launches were made with those. An older save's weren't, and it lacks the field, which is why
+// the default is false. `is_called_off` says that the player called it a day after the launches.
 pub data Logbook {
   day_number: DayNumber = 1,
   launches: List<Launch> = [],
   earlier_stars: Size = 0,
   best_stars: Stars = 0,
-  is_strict: Bool = false,
+  has_marks_and_tank: Bool = false,
   is_called_off: Bool = false,
 }
 
-pub Logbook is Json
+// Players' saves already have this name for the field, so it has to stay.
+pub Logbook is Json { has_marks_and_tank as "is_strict" }
+
+// The field speaks only of the launches. A try that has had none is an ordinary one, whatever its
+// save says, since there's no flight that a mark or a tank could change.
+fn Logbook.was_flown_without_marks_or_tank(self) -> Bool {
+  not @launches.is_empty() and not @has_marks_and_tank
+}
 
 // A balloon that was in the air has landed by the time that this returns.
 pub fn Logbook.replay(self) -> Day {
@@ -34,8 +41,8 @@ pub fn Logbook.replay(self) -> Day {
   claim not result.is_flying()
 
   // From Day 2, only a try that was begun without marks and a tank goes without them.
-  claim (result.round.tank is not none)
-    == (@day_number >= 2 and (@is_strict or @launches.is_empty()))
+  claim result.round.has_marks_and_tank()
+    == (@day_number >= 2 and (@has_marks_and_tank or @launches.is_empty()))
 
   // A try that the player ended comes back ended, and no other does.
   claim result.is_called_off == (@is_called_off and result.balloons_used() > 0)
@@ -43,7 +50,12 @@ pub fn Logbook.replay(self) -> Day {
     result.is_over() or not result.round.villages().has(first.address)
   }
 
-  var today = Day(@day_number, is_strict: @is_strict or @launches.is_empty())
+  var today = if @was_flown_without_marks_or_tank() {
+    Day.without_marks_or_tank(@day_number)
+  } else {
+    Day(@day_number)
+  }
+
   today.advance(opening_time)
   spec fresh = today
   for i, launch in @launches {
@@ -65,7 +77,8 @@ pub fn Logbook.replay(self) -> Day {
 
 // Call this after each release, and after calling it a day.
 pub fn Logbook.with_moves_of(self, today: Day) -> Logbook {
-  claim result.launches == today.launches() and result.is_strict == (today.round.tank is not none)
+  claim result.launches == today.launches()
+    and result.has_marks_and_tank == today.round.has_marks_and_tank()
   claim result.is_called_off == today.is_called_off
   claim (result.day_number, result.earlier_stars, result.best_stars)
     == (@day_number, @earlier_stars, @best_stars)
@@ -73,7 +86,7 @@ pub fn Logbook.with_moves_of(self, today: Day) -> Logbook {
   Logbook {
     ..self,
     launches: today.launches(),
-    is_strict: today.round.tank is not none,
+    has_marks_and_tank: today.round.has_marks_and_tank(),
     is_called_off: today.is_called_off,
   }
 }

@@ -10,7 +10,7 @@ test "a day that's replayed from its logbook has the same flights and the same c
 ) {
   set_time_limit(120s)
   book = Logbook { day_number }
-  var played = if is_older_save { Day(day_number) } else { book.replay() }
+  var played = if is_older_save { Day.without_marks_or_tank(day_number) } else { book.replay() }
   played.advance(10_000)
 
   // An older save's try has had a flight.
@@ -44,7 +44,7 @@ test "launches that the rules would refuse are left out" {
 
 test "a launch that there was no gas for is left out, unless its try had no tank" {
   launches = List.filled(8, Launch { address: :gull_quay, settings: hop })
-  expect Logbook { day_number: 2, launches, is_strict: true }.replay().gas_left() == 3
+  expect Logbook { day_number: 2, launches, has_marks_and_tank: true }.replay().gas_left() == 3
   expect Logbook { day_number: 2, launches }.replay().balloons_used() == 8
 }
 

@@ -45,7 +45,7 @@ spec fn Order.is_marked_for(self, care: Care?, sky: Sky) -> Bool {
 }
 
 // The wind and the solutions are what the player has to work out, so only the rules can read them.
-// A strict round has marks, and a `tank` of so many kilograms of gas.
+// `tank` is in kilograms of gas.
 pub type Round {
   pub readonly number: DayNumber,
   pub readonly air: Air,
@@ -66,9 +66,12 @@ pub type Round {
   claim every order in @orders { order.is_met_by(@sky, order.solution) }
 
   // Marks come with a tank, and Day 1 has neither.
-  claim if @number == 1 { @tank is none }
+  claim if @number == 1 { not @has_marks_and_tank() }
   claim every i, order in @orders {
-    order.is_marked_for(if @tank is none { none } else { goods.packed_on(@number, i).care }, @sky)
+    order.is_marked_for(
+      if @has_marks_and_tank() { goods.packed_on(@number, i).care } else { none },
+      @sky,
+    )
   }
 
   // A tank holds the least lift that delivers each parcel unspoiled, and a spare.
@@ -77,8 +80,22 @@ pub type Round {
       and tank == @orders.sum(order => order.solution.lift) + max(30 - 2 * (@number - 2), 8)
   }
 
+// The round that everyone plays, which has marks and a tank from Day 2.
 internal fn Round.new(number: DayNumber) -> Round {
-  claim result.number == number and result.tank is none
+  claim result.number == number and result.has_marks_and_tank() == (number >= 2)
+
+  // Its wind and its villages are the ones that were dealt.
+  claim if deal(random.stream(10, number)) returns dealt {
+    result.sky == dealt.0
+      and (every i, order in dealt.1 { result.orders[i].village == order.village })
+  }
+
+  Round.without_marks_or_tank(number).with_marks_and_tank()
+}
+
+// The round as it's dealt, which is how an older save's try goes on with it.
+internal fn Round.without_marks_or_tank(number: DayNumber) -> Round {
+  claim result.number == number and not result.has_marks_and_tank()
 
   // Every day is dealt in the same way, from its own stream of seed 10.
   claim if deal(random.stream(10, number)) returns dealt { (result.sky, result.orders) == dealt }
@@ -112,15 +129,15 @@ fn deal(stream: Rng) -> (Sky, List<Order>) {
 }
 
 // The same round with its marks and its tank, unless it's Day 1's.
-internal fn Round.made_strict(self) -> Round {
-  claim (result.tank is none) == (@number == 1)
+internal fn Round.with_marks_and_tank(self) -> Round {
+  claim result.has_marks_and_tank() == (@number != 1)
   claim (result.number, result.air, result.sky) == (@number, @air, @sky)
   claim every i, order in @orders { result.orders[i].village == order.village }
   claim if @number == 1 { result == self }
 
   if @number == 1 { return self }
   orders = List.filled_by(orders_a_day, i => {
-    strict_order(@orders[i].village, goods.packed_on(@number, i).care, @sky)
+    marked_order(@orders[i].village, goods.packed_on(@number, i).care, @sky)
   })
 
   Round { ..self, orders, tank: orders.sum(order => order.solution.lift) + spare_gas(@number) }
@@ -130,7 +147,8 @@ fn spare_gas(number: DayNumber) -> Int {
   if number < 13 { 30 - 2 * (number - 2) } else { 8 }
 }
 
-fn strict_order(village: Village, care: Care?, sky: Sky) -> Order {
+// An order with any mark that its goods need, and a solution that meets it on the least lift.
+fn marked_order(village: Village, care: Care?, sky: Sky) -> Order {
   claim result.village == village and result.is_marked_for(care, sky)
   claim result.is_met_by(sky, result.solution) and result.uses_least_lift(sky)
 
@@ -147,6 +165,14 @@ fn ways_to(village: Village, sky: Sky) -> List<Settings> {
   }
 
   every_setting().filter(settings => finder_for(sky, settings) == village)
+}
+
+// A round has both or neither.
+pub fn Round.has_marks_and_tank(self) -> Bool {
+  // Other claims are worded with this function, so this one holds it to its meaning.
+  claim result == (@tank is not none)
+
+  @tank is not none
 }
 
 pub fn Round.villages(self) -> List<Village> { @orders.map(order => order.village) }

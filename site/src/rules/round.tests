@@ -9,7 +9,7 @@ fn degrees_between(a: Wind, b: Wind) -> F64 {
 test "a day has mail for five different villages, and a different wind at every height" (
   number: DayNumber,
 ) {
-  round = Round(number)
+  round = Round.without_marks_or_tank(number)
   expect Set.of(round.orders.map(order => order.village)).size == 5
   for upper in 0..layer_count {
     for lower in 0..upper {
@@ -20,6 +20,7 @@ test "a day has mail for five different villages, and a different wind at every 
 
 test "a day is the same each time that it's made, and differs from the next" {
   expect Round(3) == Round(3)
+  expect Round.without_marks_or_tank(3) == Round.without_marks_or_tank(3)
   expect Round(3).sky != Round(4).sky
 }
 
@@ -30,7 +31,7 @@ const published_days: [u8] = embed "published_days.txt"
 // The day's number, its air, its winds from the ground up, and then its mail. Each order has its
 // solution's release, lift and parachute, and where that comes down.
 fn line_for(number: DayNumber) -> Text {
-  round = Round(number)
+  round = Round.without_marks_or_tank(number)
   winds = round.sky.winds.map(it => "{it.east},{it.north}")
   mail = round.orders.map(order => {
     Settings { release, lift, parachute } = order.solution
@@ -59,7 +60,7 @@ test "every day is dealt in the same way, from its own stream of seed 10" (numbe
   var mail = possible_orders(sky)
   rng.shuffle(edit mail)
 
-  round = Round(number)
+  round = Round.without_marks_or_tank(number)
   expect round.sky == sky
   expect Set.of(round.orders) == Set.of(mail[..5])
 }
@@ -83,13 +84,14 @@ test "the marks and the tanks of six days" {
   ]
 
   for (number, tank, marked) in days {
-    round = Round(number).made_strict()
+    round = Round(number)
     expect round.tank == tank
     expect Village.all.filter_map(village => (village, try round.mark_on(village))) == marked
   }
 }
 
-// A slow model of a strict round, which tries each limit in turn and times the flights themselves.
+// A slow model of the marks and the tank, which tries each limit in turn and times the flights
+// themselves.
 data Way { settings: Settings, minutes: Int }
 
 fn slow_ways(sky: Sky, village: Village) -> List<Way> {
@@ -123,13 +125,13 @@ fn slow_mark(care: Care?, ways: [Way]) -> Mark? {
 }
 
 fn expect_like_the_model(number: DayNumber) {
-  dealt = Round(number)
-  strict = dealt.made_strict()
-  expect strict.sky == dealt.sky and strict.villages() == dealt.villages()
+  dealt = Round.without_marks_or_tank(number)
+  marked = Round(number)
+  expect marked.sky == dealt.sky and marked.villages() == dealt.villages()
 
   var tank = 30
   for _ in 2..min(number, 13) { tank -= 2 }
-  for i, order in strict.orders {
+  for i, order in marked.orders {
     ways = slow_ways(dealt.sky, order.village)
     expect order.mark == slow_mark(goods.packed_on(number, i).care, ways)
     unspoiled = ways.filter(way => way.meets(order.mark)).map(way => way.settings)
@@ -138,7 +140,7 @@ fn expect_like_the_model(number: DayNumber) {
     tank += order.solution.lift
   }
 
-  expect strict.tank == tank
+  expect marked.tank == tank
 }
 
 test "Days 2 to 20 have the marks, solutions and tanks that a slow model gives" {

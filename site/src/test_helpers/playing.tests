@@ -53,7 +53,7 @@ pub const two_bad_flights = Logbook {
   day_number: 13,
   launches: [launch(:pumice_green, 1_200, 5, 8), launch(:pumice_green, 3_000, 8, 1)],
   best_stars: 1,
-  is_strict: true,
+  has_marks_and_tank: true,
 }
 
 pub const called_off = Logbook { ..two_bad_flights, is_called_off: true }

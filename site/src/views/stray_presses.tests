@@ -76,7 +76,7 @@ const all_but_lantern_head: List<Launch> = [
 ]
 
 fn day_13(launches: List<Launch>, is_called_off: Bool = false) -> Text {
-  json.encode(Logbook { day_number: 13, launches, is_called_off, is_strict: true })
+  json.encode(Logbook { day_number: 13, launches, is_called_off, has_marks_and_tank: true })
 }
 
 fn fly_last(tab: BrowserTab, earlier: List<Launch>, meters: Int, lift: Int, parachute: Int) {
