@@ -9,9 +9,9 @@ with test_tabs, Lettering = Reader {}
 // The rings pass 900 m at a known place, so where that's written shows how far the camera has
 // pulled back. The writing is 22 pixels to its left.
 fn zoom(look: Look) -> F64 {
-  mark = read_picture().first_where(it => it.text == "900") else panic("900 m is marked")
+  label = read_picture().first_where(it => it.text == "900") else panic("900 m is written")
   middle = look.width / 2.0
-  (mark.x + 22.0 - middle) / (look.pixel(Place { east: -1_404.0, north: 816.0 }).0 - middle)
+  (label.x + 22.0 - middle) / (look.pixel(Place { east: -1_404.0, north: 816.0 }).0 - middle)
 }
 
 test "the camera pulls back only as a balloon goes out to sea, so it can't give a landing away" {

@@ -61,7 +61,7 @@ test "the cross and all four sides of its square lie on the ground, from any ang
   (inside, outside) = (around(cross, sides, 530.0), around(cross, sides, 620.0))
   (shaded, clear) = (inside.map(it => look.color(it)), outside.map(it => look.color(it)))
 
-  // The clock all but stands still, so only the pencil's marks change.
+  // The clock all but stands still, so only what's penciled changes.
   look.tab.click("Pencil in the route")
   wait(1ms)
   for i, place in inside { expect look.color(place).g > shaded[i].g + 4 }

@@ -7,10 +7,12 @@ import ../rules/villages { Village }
 import ./backdrop
 import ./brush { Brush }
 import ./camera { Camera, Patch }
+import ./heights
 import ./island
 import ./landings
 import ./mail
 import ./pencil
+import ./route
 import ./sheet { Sheet }
 import ./signs { Sign }
 import ./steam
@@ -28,7 +30,7 @@ pub data Scene {
   buttons: List<Patch>,
 }
 
-// The scenery is on two sheets, so that marks on the ground can go between them.
+// The scenery is on two sheets, so that the walking ranges and the shadows can go between them.
 pub type Easel { canvas: HTMLCanvasElement, ground: Sheet, standing: Sheet }
 
 pub fn Easel.new(canvas: HTMLCanvasElement) -> Easel {
@@ -43,7 +45,7 @@ pub fn Easel.paint(edit self, today: Day, scene: Scene) -> List<Sign> {
 
   backdrop.draw(painter, scene.evening, scene.seconds)
   @ground.show(painter, own => island.draw_ground(own))
-  draw_ground_marks(painter, today, scene)
+  draw_ranges_and_shadows(painter, today, scene)
   @standing.show(painter, own => island.draw_standing(own))
   island.draw_moving(painter, scene.seconds)
   if scene.forecast is some(expected) { pencil.draw_square(painter, expected) }
@@ -52,18 +54,27 @@ pub fn Easel.paint(edit self, today: Day, scene: Scene) -> List<Sign> {
   }
 
   placed = signs.place_signs(painter, today, scene.address)
-  steam.draw(painter, today.first_ring(), scene.now, scene.buttons, placed.map(it => it.board))
+  draw_steam_and_heights(painter, today, scene, placed.map(it => it.board))
   signs.draw_signs(painter, placed, today, scene.address)
   draw_post(painter, today, scene)
   placed
 }
 
-fn draw_ground_marks(painter: Brush, today: Day, scene: Scene) {
+fn draw_ranges_and_shadows(painter: Brush, today: Day, scene: Scene) {
   for village in Village.all {
     signs.draw_range(painter, village, signs.standing_of(village, today, scene.address))
   }
 
   steam.draw_shadows(painter, today.first_ring(), scene.now)
+}
+
+fn draw_steam_and_heights(painter: Brush, today: Day, scene: Scene, boards: [Patch]) {
+  ring = today.first_ring()
+  thread = route.traveled(ring.stretches, scene.now)
+  steam.draw_thread(painter, thread)
+  steam.draw_rings(painter, ring, scene.now)
+  climbed = thread[..ring.stretches.count(it => F64(it.ends_at) <= scene.now)]
+  heights.draw(painter, heights.place(painter.lens, climbed, scene.buttons, boards))
 }
 
 fn draw_post(painter: Brush, today: Day, scene: Scene) {

@@ -6,7 +6,7 @@ import ./brush { Brush }
 import ./camera { Lens, Patch, Pixel, point_at }
 import ./color
 
-pub table Standing | background: Str        | text: Str | mark: Str {
+pub table Standing | background: Str        | text: Str | icon: Str {
   addressed        | color.post_red         | "white"   | "✉ "
   waiting          | color.paper            | color.ink | "✉ "
   served           | color.post_green       | "white"   | "✓ "
@@ -68,7 +68,7 @@ fn font(size: F64) -> Text { "600 {size}px system-ui, sans-serif" }
 fn measure_sign(brush: Brush, village: Village, standing: Standing) -> Sign {
   size = letter_size(brush.lens, standing)
   brush.pen.font = font(size)
-  width = brush.pen.measure_text(standing.mark + village.title).width + 12.0
+  width = brush.pen.measure_text(standing.icon + village.title).width + 12.0
   Sign {
     village,
     board: Patch { middle: sign_place(brush.lens, village), width, height: size + 7.0 },
@@ -115,7 +115,7 @@ fn draw_sign(brush: Brush, sign: Sign, standing: Standing) {
   brush.pen.round_rect(middle.x - width / 2.0, middle.y - height / 2.0, width, height, 4.0)
   brush.fill(standing.background)
   brush.write(
-    standing.mark + sign.village.title,
+    standing.icon + sign.village.title,
     Pixel { x: middle.x, y: middle.y + 0.5 },
     font(letter_size(brush.lens, standing)),
     standing.text,

@@ -2,9 +2,8 @@
 import browser
 import math { tau }
 import ../rules/track { Sighting }
-import ../rules/wind { meters_per_layer }
 import ./brush { Brush }
-import ./camera { Patch, Pixel, Point, toward }
+import ./camera { Point, toward }
 import ./color
 import ./route
 
@@ -24,60 +23,16 @@ pub fn draw_shadows(brush: Brush, ring: Sighting, now: F64) {
   }
 }
 
-pub fn draw(brush: Brush, ring: Sighting, now: F64, buttons: [Patch], signs: [Patch]) {
-  thread = route.traveled(ring.stretches, now)
+pub fn draw_thread(brush: Brush, thread: [route.Segment]) {
   for segment in thread {
     brush.line([segment.from, segment.to], color.layer_colors[segment.layer], 2.2, dashes: [
       0.1, 5.0,
     ])
   }
+}
 
+pub fn draw_rings(brush: Brush, ring: Sighting, now: F64) {
   for steam in rings_aloft(ring, now) { draw_ring(brush, steam, now) }
-  draw_heights(brush, thread[..ring.stretches.count(it => F64(it.ends_at) <= now)], buttons, signs)
-}
-
-// Marks the top of each layer. A height that a sign is in the way of goes below its dot, or else
-// slides clear. One that would slide off the canvas, or run into an earlier one, is left out.
-fn draw_heights(brush: Brush, climbed: [route.Segment], buttons: [Patch], signs: [Patch]) {
-  obstacles = buttons + signs
-  var taken = List<Pixel>()
-  for segment in climbed {
-    corner = brush.lens.pixel(segment.to)
-    brush.dot(corner, 3.0, color.layer_colors[segment.layer])
-    side = if corner.x < brush.lens.center.x { -1.0 } else { 1.0 }
-    above = Pixel { x: corner.x + side * 22.0, y: corner.y - 7.0 }
-    below = Pixel { ..above, y: corner.y + 7.0 }
-    beside = if runs_into(signs, above) and not runs_into(obstacles, below) { below } else { above }
-    place = clear_of(obstacles, beside)
-    if place != beside and place.x < 21.0 { continue }
-    if taken.any(it => (it.x - place.x).abs() < 38.0 and (it.y - place.y).abs() < 13.0) { continue }
-    if place != beside {
-      draw_leader(brush, corner, place, color.layer_colors[segment.layer])
-    }
-
-    brush.label(((segment.layer + 1) * meters_per_layer).with_commas(), place)
-    taken.push(place)
-  }
-}
-
-// Whether a height that's written at this place would touch any of them.
-fn runs_into(patches: [Patch], place: Pixel) -> Bool {
-  patches.any(it => it.overlaps(Patch { middle: place, width: 42.0, height: 16.0 }))
-}
-
-// The buttons are in the top right corner, so a height always slides left.
-fn clear_of(obstacles: [Patch], place: Pixel) -> Pixel {
-  var moved = place
-  while runs_into(obstacles, moved) { moved.x -= 1.0 }
-  moved
-}
-
-// Underlines a height that has been moved, and ties it to its dot.
-fn draw_leader(brush: Brush, corner: Pixel, place: Pixel, tint: Str) {
-  brush.pen.begin_path()
-  brush.pen.move_to(place.x - 16.0, corner.y)
-  brush.pen.line_to(corner.x, corner.y)
-  brush.stroke(tint, 1.0)
 }
 
 // `number` counts the day's rings, and gives each its own shape.

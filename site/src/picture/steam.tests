@@ -4,7 +4,8 @@ import ../rules/helpers { sample_sky }
 import ../rules/logbook { Logbook }
 import ../rules/rings
 import ../test_helpers/looking {
-  Angle, Look, Place, Reader, look_from, read_picture, real_winds, ring_at, second_day_winds,
+  Angle, Look, Place, Reader, is_steam, look_from, read_picture, real_winds, ring_at,
+  second_day_winds,
 }
 import ../test_helpers/playing { five_deliveries }
 import ../test_helpers/saves { store_save }
@@ -28,9 +29,6 @@ fn rim(age: F64, wider_by: F64 = 0.0, winds: [(F64, F64)] = real_winds) -> List<
     up: middle.up,
   })
 }
-
-// Steam runs from white to a pale blue shade. The sky is never this blue where it is this pale.
-fn is_steam(color: TestColor) -> Bool { color.r > 195 and color.b > 229 }
 
 fn steam_at(look: Look, places: [Place]) -> Int { places.count(it => is_steam(look.color(it))) }
 
@@ -79,11 +77,11 @@ test "when a new day starts with no reload, the rings ride its wind and melt at 
   }
 
   // The first two heights show that the rings go N and then WNW.
-  marks = read_picture().filter(it => it.text[0].is_digit())
-  expect marks[..2].map(it => it.text) == ["600", "900"] and marks.last()?.text == "2,400"
-  for mark in marks {
-    meters = mark.text.replace(",", "").to_float() else panic("{mark.text} is a height")
-    expect look.pixels_between(mark, ring_at((meters - 300.0) * 0.4, winds: second_day_winds))
+  labels = read_picture().filter(it => it.text[0].is_digit())
+  expect labels[..2].map(it => it.text) == ["600", "900"] and labels.last()?.text == "2,400"
+  for label in labels {
+    meters = label.text.replace(",", "").to_float() else panic("{label.text} is a height")
+    expect look.pixels_between(label, ring_at((meters - 300.0) * 0.4, winds: second_day_winds))
       < 25.0
   }
 }
@@ -98,37 +96,6 @@ test "a ring's shadow is on the ground right below it" with test_tabs {
   shaded = below.map(it => look.color(it).g)
   look.watch(1s)
   for i, place in below { expect look.color(place).g > shaded[i] + 5 }
-}
-
-test "each height is written where the rings reach it, and not until one has"
-    with test_tabs, Lettering = Reader {} {
-  set_time_limit(120s)
-
-  // From these two angles, no height is left out for running into another.
-  var look = look_from(each(Angle.overhead, :turned))
-  heights: List<Text> = ["600", "900", "1,200", "1,500", "1,800", "2,100", "2,400", "2,700"]
-
-  // The first ring is 580 seconds old, then 820 and then gone. It takes 120 to cross a layer.
-  for reached in [4, 6, 8] {
-    marks = read_picture().filter(it => it.text[0].is_digit())
-    expect marks.map(it => it.text) == heights[..reached]
-    for i, mark in marks {
-      expect look.pixels_between(mark, ring_at(120.0 * F64(i + 1))) < 25.0
-    }
-
-    look.watch(3s)
-  }
-}
-
-test "the page's own lettering paints a height in white" with test_tabs {
-  var look = look_from(:side)
-  top = ring_at(960.0)
-  across = List.filled_by(24, i => 10.0 + F64(i))
-  expect not across.any(right => is_steam(look.color(top, right: right, above: 7.0)))
-
-  // No ring is near the top just now.
-  look.watch(5s)
-  expect across.any(right => is_steam(look.color(top, right: right, above: 7.0)))
 }
 
 test "the dotted thread runs along the rings' way, and no higher than the first has risen"

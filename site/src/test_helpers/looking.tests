@@ -111,6 +111,9 @@ pub fn Look.color(self, place: Place, right: F64 = 0.0, above: F64 = 0.0) -> Tes
 pub fn is_ink(color: TestColor) -> Bool { color.r < 70 and color.g < 80 and color.b < 110 }
 pub fn is_red(color: TestColor) -> Bool { color.r > 180 and color.g < 110 and color.b < 90 }
 
+// Steam runs from white to a pale blue shade. The sky is never this blue where it is this pale.
+pub fn is_steam(color: TestColor) -> Bool { color.r > 195 and color.b > 229 }
+
 // A parcel stands on its place. This reads it just to the left of its string.
 pub fn Look.shows_parcel(self, place: Place) -> Bool {
   @color(place, right: -2.5, above: 4.0) == TestColor { r: 223, g: 174, b: 108, a: 255 }
