@@ -29,6 +29,7 @@ fn scroll_to_end(tab: BrowserTab) { tab.scroll_by(css(".quiet-buttons"), 2_000.0
 test "in any window, however far it's scrolled, a try that starts here or elsewhere shows its mail" {
   set_time_limit(300s)
   (width, height) = each(
+    (280, 653),
     (320, 480),
     (390, 800),
     (568, 320),
